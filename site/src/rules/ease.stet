@@ -1,0 +1,64 @@
+// The cubic that carries a curve from one point to the next. It's worked out in whole numbers, so
+// no rounding error can put a dip in it.
+part proofs/ease
+
+// How steep an end of the cubic is, in thousandths of the straight line between its two points.
+// Anything over three times as steep could overshoot.
+pub type Steepness = Int where 0 <= it <= steepest
+
+pub const straight = 1000
+pub const steepest = 3 * straight
+
+// A distance between two levels.
+pub type Distance = Int where 0 <= it <= 255
+
+type Progress = Int where 0 <= it <= 1 << 40
+
+pub data Ease { width: Distance, height: Distance, start: Steepness, end: Steepness }
+  where width > 0
+
+// How much of its height the cubic has climbed after `step` levels, to the nearest level.
+pub fn Ease.climbed(self, step: Distance) -> Distance {
+  require step <= @width
+  claim result <= @height
+  claim if step == 0 { result == 0 }
+  claim if step == @width { result == @height }
+  claim never panics
+
+  proof progress_grows(self, step, @width)
+  share_of(@height, @progress(step), @progress(@width))
+}
+
+// A Bézier curve that goes from 0 to `steepest`, multiplied by the cube of the width.
+fn Ease.progress(self, step: Distance) -> Progress {
+  require step <= @width
+  claim if step == 0 { result == 0 }
+  claim if step == @width { result > 0 }
+  claim never panics
+
+  left = @width - step
+  3 * @start * left * left * step
+    + 3 * (steepest - @end) * left * step * step
+    + steepest * step * step * step
+}
+
+fn share_of(height: Distance, done: Progress, whole: Progress) -> Distance {
+  require done <= whole and whole > 0
+  claim result <= height
+  claim if done == 0 { result == 0 }
+  claim if done == whole { result == height }
+  claim never panics
+
+  proof mul_monotonic(done, whole, height)
+  proof quotient_bound(2 * height * done + whole, 2 * whole, height + 1)
+  (2 * height * done + whole) / (2 * whole)
+}
+
+pub proof fn never_slips_back(ease: Ease, earlier: Distance, later: Distance) {
+  require earlier <= later <= ease.width
+  claim ease.climbed(earlier) <= ease.climbed(later)
+
+  progress_grows(ease, earlier, later)
+  progress_grows(ease, later, ease.width)
+  share_grows(ease.height, ease.progress(earlier), ease.progress(later), ease.progress(ease.width))
+}
