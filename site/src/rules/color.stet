@@ -1,0 +1,27 @@
+// Levels, channels and colors, which the other rules are written in.
+
+// How bright one channel of a pixel is.
+pub type Level = u8
+
+pub const level_count = 256
+pub const black: Level = 0
+pub const white: Level = 255
+
+pub table Channel | label: Str {
+  red             | "Red"
+  green           | "Green"
+  blue            | "Blue"
+}
+
+// One of something for each channel.
+pub data ByChannel<T> { red: T, green: T, blue: T }
+
+pub fn ByChannel.get(self, channel: Channel) -> read T {
+  match channel {
+    :red => @red
+    :green => @green
+    :blue => @blue
+  }
+}
+
+pub type Color = ByChannel<Level>

@@ -1,0 +1,186 @@
+// A tone curve: a few points, and the smooth line through them.
+import json { Json }
+import ./color { Level, black, white }
+import ./ease { Ease, Steepness, steepest, straight }
+
+pub const max_points = 16
+
+pub data Point { input: Level, output: Level }
+pub Point is Json
+
+pub fn Point.new(input: Level, output: Level) -> Point { Point { input, output } }
+
+pub type Curve { pub readonly points: List<Point> }
+  claim 2 <= @points.size <= max_points
+  // No input has two points, so none can have two outputs.
+  claim are_in_order(@points)
+
+pub Curve is Json
+
+pub fn are_in_order(points: [Point]) -> Bool {
+  claim result == every later in 0..points.size {
+    every earlier in 0..later { points[earlier].input < points[later].input }
+  }
+
+  for at in 1..points.size {
+    if points[at - 1].input >= points[at].input { return false }
+  }
+
+  true
+}
+
+// The diagonal, which changes nothing.
+pub fn Curve.new() -> Curve { Curve { points: [Point(black, black), Point(white, white)] } }
+
+pub fn Curve.through(points: [Point]) -> Curve {
+  require 2 <= points.size <= max_points and are_in_order(points)
+  claim result.points == points
+
+  Curve { points }
+}
+
+pub fn Curve.first(self) -> Point { @points[0] }
+pub fn Curve.last(self) -> Point { @points[@points.size - 1] }
+
+// The curve is level before its first point and after its last.
+pub fn Curve.output(self, input: Level) -> Level {
+  claim every point in @points {
+    if point.input == input { result == point.output }
+  }
+
+  claim never panics
+
+  if input <= @first().input { return @first().output }
+  next = @points.find_where(point => input <= point.input) else return @last().output
+  @along(next - 1, input)
+}
+
+// A span is the part of the curve between the point at that index and the next.
+fn Curve.along(self, span: Size, input: Level) -> Level {
+  require span + 1 < @points.size
+  require @points[span].input <= input <= @points[span + 1].input
+  claim never panics
+
+  from = @points[span]
+  climbed = @ease(span).climbed(input - from.input)
+  u8(if @rise(span) >= 0 { from.output + climbed } else { from.output - climbed })
+}
+
+fn Curve.width(self, span: Size) -> Int { @points[span + 1].input - @points[span].input }
+fn Curve.rise(self, span: Size) -> Int { Int(@points[span + 1].output) - @points[span].output }
+
+fn Curve.ease(self, span: Size) -> Ease {
+  require span + 1 < @points.size
+  claim result.width == @width(span) and result.height == @rise(span).abs()
+  claim never panics
+
+  is_first = span == 0
+  is_last = span + 2 == @points.size
+  var start: Steepness = if is_first { straight } else { @steepness_beside(span, span - 1) }
+  var end: Steepness = if is_last { straight } else { @steepness_beside(span, span + 1) }
+
+  // The curve's own ends are left unbent, like those of a springy ruler.
+  if is_first { start = (steepest - end) / 2 }
+  if is_last { end = (steepest - start) / 2 }
+  Ease { width: @width(span), height: @rise(span).abs(), start, end }
+}
+
+// Where two spans meet, they share a slope, which is a weighted harmonic mean of their own
+// (Fritsch and Butland's). A peak, a trough or the edge of a level span is flat.
+fn Curve.steepness_beside(self, span: Size, neighbor: Size) -> Steepness {
+  require span + 1 < @points.size and neighbor + 1 < @points.size
+  claim never panics
+
+  if @rise(span) * @rise(neighbor) <= 0 { return 0 }
+  (width, other_width) = (@width(span), @width(neighbor))
+  shared_slope(width, other_width, @rise(span).abs() * other_width, @rise(neighbor).abs() * width)
+}
+
+// Both slopes have been multiplied by both widths, to keep them whole.
+fn shared_slope(
+  width: Factor,
+  other_width: Factor,
+  slope: Factor,
+  other_slope: Factor,
+) -> Steepness {
+  claim never panics
+
+  own_part = (width + other_width) * other_slope
+  whole = own_part + other_width * other_slope + (2 * width + other_width) * slope
+  proof quotient_bound(steepest * own_part, whole, steepest + 1)
+  steepest * own_part / whole
+}
+
+type Factor = Int where 1 <= it <= 255 * 255
+
+// Between rising points the curve never dips, and between falling ones it never climbs.
+pub proof fn follows_its_points(curve: Curve, span: Size, darker: Level, lighter: Level) {
+  require span + 1 < curve.points.size
+  require curve.points[span].input <= darker <= lighter <= curve.points[span + 1].input
+  claim if curve.points[span].output <= curve.points[span + 1].output {
+    curve.output(darker) <= curve.output(lighter)
+  }
+
+  claim if curve.points[span].output >= curve.points[span + 1].output {
+    curve.output(darker) >= curve.output(lighter)
+  }
+
+  start = curve.points[span].input
+  ease.never_slips_back(curve.ease(span), darker - start, lighter - start)
+  prove curve.output(darker) == curve.along(span, darker)
+  prove curve.output(lighter) == curve.along(span, lighter)
+}
+
+pub spec fn Curve.has_rising_points(self) -> Bool {
+  every at in 1..@points.size { @points[at - 1].output <= @points[at].output }
+}
+
+// If all the points rise, no tone ever comes out darker than a tone that was darker than it.
+pub proof fn keeps_tones_in_order(curve: Curve, darker: Level, lighter: Level) {
+  require curve.has_rising_points() and darker <= lighter
+  claim curve.output(darker) <= curve.output(lighter)
+  decreases lighter
+
+  if darker == lighter { return }
+  keeps_tones_in_order(curve, darker, lighter - 1)
+  if curve.points.find_where(point => lighter <= point.input) is some(next) and next > 0 {
+    prove curve.points[next - 1].output <= curve.points[next].output
+    follows_its_points(curve, next - 1, lighter - 1, lighter)
+    prove curve.output(lighter - 1) <= curve.output(lighter)
+  }
+}
+
+// Returns the new point's index, or none if the curve is full or has a point at that input.
+pub fn Curve.add(edit self, point: Point) -> Size? {
+  claim (result is none)
+    == old (@points.size == max_points or @points.any(other => other.input == point.input))
+  claim match result {
+    some(at) => @points == old @points[..at] + [point] + old @points[at..]
+    none => identical(self, old self)
+  }
+
+  if @points.size == max_points or @points.any(other => other.input == point.input) { return none }
+  at = @points.find_where(other => other.input > point.input) else @points.size
+  @points.insert(at, point)
+  at
+}
+
+// A point stops one level short of its neighbors, and never pushes or passes them.
+pub fn Curve.move(edit self, index: Size, to: Point) {
+  require index < @points.size
+  claim @points.size == old @points.size and @points[index].output == to.output
+  claim every at in 0..@points.size { at == index or @points[at] == old @points[at] }
+
+  lowest = if index == 0 { black } else { @points[index - 1].input + 1 }
+  highest = if index + 1 == @points.size { white } else { @points[index + 1].input - 1 }
+  @points[index] = Point(to.input.clamp(lowest, highest), to.output)
+}
+
+pub fn Curve.can_remove(self) -> Bool { @points.size > 2 }
+
+pub fn Curve.remove(edit self, index: Size) {
+  require index < @points.size and @can_remove()
+  claim @points == old @points[..index] + old @points[index + 1..]
+
+  _ = @points.remove(index)
+}
