@@ -25,3 +25,7 @@ pub fn ByChannel.get(self, channel: Channel) -> read T {
 }
 
 pub type Color = ByChannel<Level>
+
+pub fn by_channel<T: Owned>(make: fn(Channel) -> T) -> ByChannel<T> {
+  ByChannel { red: make(:red), green: make(:green), blue: make(:blue) }
+}

@@ -1,0 +1,48 @@
+// A picture, kept as one plane of levels for each channel, row by row.
+import ./adjustment { Table, Tables }
+import ./color { ByChannel, Channel, Color, Level, by_channel }
+
+pub type Picture { pub readonly width: Size, pub readonly planes: ByChannel<List<Level>> }
+  claim @planes.green.size == @planes.red.size and @planes.blue.size == @planes.red.size
+
+pub fn Picture.painted(width: Size, height: Size, color_at: fn(Int, Int) -> Color) -> Picture {
+  var planes = by_channel(_ => List.filled(width * height, u8(0)))
+  for index in 0..width * height {
+    painted = color_at(index % width, index / width)
+    planes.red[index] = painted.red
+    planes.green[index] = painted.green
+    planes.blue[index] = painted.blue
+  }
+
+  Picture { width, planes }
+}
+
+pub fn Picture.pixel_count(self) -> Size { @planes.red.size }
+
+pub fn Picture.height(self) -> Size {
+  if @width == 0 { 0 } else { @pixel_count() / @width }
+}
+
+pub fn Picture.pixel(self, index: Size) -> Color {
+  require index < @pixel_count()
+
+  ByChannel { red: @planes.red[index], green: @planes.green[index], blue: @planes.blue[index] }
+}
+
+pub fn Picture.adjusted(self, tables: Tables) -> Picture {
+  claim result.width == @width and result.pixel_count() == @pixel_count()
+
+  // What's shown is exactly what the tables give.
+  claim every channel: Channel {
+    every index in 0..@pixel_count() {
+      result.planes.get(channel)[index] == tables.get(channel).outputs[@planes.get(channel)[index]]
+    }
+  }
+
+  planes = by_channel(channel => passed_through(@planes.get(channel), tables.get(channel)))
+  Picture { width: @width, planes }
+}
+
+fn passed_through(plane: [Level], table: Table) -> List<Level> {
+  plane.map(level => table.outputs[level])
+}

@@ -1,0 +1,27 @@
+// Small curves and pictures whose answers can be worked out by hand.
+import ./color { ByChannel, Color, Level }
+import ./curve { Curve, Point }
+import ./picture { Picture }
+
+pub fn line(from: Point, to: Point) -> Curve { Curve.through([from, to]) }
+
+// Takes `low` to black and `high` to white.
+pub fn stretch(low: Level, high: Level) -> Curve { line(Point(low, 0), Point(high, 255)) }
+
+pub fn rgb(red: Level, green: Level, blue: Level) -> Color { ByChannel { red, green, blue } }
+
+pub fn row_of(colors: [Color]) -> Picture { Picture.painted(colors.size, 1, (x, _) => colors[x]) }
+
+pub fn grays(levels: [Level]) -> Picture { row_of(levels.map(level => rgb(level, level, level))) }
+
+// Any curve that could be drawn, from any points at all.
+pub fn curve_from(points: [Point]) -> Curve {
+  var drawn = Curve()
+  for point in points {
+    if drawn.add(point) is none {
+      drawn.move(if point.input < 128 { 0 } else { drawn.points.size - 1 }, point)
+    }
+  }
+
+  drawn
+}
