@@ -29,3 +29,5 @@ pub type Color = ByChannel<Level>
 pub fn by_channel<T: Owned>(make: fn(Channel) -> T) -> ByChannel<T> {
   ByChannel { red: make(:red), green: make(:green), blue: make(:blue) }
 }
+
+pub const all_levels: List<Level> = List.filled_by(level_count, level => u8(level))
