@@ -2,8 +2,8 @@
 import ./adjustment { Table, Tables }
 import ./color { ByChannel, Channel, Color, Level, by_channel }
 
-pub type Picture { pub readonly width: Size, pub readonly planes: ByChannel<List<Level>> }
-  claim @planes.green.size == @planes.red.size and @planes.blue.size == @planes.red.size
+pub data Picture { width: Size, planes: ByChannel<List<Level>> }
+  where planes.green.size == planes.red.size and planes.blue.size == planes.red.size
 
 pub fn Picture.painted(width: Size, height: Size, color_at: fn(Int, Int) -> Color) -> Picture {
   var planes = by_channel(_ => List.filled(width * height, u8(0)))

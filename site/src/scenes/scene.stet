@@ -1,0 +1,29 @@
+// The practice scenes.
+import shading { Rgb, Vec2, vec2 }
+import ../rules/picture { Picture }
+import ./flaw { Flaw, Response, in_all_channels, spoil }
+import ./lake
+
+pub table Scene | title: Str   | problem: Str {
+  lake          | "Misty lake" | "Dull contrast"
+}
+
+pub fn Scene.flaw(self) -> Flaw {
+  match self {
+    :lake => in_all_channels(Response { low: 84, high: 200 })
+  }
+}
+
+fn Scene.real_color(self, at: Vec2) -> Rgb {
+  match self {
+    :lake => lake.paint(at)
+  }
+}
+
+// The picture is half as wide again as it's high.
+export fn photograph(scene: Scene, height: Size) -> Picture {
+  camera = scene.flaw()
+  Picture.painted(height * 3 / 2, height, (x, y) => {
+    spoil(camera, scene.real_color((vec2(F32(x), F32(y)) + 0.5) / F32(height)))
+  })
+}
