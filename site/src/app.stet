@@ -1,13 +1,28 @@
+import icons { Icon }
 import site
-import ./scenes/scene { photograph }
+import widgets/toasts
+import widgets/tooltips
+import ./state/darkroom
+import ./state/editing
 import ./views/bitmap { Bitmap, rgba_of }
+import ./views/curve_panel { CurvePanel }
 
-const config = site.Config { wasm: ["site/src/scenes/scene"] }
-
-live original = photograph(:lake, 600)
+const config = site.Config { base: "./", wasm: ["site/src/scenes/scene"] }
 
 view Page() {
-  <main class="flow">
-    <Bitmap id="original" width={@original.width} rgba={rgba_of(@original)}/>
-  </main>
+  <div class="app dark" on.keydown.escape={editing.cancel_drag()}>
+    <header>
+      <h1><Icon name={icons.spline}/>"Photo Tone Curves"</h1>
+    </header>
+    <main>
+      <div class="stage">
+        <Bitmap id="adjusted" width={darkroom.adjusted.width} rgba={rgba_of(darkroom.adjusted)}/>
+      </div>
+      <div class="tools">
+        <CurvePanel/>
+      </div>
+    </main>
+    <toasts.ToastList/>
+    <tooltips.Tooltips/>
+  </div>
 }

@@ -34,6 +34,12 @@ pub fn Adjustment.curve(self, name: CurveName) -> edit Curve {
   }
 }
 
+pub fn Adjustment.with_curve(take self, name: CurveName, replacement: Curve) -> Adjustment {
+  edit replaced = @curve(name)
+  replaced = replacement
+  self
+}
+
 // A table has exactly one whole-number output for every input level.
 pub type Table { pub readonly outputs: List<Level> }
   claim @outputs.size == level_count

@@ -31,3 +31,5 @@ pub fn by_channel<T: Owned>(make: fn(Channel) -> T) -> ByChannel<T> {
 }
 
 pub const all_levels: List<Level> = List.filled_by(level_count, level => u8(level))
+
+pub fn nearest_level(value: F64) -> Level { u8(value.round().to_int_clamped(0, 255)) }

@@ -1,6 +1,6 @@
 // A tone curve: a few points, and the smooth line through them.
 import json { Json }
-import ./color { Level, black, white }
+import ./color { Level, all_levels, black, white }
 import ./ease { Ease, Steepness, steepest, straight }
 
 pub const max_points = 16
@@ -163,6 +163,16 @@ pub fn Curve.add(edit self, point: Point) -> Size? {
   at = @points.find_where(other => other.input > point.input) else @points.size
   @points.insert(at, point)
   at
+}
+
+// The place on the curve that's farthest from any of its points.
+pub fn Curve.roomiest_point(self) -> Point {
+  input = all_levels.max_by(level => @room_at(level)) else panic("there are 256 levels")
+  Point(input, @output(input))
+}
+
+fn Curve.room_at(self, input: Level) -> Int {
+  @points.map(point => (Int(point.input) - input).abs()).min() else panic("a curve has points")
 }
 
 // A point stops one level short of its neighbors, and never pushes or passes them.

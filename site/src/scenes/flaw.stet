@@ -1,6 +1,6 @@
 // What's wrong with a photo. A scene is painted as it really looked, and then spoiled.
 import shading { Rgb, saturate }
-import ../rules/color { ByChannel, Color, Level }
+import ../rules/color { ByChannel, Color, Level, nearest_level }
 
 // How the camera recorded one channel. Real black came out as `low` and real white as `high`. A
 // `gamma` over 1 darkened what's between them.
@@ -9,8 +9,7 @@ pub data Response { low: Level = 0, high: Level = 255, gamma: F64 = 1.0 } where 
 pub type Flaw = ByChannel<Response>
 
 fn Response.record(self, light: F32) -> Level {
-  level = F64(@low) + F64(@high - @low) * F64(saturate(light)).pow(@gamma)
-  u8(level.round().to_int_clamped(0, 255))
+  nearest_level(F64(@low) + F64(@high - @low) * F64(saturate(light)).pow(@gamma))
 }
 
 pub fn spoil(flaw: Flaw, real: Rgb) -> Color {

@@ -1,0 +1,50 @@
+// Taking hold of a curve and pulling it.
+import ./color { nearest_level }
+import ./curve { Curve, Point }
+
+// Where a pointer is, in levels. It may be between two of them, or off the graph.
+pub data Spot { input: F64, output: F64 }
+
+// `offset` goes from the pointer to the point, so that a point doesn't jump when it's taken.
+pub type Drag { pub readonly curve: Curve, pub readonly index: Size, offset: Spot }
+  claim @index < @curve.points.size
+
+// Takes the nearest point if it's within reach, and otherwise puts one under the pointer. Returns
+// none if the curve has no room for that.
+pub fn begin(take held: Curve, spot: Spot, reach: F64) -> Drag? {
+  nearest = nearest_point(held, spot)
+  found = held.points[nearest]
+  if spot.distance_to(found) <= reach {
+    return Drag { curve: held, index: nearest, offset: spot.offset_to(found) }
+  }
+
+  point = Point(nearest_level(spot.input), nearest_level(spot.output))
+  index = held.points.find_where(other => other.input == point.input) else try held.add(point)
+  held.move(index, point)
+  Drag { curve: held, index, offset: Spot { input: 0.0, output: 0.0 } }
+}
+
+pub fn Drag.follow(edit self, spot: Spot) {
+  input = nearest_level(spot.input + @offset.input)
+  @curve.move(@index, Point(input, nearest_level(spot.output + @offset.output)))
+}
+
+fn nearest_point(held: Curve, spot: Spot) -> Size {
+  claim result < held.points.size
+
+  var nearest: Size = 0
+  for index, point in held.points {
+    if spot.distance_to(point) < spot.distance_to(held.points[nearest]) { nearest = index }
+  }
+
+  nearest
+}
+
+fn Spot.offset_to(self, point: Point) -> Spot {
+  Spot { input: F64(point.input) - @input, output: F64(point.output) - @output }
+}
+
+fn Spot.distance_to(self, point: Point) -> F64 {
+  offset = @offset_to(point)
+  offset.input.hypot(offset.output)
+}

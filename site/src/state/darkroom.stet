@@ -1,0 +1,29 @@
+// The chosen scene's picture, and all that follows from putting it through the curves.
+import worker
+import ../rules/histogram
+import ../rules/picture { Picture }
+import ../scenes/scene { Scene, photograph }
+import ./editing
+
+const full_height = 600
+const preview_height = 120
+
+pub live previews = Scene.all.map(each_scene => photograph(each_scene, preview_height))
+var finished = Map<Scene, Picture>()
+
+// A scene takes a moment to paint, and its preview stands in until then.
+task paint_chosen_scene {
+  restart on editing.chosen_scene
+
+  chosen = editing.chosen_scene
+  if @finished.has(chosen) { return }
+  painted = await worker.run(() => photograph(chosen, full_height))
+  @finished[chosen] = painted else photograph(chosen, full_height)
+}
+
+pub live original: Picture =
+  @finished.get(editing.chosen_scene) else @previews[Int(editing.chosen_scene)]
+
+pub live tables = editing.shown.tables()
+pub live adjusted = @original.adjusted(@tables)
+pub live before = histogram.of_picture(@original)

@@ -1,0 +1,44 @@
+// What the page tests do again and again.
+import test_tabs { BrowserTab, css, open_tab, wait }
+
+pub fn graph() -> Text { css(".graph") }
+
+// Opens the page, and waits for its scene to be painted.
+pub fn open_page() -> BrowserTab {
+  tab = open_tab("/")
+  wait(50ms)
+  tab
+}
+
+pub fn point_to(tab: BrowserTab, input: Int, output: Int) {
+  tab.point_at(graph(), F64(input), F64(255 - output))
+}
+
+// Drags on the graph, and doesn't let go.
+pub fn hold(tab: BrowserTab, from: (Int, Int), to: (Int, Int)) {
+  point_to(tab, from.0, from.1)
+  tab.pointer_down()
+  point_to(tab, to.0, to.1)
+}
+
+pub fn pull(tab: BrowserTab, from: (Int, Int), to: (Int, Int)) {
+  hold(tab, from, to)
+  tab.pointer_up()
+}
+
+// The points of the curve that's showing, read from where they're drawn.
+pub fn points(tab: BrowserTab) -> List<(Int, Int)> {
+  List.filled_by(tab.count(css(".handle")), index => {
+    handle = css("#point-{index}")
+    (number(tab.attribute(handle, "cx")), 255 - number(tab.attribute(handle, "cy")))
+  })
+}
+
+pub fn number(text: Text?) -> Int { text?.to_int() else panic("it's a number") }
+
+// The color of one of the 900 by 600 pixels of a canvas.
+pub fn pixel(tab: BrowserTab, id: Str, x: Int, y: Int) -> (Int, Int, Int) {
+  scale = tab.bounding_box(css("#{id}")).width / 900.0
+  found = tab.color_at(css("#{id}"), (F64(x) + 0.5) * scale, (F64(y) + 0.5) * scale)
+  (found.r, found.g, found.b)
+}

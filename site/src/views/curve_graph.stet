@@ -1,0 +1,122 @@
+// The graph whose points are pulled. Its coordinates are levels, with the output turned upside
+// down.
+import ../rules/adjustment { CurveName }
+import ../rules/color { Level, all_levels, nearest_level, white }
+import ../rules/curve { Curve, Point }
+import ../rules/drag { Spot }
+import ../state/editing
+
+// The margins hold the two ramps, and the halves of points that are at an edge.
+const left = -20.0
+const top = -8.0
+const side = 283.0
+
+// How near to a point a press has to be, in the screen's pixels.
+const mouse_reach = 14.0
+const finger_reach = 26.0
+
+pub view CurveGraph() {
+  <svg
+    class="graph"
+    viewBox="{left} {top} {side} {side}"
+    role="group"
+    aria-label="{editing.curve_name.label} curve"
+    on.pointerdown={press(event)}
+    on.pointermove={editing.pull(event.id, spot_of(event))}
+    on.pointerup={release(event)}
+    on.pointercancel={editing.cancel_drag()}
+  >
+    <Paper/>
+    for name in CurveName.all {
+      other = editing.shown.curve(name)
+      if name != editing.curve_name and other != Curve() {
+        <polyline class="other-curve ink-{name.name}" points={line_of(other)}/>
+      }
+    }
+    <polyline class="curve" points={line_of(editing.shown_curve)}/>
+    for index, point in editing.shown_curve.points key index {
+      <Handle index={index} point={point}/>
+    }
+  </svg>
+}
+
+view Paper() {
+  <defs>
+    <linearGradient id="ramp">
+      <stop offset="0" stop-color="black"/>
+      <stop offset="1" stop-color="currentColor"/>
+    </linearGradient>
+  </defs>
+  <rect class="paper" width="255" height="255"/>
+  <path class="grid" d="M64 0V255M128 0V255M191 0V255M0 64H255M0 127H255M0 191H255M0 255L255 0"/>
+  <rect y="263" width="255" height="11" rx="2" fill="url(#ramp)"/>
+  <text x="4" y="271.3">"Input"</text>
+  <g transform="translate(-19 255) rotate(-90)">
+    <rect width="255" height="11" rx="2" fill="url(#ramp)"/>
+    <text x="4" y="8.3">"Output"</text>
+  </g>
+}
+
+view Handle(index: Size, point: Point) {
+  <circle
+    id="point-{index}"
+    class="handle"
+    class.selected={index == editing.selected}
+    cx={point.input}
+    cy={white - point.output}
+    r="4.5"
+    tabindex="0"
+    role="slider"
+    aria-label="Point {index + 1}"
+    aria-valuemin="0"
+    aria-valuemax="255"
+    aria-valuenow={point.output}
+    aria-valuetext="{point.input} to {point.output}"
+    on.focus={editing.select(index)}
+    on.keydown={steer(event, index, point)}
+  />
+}
+
+fn line_of(drawn: Curve) -> Text {
+  all_levels.map(input => "{input},{white - drawn.output(input)}").join(" ")
+}
+
+fn spot_of(event: PointerEvent) -> Spot {
+  scale = side / event.width
+  Spot { input: left + event.x * scale, output: F64(white) - (top + event.y * scale) }
+}
+
+fn press(event: PointerEvent) {
+  if event.button != 0 { return }
+  reach = if event.touch { finger_reach } else { mouse_reach }
+  editing.grab(event.id, spot_of(event), reach * side / event.width)
+}
+
+fn release(event: PointerEvent) {
+  editing.let_go(event.id)
+  focus_selected()
+}
+
+pub fn focus_selected() { Window.focus("point-{editing.selected}") }
+
+fn steer(event: KeyEvent, index: Size, point: Point) {
+  if event.ctrl or event.meta or event.alt { return }
+  editing.select(index)
+  step = if event.shift { 10 } else { 1 }
+  match event.key {
+    "ArrowLeft" => nudge(point, -step, 0)
+    "ArrowRight" => nudge(point, step, 0)
+    "ArrowDown" => nudge(point, 0, -step)
+    "ArrowUp" => nudge(point, 0, step)
+    "Delete" | "Backspace" => if not event.repeat { editing.remove_selected() }
+    else => return
+  }
+
+  event.prevent_default()
+  focus_selected()
+}
+
+fn nudge(point: Point, across: Int, up: Int) {
+  input = nearest_level(F64(point.input + across))
+  editing.move_selected(Point(input, nearest_level(F64(point.output + up))))
+}

@@ -1,0 +1,79 @@
+import test_tabs { css, role }
+import ../steps { graph, hold, open_page, pixel, point_to, points, pull }
+
+with test_tabs
+
+const diagonal: List<(Int, Int)> = [(0, 0), (255, 255)]
+
+test "the curve and the photo follow a point while it's pulled" {
+  tab = open_page()
+  (boulder, _, _) = pixel(tab, "adjusted", 170, 530)
+  pull(tab, (0, 0), (90, 0))
+  hold(tab, (255, 255), (175, 255))
+  expect points(tab) == [(90, 0), (175, 255)]
+  expect tab.attribute(css(".curve"), "points")?.contains(" 89,255 90,255 91,252 92,249 ") == true
+  tripled = 3 * (boulder - 90)
+  expect pixel(tab, "adjusted", 170, 530) == (tripled, tripled, tripled)
+}
+
+test "a color's curve changes only that color" {
+  tab = open_page()
+  (red, green, blue) = pixel(tab, "adjusted", 500, 450)
+  tab.click(role(:tab, "Green"))
+  pull(tab, (green, green), (green, 200))
+  expect pixel(tab, "adjusted", 500, 450) == (red, 200, blue)
+  tab.click(role(:tab, "Master"))
+  expect points(tab) == diagonal
+  expect tab.count(css(".other-curve")) == 1 and tab.count(css(".other-curve.ink-green")) == 1
+}
+
+test "Escape calls off a drag" {
+  tab = open_page()
+  hold(tab, (100, 100), (100, 180))
+  expect points(tab) == [(0, 0), (100, 180), (255, 255)]
+  tab.press("escape")
+  point_to(tab, 100, 200)
+  tab.pointer_up()
+  expect points(tab) == diagonal
+}
+
+test "a second finger is ignored, and an interrupted touch changes nothing" {
+  tab = open_page()
+  tab.finger_down(graph(), 100.0, 55.0)
+  tab.finger_down(graph(), 200.0, 200.0, finger: 2)
+  tab.finger_move(graph(), 180.0, 180.0, finger: 2)
+  tab.finger_up(finger: 2)
+  expect points(tab) == [(0, 0), (100, 200), (255, 255)]
+  tab.cancel_touch()
+  expect points(tab) == diagonal
+}
+
+test "the keys move and remove points, but never the last two" {
+  tab = open_page()
+  tab.click("Add a point")
+  for key in ["shift+up", "down", "right", "shift+left"] { tab.press(key) }
+  expect points(tab) == [(0, 0), (118, 136), (255, 255)]
+  tab.press("delete")
+  tab.press("delete")
+  tab.press("left")
+  expect points(tab) == diagonal and tab.is_disabled("Remove the point")
+}
+
+test "a point's numbers can be typed, and one that isn't a level is turned down" {
+  tab = open_page()
+  pull(tab, (100, 100), (100, 120))
+  for (field, text) in [("Input", "255"), ("Output", "30"), ("Output", "300"), ("Input", "")] {
+    tab.type(field, text)
+    tab.press("tab")
+  }
+
+  expect points(tab) == [(0, 0), (254, 30), (255, 255)]
+  expect (tab.value("Input"), tab.value("Output")) == ("254", "30")
+}
+
+test "a full curve says why it takes no more points" {
+  tab = open_page()
+  for _ in 0..15 { tab.click("Add a point") }
+  expect tab.count(css(".handle")) == 16
+  expect tab.is_visible("A curve holds 16 points. Remove one to make room.")
+}
