@@ -6,6 +6,7 @@ import ./state/darkroom
 import ./state/editing
 import ./views/bitmap { Bitmap, rgba_of }
 import ./views/curve_panel { CurvePanel }
+import ./views/histograms { Histograms }
 
 const config = site.Config { base: "./", wasm: ["site/src/scenes/scene"] }
 
@@ -20,6 +21,7 @@ view Page() {
       </div>
       <div class="tools">
         <CurvePanel/>
+        <Histograms/>
       </div>
     </main>
     <toasts.ToastList/>

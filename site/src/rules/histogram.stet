@@ -1,5 +1,6 @@
 // How many pixels have each level, in one channel.
-import ./color { ByChannel, Channel, Level, by_channel, level_count }
+import ./adjustment { Adjustment, CurveName, curve_of }
+import ./color { ByChannel, Channel, Level, all_levels, by_channel, level_count }
 import ./picture { Picture }
 
 pub type Histogram { pub readonly counts: List<Int> }
@@ -24,4 +25,20 @@ pub fn of_picture(picture: Picture) -> ByChannel<Histogram> {
   claim every channel: Channel { result.get(channel).counts.sum() == picture.pixel_count() }
 
   by_channel(channel => Histogram.of(picture.planes.get(channel)))
+}
+
+// The counts that go into a curve. The master gets all three channels, as their curves leave them.
+pub fn arriving_at(name: CurveName, curves: Adjustment, scene: ByChannel<Histogram>) -> List<Int> {
+  if Channel.all.first_where(channel => curve_of(channel) == name) is some(own) {
+    return scene.get(own).counts
+  }
+
+  var counts = List.filled(level_count, 0)
+  for channel in Channel.all {
+    for level in all_levels {
+      counts[curves.curve(curve_of(channel)).output(level)] += scene.get(channel).counts[level]
+    }
+  }
+
+  counts
 }

@@ -44,5 +44,8 @@ pub fn Picture.adjusted(self, tables: Tables) -> Picture {
 }
 
 fn passed_through(plane: [Level], table: Table) -> List<Level> {
-  plane.map(level => table.outputs[level])
+  // In a browser this loop is several times faster than `map`.
+  var outputs = List.filled(plane.size, u8(0))
+  for index in 0..plane.size { outputs[index] = table.outputs[plane[index]] }
+  outputs
 }

@@ -27,3 +27,4 @@ pub live original: Picture =
 pub live tables = editing.shown.tables()
 pub live adjusted = @original.adjusted(@tables)
 pub live before = histogram.of_picture(@original)
+pub live after = histogram.of_picture(@adjusted)

@@ -1,6 +1,7 @@
 .graph { display: block; width: 100%; color: var(--ink); cursor: crosshair; touch-action: none; user-select: none }
 .paper { fill: var(--well); stroke: var(--border) }
 .grid { fill: none; stroke: #fff2; stroke-width: .6 }
+.arriving { fill: var(--ink); opacity: .2 }
 text { fill: #ddd; font-size: 8px; letter-spacing: .04em }
 
 polyline { fill: none; stroke: var(--ink); stroke-linejoin: round }

@@ -4,7 +4,10 @@ import ../rules/adjustment { CurveName }
 import ../rules/color { Level, all_levels, nearest_level, white }
 import ../rules/curve { Curve, Point }
 import ../rules/drag { Spot }
+import ../rules/histogram
+import ../state/darkroom
 import ../state/editing
+import ./skyline { skyline }
 
 // The margins hold the two ramps, and the halves of points that are at an edge.
 const left = -20.0
@@ -16,6 +19,8 @@ const mouse_reach = 14.0
 const finger_reach = 26.0
 
 pub view CurveGraph() {
+  live arriving = histogram.arriving_at(editing.curve_name, editing.shown, darkroom.before)
+
   <svg
     class="graph"
     viewBox="{left} {top} {side} {side}"
@@ -27,6 +32,11 @@ pub view CurveGraph() {
     on.pointercancel={editing.cancel_drag()}
   >
     <Paper/>
+    <path
+      class="arriving"
+      transform="translate(-0.5 255)"
+      d={skyline(@arriving, @arriving.max() else 0, 170.0)}
+    />
     for name in CurveName.all {
       other = editing.shown.curve(name)
       if name != editing.curve_name and other != Curve() {

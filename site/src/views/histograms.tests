@@ -1,0 +1,53 @@
+import test_tabs { BrowserTab, css, role }
+import ../scenes/scene { photograph }
+import ../steps { open_page, pull }
+
+with test_tabs
+
+fn figures(tab: BrowserTab, channel: Str) -> List<Text> {
+  tab.texts(css("#histogram-{channel} span"))
+}
+
+fn path(tab: BrowserTab, selector: Str) -> Text { tab.attribute(css(selector), "d") else "" }
+
+fn counts_of(plane: [u8], change: fn(Int) -> Int) -> List<Int> {
+  var counts = List.filled(256, 0)
+  for level in plane { counts[change(level)] += 1 }
+  counts
+}
+
+// The lake has the 115 reds from 86 to 200. Tripling those from 100 to 185 keeps 86 of them, with
+// a gap of two between each and the next.
+test "a stretch is counted and drawn, in its own channel alone" {
+  tab = open_page()
+  expect figures(tab, "red") == ["115 of 115 tones left", "0 crushed", "0 skipped"]
+  tab.click(role(:tab, "Red"))
+  pull(tab, (0, 0), (100, 0))
+  pull(tab, (255, 255), (185, 255))
+  expect figures(tab, "red") == ["86 of 115 tones left", "29 crushed", "170 skipped"]
+  expect figures(tab, "green")[1..] == ["0 crushed", "0 skipped"]
+  expect tab.name_of(css("#histogram-red svg")) == "Red histogram of 540,000 pixels"
+
+  plane = photograph(:lake, 600).planes.red
+  expect plane.min() == 86 and plane.max() == 200
+  before = counts_of(plane, level => level)
+  after = counts_of(plane, level => (3 * (level - 100)).clamp(0, 255))
+  tallest = before.max() else 0
+  expect path(tab, "#histogram-red .before") == skyline(before, tallest * 5 / 4, 40.0)
+  expect path(tab, "#histogram-red .after") == skyline(after, tallest * 5 / 4, 40.0)
+  expect path(tab, "#histogram-red path.skipped").starts_with(ticks([1, 2, 4, 5, 7]))
+  expect path(tab, "#histogram-red path.crushed") == ticks([0]).repeat(14) + ticks([255]).repeat(15)
+  expect path(tab, ".graph .arriving") == skyline(before, tallest, 170.0)
+}
+
+test "the master's graph shows the tones that the color curves hand it" {
+  tab = open_page()
+  tab.click(role(:tab, "Blue"))
+  pull(tab, (255, 255), (255, 0))
+  tab.click(role(:tab, "Master"))
+
+  planes = photograph(:lake, 600).planes
+  var arriving = counts_of(planes.red + planes.green, level => level)
+  arriving[0] = 540_000
+  expect path(tab, ".graph .arriving") == skyline(arriving, 540_000, 170.0)
+}
