@@ -2,11 +2,11 @@ import icons { Icon }
 import site
 import widgets/toasts
 import widgets/tooltips
-import ./state/darkroom
 import ./state/editing
-import ./views/bitmap { Bitmap, rgba_of }
+import ./views/costs { Costs }
 import ./views/curve_panel { CurvePanel }
 import ./views/histograms { Histograms }
+import ./views/photo { Photo }
 
 const config = site.Config { base: "./", wasm: ["site/src/scenes/scene"] }
 
@@ -17,7 +17,8 @@ view Page() {
     </header>
     <main>
       <div class="stage">
-        <Bitmap id="adjusted" width={darkroom.adjusted.width} rgba={rgba_of(darkroom.adjusted)}/>
+        <Photo/>
+        <Costs/>
       </div>
       <div class="tools">
         <CurvePanel/>

@@ -19,6 +19,8 @@ pub fn Marks.get(self, kind: Damage) -> [Bool] {
   }
 }
 
+pub fn Marks.count(self, kind: Damage) -> Int { @get(kind).count(is_marked => is_marked) }
+
 pub fn mark(before: Picture, after: Picture) -> Marks {
   require before.pixel_count() == after.pixel_count()
   claim every kind: Damage { result.get(kind).size == before.pixel_count() }

@@ -1,5 +1,6 @@
 // The chosen scene's picture, and all that follows from putting it through the curves.
 import worker
+import ../rules/damage
 import ../rules/histogram
 import ../rules/picture { Picture }
 import ../scenes/scene { Scene, photograph }
@@ -28,3 +29,4 @@ pub live tables = editing.shown.tables()
 pub live adjusted = @original.adjusted(@tables)
 pub live before = histogram.of_picture(@original)
 pub live after = histogram.of_picture(@adjusted)
+pub live marks = damage.mark(@original, @adjusted)

@@ -1,0 +1,13 @@
+.costs { display: grid; grid-template-columns: repeat(auto-fit, minmax(11rem, 1fr)); gap: .5rem }
+
+/* These match the inks in bitmap.stet. */
+#cost-shadows { --swatch: rgb(45 110 255) }
+#cost-highlights { --swatch: rgb(255 50 50) }
+#cost-banding { --swatch: rgb(255 70 235) }
+
+label { display: grid; grid-template-columns: 1fr auto; gap: 0; align-items: center; align-content: start; margin: 0; padding: .5rem .7rem; border-radius: 8px; background: var(--panel); font-size: .85rem; cursor: pointer }
+.title::before { content: ""; display: inline-block; width: .65rem; height: .65rem; margin-right: .45rem; border-radius: 2px; background: var(--swatch) }
+.figure, small { grid-column: 1 / -1; color: var(--muted-foreground); font-size: .75rem; font-weight: normal }
+.figure { font-variant-numeric: tabular-nums; white-space: nowrap }
+b { margin-right: .2rem; color: var(--foreground); font-size: 1.3rem; line-height: 1.4 }
+.is-free b { color: inherit }

@@ -1,0 +1,54 @@
+// How many pixels have each kind of damage, with a switch for its overlay.
+import ../rules/damage { Damage, visible_step }
+import ../state/darkroom
+import ../state/viewer
+
+table title_of(kind: Damage) -> Str {
+  :shadows    => "Lost shadows"
+  :highlights => "Blown highlights"
+  :banding    => "Banding"
+}
+
+table meaning_of(kind: Damage) -> Text {
+  :shadows    => "A channel was pushed down to 0."
+  :highlights => "A channel was pushed up to 255."
+  :banding    => "A step of 1 level grew to {visible_step} or more."
+}
+
+pub view Costs() {
+  <section class="costs" aria-label="What it costs">
+    for kind in Damage.all { <Cost kind={kind}/> }
+  </section>
+}
+
+view Cost(kind: Damage) {
+  live count = darkroom.marks.count(kind)
+
+  <label id="cost-{kind.name}" class.is-free={@count == 0}>
+    <span class="title">{title_of(kind)}</span>
+    <input
+      type="checkbox"
+      role="switch"
+      aria-label="Mark {title_of(kind).lower_ascii()}"
+      data-tip="Mark these pixels on the photo"
+      checked={viewer.overlays.has(kind)}
+      on.change={viewer.show_overlay(kind, checked)}
+    />
+    <span class="figure">
+      <b>{percentage(@count, darkroom.original.pixel_count())}</b>
+      " {@count.with_noun("pixel", "pixels")}"
+    </span>
+    <small>{meaning_of(kind)}</small>
+  </label>
+}
+
+// A little is never rounded to nothing, nor nearly all to all.
+fn percentage(part: Int, whole: Int) -> Text {
+  if part == 0 { return "0%" }
+  if part == whole { return "100%" }
+  if part * 1000 < whole { return "<0.1%" }
+  "{min(100.0 * F64(part) / F64(whole), 99.9).to_fixed(1)}%"
+}
+
+expect [0, 1, 1250, 9999, 10_000].map(part => percentage(part, 10_000))
+  == ["0%", "<0.1%", "12.5%", "99.9%", "100%"]

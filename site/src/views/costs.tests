@@ -1,0 +1,50 @@
+import test_tabs { BrowserTab, css }
+import ../scenes/scene { photograph }
+import ../steps { open_page, pixel, pull }
+
+with test_tabs
+
+fn figures(tab: BrowserTab) -> List<Text> { tab.texts(css(".costs .figure")) }
+
+// A plain model of what tripling the lake's levels from 100 to 185 does to each pixel.
+fn damaged_by_tripling(kind: Damage) -> List<Int> {
+  planes = photograph(:lake, 600).planes
+  pixels = List.filled_by(540_000, at => [Int(planes.red[at]), planes.green[at], planes.blue[at]])
+  List.filled_by(540_000, at => Int(at)).filter(at => match kind {
+    :shadows => pixels[at].any(level => level <= 100)
+    :highlights => pixels[at].any(level => level >= 185)
+    :banding => (at % 900 < 899 and are_banded(pixels[at], pixels[at + 1]))
+      or (at / 900 < 599 and are_banded(pixels[at], pixels[at + 900]))
+  })
+}
+
+fn are_banded(one: [Int], other: [Int]) -> Bool {
+  [0, 1, 2].all(at => (one[at] - other[at]).abs() <= 1)
+    and [0, 1, 2].any(at => one[at] != other[at] and 100 <= min(one[at], other[at]) < 185)
+}
+
+test "each kind of damage is counted, and marked while its switch is on" {
+  tab = open_page()
+  expect figures(tab) == ["0% 0 pixels", "0% 0 pixels", "0% 0 pixels"]
+  pull(tab, (0, 0), (100, 0))
+  pull(tab, (255, 255), (185, 255))
+  tab.click("Mark lost shadows")
+  tab.click("Mark blown highlights")
+
+  switches = ["Mark lost shadows", "Mark blown highlights", "Mark banding"]
+  inks = [(45, 110, 255), (255, 50, 50), (255, 70, 235)]
+  for index, kind in Damage.all {
+    damaged = damaged_by_tripling(kind)
+    share = (F64(damaged.size) / 5400.0).to_fixed(1)
+    expect figures(tab)[index] == "{share}% {damaged.size.with_commas()} pixels"
+
+    at = damaged[damaged.size / 2]
+    var spared = at
+    while damaged.has(spared) { spared += 1 }
+    expect pixel(tab, "overlay", at % 900, at / 900) == (0, 0, 0)
+    tab.click(switches[index])
+    expect pixel(tab, "overlay", at % 900, at / 900) == inks[index]
+    expect pixel(tab, "overlay", spared % 900, spared / 900) == (0, 0, 0)
+    tab.click(switches[index])
+  }
+}
