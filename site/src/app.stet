@@ -8,7 +8,10 @@ import ./views/curve_panel { CurvePanel }
 import ./views/histograms { Histograms }
 import ./views/photo { Photo }
 
-const config = site.Config { base: "./", wasm: ["site/src/scenes/scene"] }
+const config = site.Config {
+  base: "./",
+  wasm: ["site/src/rules/develop", "site/src/scenes/scene", "site/src/views/rgba"],
+}
 
 view Page() {
   <div class="app dark" on.keydown.escape={editing.cancel_drag()}>

@@ -41,8 +41,7 @@ pub fn Adjustment.with_curve(take self, name: CurveName, replacement: Curve) -> 
 }
 
 // A table has exactly one whole-number output for every input level.
-pub type Table { pub readonly outputs: List<Level> }
-  claim @outputs.size == level_count
+pub data Table { outputs: List<Level> } where outputs.size == level_count
 
 pub type Tables = ByChannel<Table>
 

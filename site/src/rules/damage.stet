@@ -6,34 +6,30 @@ import ./picture { Picture }
 // A step of this many levels shows as an edge in a smooth gradient.
 pub const visible_step = 3
 
-pub type Damage = shadows | highlights | banding
-
-// For each kind of damage, whether each pixel has it.
-pub data Marks { shadows: List<Bool>, highlights: List<Bool>, banding: List<Bool> }
-
-pub fn Marks.get(self, kind: Damage) -> [Bool] {
-  match kind {
-    :shadows => @shadows
-    :highlights => @highlights
-    :banding => @banding
-  }
+pub table Damage | bit: u8 {
+  shadows        | 1
+  highlights     | 2
+  banding        | 4
 }
 
-pub fn Marks.count(self, kind: Damage) -> Int { @get(kind).count(is_marked => is_marked) }
+// For each pixel, the bits of the damage that it has.
+pub data Marks { bits: List<u8> }
+
+pub fn Marks.has(self, kind: Damage, index: Size) -> Bool { (@bits[index] & kind.bit) != 0 }
+pub fn Marks.count(self, kind: Damage) -> Int { @bits.count(bits => (bits & kind.bit) != 0) }
 
 pub fn mark(before: Picture, after: Picture) -> Marks {
   require before.pixel_count() == after.pixel_count()
-  claim every kind: Damage { result.get(kind).size == before.pixel_count() }
+  claim result.bits.size == before.pixel_count()
   claim every index in 0..before.pixel_count() {
-    result.shadows[index] == was_clipped_to(black, before, after, index)
-      and result.highlights[index] == was_clipped_to(white, before, after, index)
+    result.has(:shadows, index) == was_clipped_to(black, before, after, index)
   }
 
-  Marks {
-    shadows: newly_clipped(black, before, after),
-    highlights: newly_clipped(white, before, after),
-    banding: newly_banded(before, after),
+  claim every index in 0..before.pixel_count() {
+    result.has(:highlights, index) == was_clipped_to(white, before, after, index)
   }
+
+  Marks { bits: List.filled_by(before.pixel_count(), index => bits_at(before, after, index)) }
 }
 
 // A channel that was already at either end had no detail to lose, so it doesn't count.
@@ -43,13 +39,20 @@ spec fn was_clipped_to(end: Level, before: Picture, after: Picture, index: Int) 
   }
 }
 
-fn newly_clipped(end: Level, before: Picture, after: Picture) -> List<Bool> {
-  (was, now) = (before.planes, after.planes)
-  List.filled_by(before.pixel_count(), index => {
-    clips(end, was.red[index], now.red[index])
-      or clips(end, was.green[index], now.green[index])
-      or clips(end, was.blue[index], now.blue[index])
-  })
+fn bits_at(before: Picture, after: Picture, index: Size) -> u8 {
+  bit_if(is_newly(black, before, after, index), :shadows)
+    | bit_if(is_newly(white, before, after, index), :highlights)
+    | bit_if(is_banded(before, after, index), :banding)
+}
+
+fn bit_if(is_damaged: Bool, kind: Damage) -> u8 {
+  if is_damaged { kind.bit } else { 0 }
+}
+
+inline fn is_newly(end: Level, before: Picture, after: Picture, index: Size) -> Bool {
+  clips(end, before.planes.red[index], after.planes.red[index])
+    or clips(end, before.planes.green[index], after.planes.green[index])
+    or clips(end, before.planes.blue[index], after.planes.blue[index])
 }
 
 fn clips(end: Level, was: Level, now: Level) -> Bool {
@@ -57,19 +60,19 @@ fn clips(end: Level, was: Level, now: Level) -> Bool {
 }
 
 // A pixel is on the edge of a band if it has been torn from the one to its right or below it.
-fn newly_banded(before: Picture, after: Picture) -> List<Bool> {
-  (width, count) = (before.width, before.pixel_count())
-  List.filled_by(count, index => {
-    ((index + 1) % width != 0 and is_torn(before, after, index, index + 1))
-      or (index + width < count and is_torn(before, after, index, index + width))
-  })
+inline fn is_banded(before: Picture, after: Picture, index: Size) -> Bool {
+  (right, below) = (index + 1, index + before.width)
+  (below < before.pixel_count() and is_torn(before, after, index, below))
+    or (right < before.pixel_count()
+      and is_torn(before, after, index, right)
+      and right % before.width != 0)
 }
 
-fn is_torn(before: Picture, after: Picture, one: Int, other: Int) -> Bool {
-  step_between(before, one, other) == 1 and step_between(after, one, other) >= visible_step
+inline fn is_torn(before: Picture, after: Picture, one: Int, other: Int) -> Bool {
+  step_between(after, one, other) >= visible_step and step_between(before, one, other) == 1
 }
 
-fn step_between(image: Picture, one: Int, other: Int) -> Int {
+inline fn step_between(image: Picture, one: Int, other: Int) -> Int {
   red = step_in(image.planes.red, one, other)
   green = step_in(image.planes.green, one, other)
   max(red, max(green, step_in(image.planes.blue, one, other)))
@@ -82,6 +85,6 @@ pub proof fn spares_untouched_pixels(scene: Picture, tables: Tables, index: Size
   require index < scene.pixel_count()
   require scene.adjusted(tables).pixel(index) == scene.pixel(index)
   claim if mark(scene, scene.adjusted(tables)) returns marks {
-    not marks.shadows[index] and not marks.highlights[index]
+    not marks.has(:shadows, index) and not marks.has(:highlights, index)
   }
 }

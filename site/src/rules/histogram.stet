@@ -3,8 +3,7 @@ import ./adjustment { Adjustment, CurveName, curve_of }
 import ./color { ByChannel, Channel, Level, all_levels, by_channel, level_count }
 import ./picture { Picture }
 
-pub type Histogram { pub readonly counts: List<Int> }
-  claim @counts.size == level_count
+pub data Histogram { counts: List<Int> } where counts.size == level_count
 
 pub fn Histogram.of(plane: [Level]) -> Histogram {
   claim result.counts.sum() == plane.size

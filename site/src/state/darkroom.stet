@@ -1,6 +1,6 @@
 // The chosen scene's picture, and all that follows from putting it through the curves.
 import worker
-import ../rules/damage
+import ../rules/develop { print_of }
 import ../rules/histogram
 import ../rules/picture { Picture }
 import ../scenes/scene { Scene, photograph }
@@ -26,7 +26,5 @@ pub live original: Picture =
   @finished.get(editing.chosen_scene) else @previews[Int(editing.chosen_scene)]
 
 pub live tables = editing.shown.tables()
-pub live adjusted = @original.adjusted(@tables)
 pub live before = histogram.of_picture(@original)
-pub live after = histogram.of_picture(@adjusted)
-pub live marks = damage.mark(@original, @adjusted)
+pub live print = print_of(@original, @tables)

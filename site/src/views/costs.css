@@ -6,6 +6,8 @@
 #cost-banding { --swatch: rgb(255 70 235) }
 
 label { display: grid; grid-template-columns: 1fr auto; gap: 0; align-items: center; align-content: start; margin: 0; padding: .5rem .7rem; border-radius: 8px; background: var(--panel); font-size: .85rem; cursor: pointer }
+input { grid-area: 1 / 2; margin: 0 }
+.title { grid-area: 1 / 1 }
 .title::before { content: ""; display: inline-block; width: .65rem; height: .65rem; margin-right: .45rem; border-radius: 2px; background: var(--swatch) }
 .figure, small { grid-column: 1 / -1; color: var(--muted-foreground); font-size: .75rem; font-weight: normal }
 .figure { font-variant-numeric: tabular-nums; white-space: nowrap }

@@ -22,7 +22,7 @@ pub view Costs() {
 }
 
 view Cost(kind: Damage) {
-  live count = darkroom.marks.count(kind)
+  live count = darkroom.print.damaged[Int(kind)]
 
   <label id="cost-{kind.name}" class.is-free={@count == 0}>
     <span class="title">{title_of(kind)}</span>

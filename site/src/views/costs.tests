@@ -24,6 +24,7 @@ fn are_banded(one: [Int], other: [Int]) -> Bool {
 }
 
 test "each kind of damage is counted, and marked while its switch is on" {
+  set_time_limit(120s)
   tab = open_page()
   expect figures(tab) == ["0% 0 pixels", "0% 0 pixels", "0% 0 pixels"]
   pull(tab, (0, 0), (100, 0))

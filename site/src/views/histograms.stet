@@ -21,7 +21,7 @@ pub view Histograms() {
 
 view ChannelHistogram(channel: Channel) {
   live before = darkroom.before.get(channel)
-  live after = darkroom.after.get(channel)
+  live after = darkroom.print.histograms.get(channel)
   live table = darkroom.tables.get(channel)
   live crushed = tones.crushed(@before, @table)
   live skipped = tones.skipped(@before, @table)

@@ -3,24 +3,15 @@ import extra/zoomable { Zoomable }
 import ../state/darkroom
 import ../state/editing
 import ../state/viewer
-import ./bitmap { Bitmap, Overlay }
+import ./bitmap { MarkedPrint }
 
 pub view Photo() {
   <Zoomable label="Photo" class="photo" key={editing.chosen_scene}>
     <div class="layers">
-      <Bitmap
-        id="adjusted"
-        class="layer"
-        shown={darkroom.adjusted}
-        role="img"
-        aria-label="{editing.chosen_scene.title}, with your curves"
-      />
-      <Overlay
-        class="layer"
-        marks={darkroom.marks}
+      <MarkedPrint
+        print={darkroom.print}
         kinds={viewer.overlays}
-        width={darkroom.original.width}
-        height={darkroom.original.height()}
+        label="{editing.chosen_scene.title}, with your curves"
       />
     </div>
   </Zoomable>

@@ -1,0 +1,41 @@
+// Pixels as a canvas wants them, with four bytes each. This runs as Wasm.
+import ../rules/color { ByChannel, Color }
+import ../rules/damage { Damage, Marks }
+import ../rules/picture { Picture }
+
+// These match the swatches in costs.css.
+table ink_for(kind: Damage) -> Color {
+  :shadows    => ByChannel { red: 45, green: 110, blue: 255 }
+  :highlights => ByChannel { red: 255, green: 50, blue: 50 }
+  :banding    => ByChannel { red: 255, green: 70, blue: 235 }
+}
+
+export fn of_picture(shown: Picture) -> List<u8> {
+  var bytes = List.filled(4 * shown.pixel_count(), u8(0))
+  for index in 0..shown.pixel_count() { set_pixel(edit bytes, index, shown.pixel(index)) }
+  bytes
+}
+
+// It's transparent wherever a pixel has none of those `kinds` of damage.
+export fn of_marks(marks: Marks, kinds: [Damage]) -> List<u8> {
+  var bytes = List.filled(4 * marks.bits.size, u8(0))
+
+  // Banding goes on first, so that it doesn't hide clipping.
+  for kind in reverse Damage.all {
+    if not kinds.has(kind) { continue }
+    for index in 0..marks.bits.size {
+      if marks.has(kind, index) { set_pixel(edit bytes, index, ink_for(kind)) }
+    }
+  }
+
+  bytes
+}
+
+inline fn set_pixel(edit bytes: [u8], index: Size, ink: Color) {
+  bytes[4 * index] = ink.red
+  bytes[4 * index + 1] = ink.green
+  bytes[4 * index + 2] = ink.blue
+  bytes[4 * index + 3] = 255
+}
+
+expect of_marks(Marks { bits: [1, 6] }, [:highlights, :banding]) == [0, 0, 0, 0, 255, 50, 50, 255]
