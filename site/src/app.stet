@@ -7,6 +7,7 @@ import ./views/costs { Costs }
 import ./views/curve_panel { CurvePanel }
 import ./views/histograms { Histograms }
 import ./views/photo { Photo }
+import ./views/scene_strip { SceneStrip }
 
 const config = site.Config {
   base: "./",
@@ -19,6 +20,7 @@ view Page() {
       <h1><Icon name={icons.spline}/>"Photo Tone Curves"</h1>
     </header>
     <main>
+      <SceneStrip/>
       <div class="stage">
         <Photo/>
         <Costs/>

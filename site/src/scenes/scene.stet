@@ -1,22 +1,35 @@
 // The practice scenes.
 import shading { Rgb, Vec2, vec2 }
+import ../rules/color { ByChannel }
 import ../rules/picture { Picture }
+import ./chart
 import ./flaw { Flaw, Response, in_all_channels, spoil }
 import ./lake
+import ./pool
 
 pub table Scene | title: Str   | problem: Str {
   lake          | "Misty lake" | "Dull contrast"
+  pool          | "Pool hall"  | "Orange cast"
+  chart         | "Test chart" | "Nothing wrong"
 }
 
 pub fn Scene.flaw(self) -> Flaw {
   match self {
     :lake => in_all_channels(Response { low: 84, high: 200 })
+    :pool => ByChannel {
+      red: Response { gamma: 0.66 },
+      green: Response { gamma: 1.05 },
+      blue: Response { gamma: 1.9 },
+    }
+    :chart => in_all_channels(Response {})
   }
 }
 
 fn Scene.real_color(self, at: Vec2) -> Rgb {
   match self {
     :lake => lake.paint(at)
+    :pool => pool.paint(at)
+    :chart => chart.paint(at)
   }
 }
 

@@ -8,7 +8,8 @@ import ../scenes/scene { Scene }
 pub var chosen_scene = Scene.lake
 pub var curve_name = CurveName.master
 
-var settled = Adjustment {}
+var adjustments = Map<Scene, Adjustment>()
+live settled: Adjustment = @adjustments.get(@chosen_scene) else Adjustment {}
 var selection: Size = 0
 
 // A drag changes nothing until it's let go, so to call one off is just to forget it.
@@ -21,12 +22,17 @@ pub live selected: Size = @hold?.drag.index else min(@selection, @shown_curve.po
 
 fn settle(next: Adjustment) {
   @hold = none
-  @settled = next
+  @adjustments[@chosen_scene] = next
 }
 
 fn settle_curve(next: Curve, index: Size) {
   settle(@settled.with_curve(@curve_name, next))
   @selection = index
+}
+
+pub fn choose_scene(next: Scene) {
+  @chosen_scene = next
+  choose_curve(:master)
 }
 
 pub fn choose_curve(name: CurveName) {
