@@ -59,7 +59,8 @@ pub fn pine(at: Vec2, foot: Vec2, height: F32) -> F32 {
 
   needles = noise(at * (70 / height))
   tier = fract((down - across * 0.55) * 11 + noise(at * (9 / height)) * 0.9)
-  reach = if down < 0.92 { down * (0.09 + 0.11 * tier + 0.07 * needles) } else { 0.014 }
+  is_bough = down < 0.84 + 0.25 * across + 0.07 * needles
+  reach = if is_bough { down * (0.09 + 0.11 * tier + 0.07 * needles) } else { 0.014 }
   (across - reach) * height
 }
 

@@ -2,15 +2,21 @@
 import shading { Rgb, Vec2, vec2 }
 import ../rules/color { ByChannel }
 import ../rules/picture { Picture }
+import ./balloons
+import ./cabin
 import ./chart
 import ./flaw { Flaw, Response, in_all_channels, spoil }
 import ./lake
+import ./lighthouse
 import ./pool
 
-pub table Scene | title: Str   | problem: Str {
-  lake          | "Misty lake" | "Dull contrast"
-  pool          | "Pool hall"  | "Orange cast"
-  chart         | "Test chart" | "Nothing wrong"
+pub table Scene | title: Str     | problem: Str {
+  lake          | "Misty lake"   | "Dull contrast"
+  pool          | "Pool hall"    | "Orange cast"
+  cabin         | "Snowy cabin"  | "Blue cast"
+  lighthouse    | "Lighthouse"   | "Underexposed"
+  balloons      | "Old postcard" | "Faded and pink"
+  chart         | "Test chart"   | "Nothing wrong"
 }
 
 pub fn Scene.flaw(self) -> Flaw {
@@ -21,6 +27,17 @@ pub fn Scene.flaw(self) -> Flaw {
       green: Response { gamma: 1.05 },
       blue: Response { gamma: 1.9 },
     }
+    :cabin => ByChannel {
+      red: Response { gamma: 2.5 },
+      green: Response { gamma: 1.1 },
+      blue: Response { gamma: 0.38 },
+    }
+    :lighthouse => in_all_channels(Response { high: 104, gamma: 1.3 })
+    :balloons => ByChannel {
+      red: Response { low: 104, high: 240 },
+      green: Response { low: 44, high: 198 },
+      blue: Response { low: 84, high: 190 },
+    }
     :chart => in_all_channels(Response {})
   }
 }
@@ -29,6 +46,9 @@ fn Scene.real_color(self, at: Vec2) -> Rgb {
   match self {
     :lake => lake.paint(at)
     :pool => pool.paint(at)
+    :cabin => cabin.paint(at)
+    :lighthouse => lighthouse.paint(at)
+    :balloons => balloons.paint(at)
     :chart => chart.paint(at)
   }
 }
