@@ -11,10 +11,6 @@
 .ink-blue { --ink: #6aa9ff }
 
 .app { display: grid; grid-template-rows: auto 1fr; min-height: 100dvh }
-.app > header { display: flex; align-items: center; gap: .35rem; padding: .5rem 1rem; border-bottom: 1px solid var(--border) }
-h1 { display: flex; align-items: center; gap: .5rem; margin: 0; font-size: 1.05rem; white-space: nowrap }
-h1 svg { color: var(--primary-text) }
-
 main { display: grid; grid-template-columns: auto minmax(0, 1fr) clamp(21rem, 46dvh, 30rem) }
 .stage, .tools { display: grid; grid-template-columns: minmax(0, 1fr); gap: .6rem; align-content: start; padding: .75rem 1rem }
 .tools { padding-top: .25rem; background: var(--panel); border-left: 1px solid var(--border) }

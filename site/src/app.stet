@@ -1,5 +1,5 @@
-import icons { Icon }
 import site
+import widgets/shortcuts { Command }
 import widgets/toasts
 import widgets/tooltips
 import ./state/editing
@@ -8,17 +8,34 @@ import ./views/curve_panel { CurvePanel }
 import ./views/histograms { Histograms }
 import ./views/photo { Photo }
 import ./views/scene_strip { SceneStrip }
+import ./views/top_bar { TopBar }
 
 const config = site.Config {
   base: "./",
   wasm: ["site/src/rules/develop", "site/src/scenes/scene", "site/src/views/rgba"],
 }
 
+type Shortcut = undo | redo
+
+const commands = [
+  Command { id: Shortcut.undo, label: "Undo", keys: "mod+z" },
+  Command { id: Shortcut.redo, label: "Redo", keys: "mod+shift+z" },
+]
+
 view Page() {
-  <div class="app dark" on.keydown.escape={editing.cancel_drag()}>
-    <header>
-      <h1><Icon name={icons.spline}/>"Photo Tone Curves"</h1>
-    </header>
+  var listener = shortcuts.Listener()
+
+  fn press(event: KeyEvent) {
+    if event.key == "Escape" { editing.cancel_drag() }
+    shortcut = @listener.press(event, commands) else return
+    match shortcut {
+      :undo => editing.undo_step()
+      :redo => editing.redo_step()
+    }
+  }
+
+  <div class="app dark" on.keydown={press(event)}>
+    <TopBar/>
     <main>
       <SceneStrip/>
       <div class="stage">

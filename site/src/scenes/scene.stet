@@ -1,4 +1,5 @@
 // The practice scenes.
+import json { Json }
 import shading { Rgb, Vec2, vec2 }
 import ../rules/color { ByChannel }
 import ../rules/picture { Picture }
@@ -18,6 +19,8 @@ pub table Scene | title: Str     | problem: Str {
   balloons      | "Old postcard" | "Faded and pink"
   chart         | "Test chart"   | "Nothing wrong"
 }
+
+pub Scene is Json
 
 pub fn Scene.flaw(self) -> Flaw {
   match self {

@@ -1,16 +1,24 @@
 // The curves that are being edited, and every way of changing them.
+import storage
+import extra/undo { History }
 import widgets/toasts
 import ../rules/adjustment { Adjustment, CurveName }
 import ../rules/curve { Curve, Point, max_points }
 import ../rules/drag { Drag, Spot }
 import ../scenes/scene { Scene }
 
-pub var chosen_scene = Scene.lake
+live last_scene = storage.slot("scene", Scene.lake, area: :tab)
+pub live chosen_scene: Scene = @last_scene.value
 pub var curve_name = CurveName.master
-
-var adjustments = Map<Scene, Adjustment>()
-live settled: Adjustment = @adjustments.get(@chosen_scene) else Adjustment {}
 var selection: Size = 0
+
+// Each scene's curves are saved under its name.
+live saved = storage.slot("curves", Map<Text, Adjustment>(), on.outside_change: follow_other_tab())
+live settled: Adjustment = @saved.value.get(@chosen_scene.name) else Adjustment {}
+
+var histories = Scene.all.map(_ => History<Adjustment>.new())
+pub live can_undo = @histories[Int(@chosen_scene)].can_undo()
+pub live can_redo = @histories[Int(@chosen_scene)].can_redo()
 
 // A drag changes nothing until it's let go, so to call one off is just to forget it.
 data Hold { pointer: Int, drag: Drag }
@@ -20,18 +28,44 @@ pub live shown_curve: Curve = @hold?.drag.curve else @settled.curve(@curve_name)
 pub live shown = @settled.with_curve(@curve_name, @shown_curve)
 pub live selected: Size = @hold?.drag.index else min(@selection, @shown_curve.points.size - 1)
 
-fn settle(next: Adjustment) {
+// Makes a change as one step that can be undone, unless it `continues` the last one.
+pub fn settle(next: Adjustment, continues: Bool = false) {
   @hold = none
-  @adjustments[@chosen_scene] = next
+  if next == @settled { return }
+  if not continues { @histories[Int(@chosen_scene)].record(@settled) }
+  save(next)
 }
 
-fn settle_curve(next: Curve, index: Size) {
-  settle(@settled.with_curve(@curve_name, next))
+fn save(next: Adjustment) {
+  name = @chosen_scene.name
+  @saved.change(it => it[name] = next)
+}
+
+pub fn undo_step() {
+  if @hold is not none { return cancel_drag() }
+  var earlier = copy @settled
+  if @histories[Int(@chosen_scene)].undo(edit earlier) { save(earlier) }
+}
+
+pub fn redo_step() {
+  if @hold is not none { return }
+  var later = copy @settled
+  if @histories[Int(@chosen_scene)].redo(edit later) { save(later) }
+}
+
+// Going on with a drag, or undoing a step, would erase what the other tab did.
+fn follow_other_tab() {
+  @hold = none
+  for edit history in @histories { history.clear() }
+}
+
+fn settle_curve(next: Curve, index: Size, continues: Bool = false) {
+  settle(@settled.with_curve(@curve_name, next), continues: continues)
   @selection = index
 }
 
 pub fn choose_scene(next: Scene) {
-  @chosen_scene = next
+  @last_scene.set(next)
   choose_curve(:master)
 }
 
@@ -60,10 +94,12 @@ pub fn let_go(pointer: Int) {
 
 pub fn cancel_drag() { @hold = none }
 
-pub fn move_selected(to: Point) {
+pub fn replace_curve(next: Curve) { settle_curve(next, 0) }
+
+pub fn move_selected(to: Point, continues: Bool = false) {
   var next = copy @shown_curve
   next.move(@selected, to)
-  settle_curve(next, @selected)
+  settle_curve(next, @selected, continues: continues)
 }
 
 pub fn add_point() {

@@ -114,10 +114,10 @@ fn steer(event: KeyEvent, index: Size, point: Point) {
   editing.select(index)
   step = if event.shift { 10 } else { 1 }
   match event.key {
-    "ArrowLeft" => nudge(point, -step, 0)
-    "ArrowRight" => nudge(point, step, 0)
-    "ArrowDown" => nudge(point, 0, -step)
-    "ArrowUp" => nudge(point, 0, step)
+    "ArrowLeft" => nudge(event, point, -step, 0)
+    "ArrowRight" => nudge(event, point, step, 0)
+    "ArrowDown" => nudge(event, point, 0, -step)
+    "ArrowUp" => nudge(event, point, 0, step)
     "Delete" | "Backspace" => if not event.repeat { editing.remove_selected() }
     else => return
   }
@@ -126,7 +126,10 @@ fn steer(event: KeyEvent, index: Size, point: Point) {
   focus_selected()
 }
 
-fn nudge(point: Point, across: Int, up: Int) {
+fn nudge(event: KeyEvent, point: Point, across: Int, up: Int) {
   input = nearest_level(F64(point.input + across))
-  editing.move_selected(Point(input, nearest_level(F64(point.output + up))))
+  editing.move_selected(
+    Point(input, nearest_level(F64(point.output + up))),
+    continues: event.repeat,
+  )
 }

@@ -9,3 +9,6 @@
 .point-controls { display: flex; align-items: center; gap: .15rem }
 label { display: flex; align-items: center; gap: .4rem; margin-right: .5rem; color: var(--muted-foreground); font-size: .8rem }
 input { width: 3.1rem; min-height: 0; height: 1.9rem; padding: 0; text-align: center; font-variant-numeric: tabular-nums }
+
+.presets { display: flex; flex-wrap: wrap; gap: .2rem }
+.presets button { flex: auto; min-height: 1.6rem; padding: 0 .25rem; font-size: .75rem }

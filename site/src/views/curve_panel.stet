@@ -3,6 +3,7 @@ import icons { Icon }
 import widgets/tabs
 import ../rules/adjustment { CurveName }
 import ../rules/curve { Curve, Point }
+import ../rules/presets { Preset }
 import ../state/editing
 import ./curve_graph { CurveGraph, focus_selected }
 
@@ -23,6 +24,17 @@ pub view CurvePanel() {
     <tabs.Panel id="curves" class="editor">
       <CurveGraph/>
       <PointControls point={editing.shown_curve.points[editing.selected]}/>
+      <div class="presets" role="group" aria-label="Shapes for this curve">
+        for preset in Preset.all {
+          <button
+            class="small"
+            aria-pressed={editing.shown_curve == preset.curve()}
+            on.click={editing.replace_curve(preset.curve())}
+          >
+            {preset.label}
+          </button>
+        }
+      </div>
     </tabs.Panel>
   </section>
 }

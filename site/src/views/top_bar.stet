@@ -1,0 +1,38 @@
+// The page's title and the commands that act on the whole adjustment.
+import icons { Icon }
+import ../rules/adjustment { Adjustment }
+import ../state/editing
+
+pub view TopBar() {
+  <header>
+    <h1><Icon name={icons.spline}/>"Photo Tone Curves"</h1>
+    <div class="row">
+      <button
+        class="ghost icon small"
+        aria-label="Undo"
+        data-tip="Undo"
+        disabled={not editing.can_undo}
+        on.click={editing.undo_step()}
+      >
+        <Icon name={icons.undo_2}/>
+      </button>
+      <button
+        class="ghost icon small"
+        aria-label="Redo"
+        data-tip="Redo"
+        disabled={not editing.can_redo}
+        on.click={editing.redo_step()}
+      >
+        <Icon name={icons.redo_2}/>
+      </button>
+      <button
+        class="ghost small"
+        disabled={editing.shown == Adjustment {}}
+        on.click={editing.settle(Adjustment {})}
+      >
+        <Icon name={icons.rotate_ccw}/>
+        "Start over"
+      </button>
+    </div>
+  </header>
+}

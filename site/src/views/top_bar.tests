@@ -1,0 +1,89 @@
+import test_tabs { role }
+import ../steps { hold, open_page, points, pull }
+
+with test_tabs
+
+const diagonal: List<(Int, Int)> = [(0, 0), (255, 255)]
+const lifted: List<(Int, Int)> = [(0, 0), (100, 140), (255, 255)]
+
+test "a whole drag is one step, and a click on a point is none" {
+  tab = open_page()
+  pull(tab, (2, 2), (2, 2))
+  expect tab.is_disabled("Undo")
+  pull(tab, (100, 100), (100, 140))
+  tab.press("ctrl+z")
+  expect points(tab) == diagonal and tab.is_disabled("Undo")
+  tab.press("ctrl+shift+z")
+  expect points(tab) == lifted and tab.is_disabled("Redo")
+}
+
+test "a held arrow key is one step" {
+  tab = open_page()
+  pull(tab, (100, 100), (100, 140))
+  tab.key_down("up")
+  for _ in 0..3 { tab.key_repeat("up") }
+  tab.key_up("up")
+  expect points(tab)[1] == (100, 144)
+  tab.click("Undo")
+  expect points(tab) == lifted
+}
+
+test "Undo in the middle of a drag only calls off the drag" {
+  tab = open_page()
+  pull(tab, (100, 100), (100, 140))
+  hold(tab, (200, 100), (200, 50))
+  tab.press("ctrl+z")
+  tab.pointer_up()
+  expect points(tab) == lifted
+}
+
+test "a preset replaces one curve, and starting over can be undone" {
+  tab = open_page()
+  pull(tab, (100, 100), (100, 140))
+  tab.click(role(:tab, "Blue"))
+  tab.click("Invert")
+  tab.click("Start over")
+  expect points(tab) == diagonal and tab.is_disabled("Start over")
+  tab.click("Undo")
+  expect points(tab) == [(0, 255), (255, 0)]
+  tab.click(role(:tab, "Master"))
+  expect points(tab) == lifted
+}
+
+test "each scene has its own steps to undo" {
+  tab = open_page()
+  tab.click("Invert")
+  tab.click("Test chart")
+  expect tab.is_disabled("Undo")
+  tab.click("Misty lake")
+  tab.click("Undo")
+  expect points(tab) == diagonal
+}
+
+test "the scene and its curves are still there after a reload" {
+  tab = open_page()
+  tab.click("Test chart")
+  pull(tab, (100, 100), (100, 140))
+  tab.reload()
+  expect tab.attribute("Test chart", "aria-pressed") == "true" and points(tab) == lifted
+}
+
+test "another tab's change ends a drag here, and can't be undone from here" {
+  (tab, other) = (open_page(), open_page())
+  tab.click("Matte")
+  hold(tab, (128, 30), (128, 20))
+  other.click("Invert")
+  tab.pointer_up()
+  expect points(tab) == [(0, 255), (255, 0)] and tab.is_disabled("Undo")
+}
+
+test "the curves can still be edited if they can't be read or saved" {
+  tab = open_page()
+  tab.store(:local, "curves", `{"lake":{"master":{"points":[]}}}`)
+  tab.set_storage_full(true)
+  expect points(tab) == diagonal
+  pull(tab, (100, 100), (100, 140))
+  expect points(tab) == lifted
+  tab.click("Undo")
+  expect points(tab) == diagonal
+}
