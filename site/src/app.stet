@@ -3,10 +3,12 @@ import widgets/shortcuts { Command }
 import widgets/toasts
 import widgets/tooltips
 import ./state/editing
+import ./state/viewer
 import ./views/costs { Costs }
 import ./views/curve_panel { CurvePanel }
 import ./views/histograms { Histograms }
 import ./views/photo { Photo }
+import ./views/photo_bar { PhotoBar }
 import ./views/scene_strip { SceneStrip }
 import ./views/top_bar { TopBar }
 
@@ -26,7 +28,11 @@ view Page() {
   var listener = shortcuts.Listener()
 
   fn press(event: KeyEvent) {
-    if event.key == "Escape" { editing.cancel_drag() }
+    if event.key == "Escape" {
+      editing.cancel_drag()
+      viewer.set_picking(false)
+    }
+
     shortcut = @listener.press(event, commands) else return
     match shortcut {
       :undo => editing.undo_step()
@@ -40,6 +46,7 @@ view Page() {
       <SceneStrip/>
       <div class="stage">
         <Photo/>
+        <PhotoBar/>
         <Costs/>
       </div>
       <div class="tools">

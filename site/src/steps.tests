@@ -10,6 +10,13 @@ pub fn open_page() -> BrowserTab {
   tab
 }
 
+pub fn open_scene(title: Str) -> BrowserTab {
+  tab = open_tab("/")
+  tab.click(title)
+  wait(50ms)
+  tab
+}
+
 pub fn point_to(tab: BrowserTab, input: Int, output: Int) {
   tab.point_at(graph(), F64(input), F64(255 - output))
 }

@@ -49,3 +49,15 @@ fn passed_through(plane: [Level], table: Table) -> List<Level> {
   for index in 0..plane.size { outputs[index] = table.outputs[plane[index]] }
   outputs
 }
+
+// A place in a picture of any size, as shares of its width and height.
+pub data Place { across: F64, down: F64 }
+
+// A place that's off the picture gets the nearest pixel.
+pub fn Picture.color_at(self, place: Place) -> Color {
+  require @height() > 0
+
+  x = (place.across * F64(@width)).floor().to_int_clamped(0, @width - 1)
+  y = (place.down * F64(@height())).floor().to_int_clamped(0, @height() - 1)
+  @pixel(y * @width + x)
+}

@@ -12,3 +12,9 @@ test "each plane goes through its own table" {
   expect row_of([rgb(5, 5, 5), rgb(30, 30, 30)]).adjusted(tables)
     == row_of([rgb(5, 0, 5), rgb(30, 60, 30)])
 }
+
+test "a place on or past the edge gets the edge's pixel" {
+  picture = Picture.painted(3, 2, (x, y) => rgb(u8(x), u8(y), 9))
+  expect picture.color_at(Place { across: 0.5, down: 0.49 }) == rgb(1, 0, 9)
+  expect picture.color_at(Place { across: 1.0, down: -3.0 }) == rgb(2, 0, 9)
+}

@@ -1,9 +1,39 @@
-// How the photo is being looked at. Nothing here changes the curves.
+// How the photo is being looked at, and what the pointer is doing on it.
+import widgets/toasts
+import ../rules/color { Color }
 import ../rules/damage { Damage }
+import ../rules/gray
+import ../rules/picture { Place }
+import ./darkroom
+import ./editing
 
 pub var overlays: List<Damage> = [:shadows, :highlights]
+pub var is_picking = false
+pub var pointed: Place? = none
+
+pub fn point_at(place: Place?) { @pointed = place }
 
 pub fn show_overlay(kind: Damage, is_on: Bool) {
   @overlays.retain(other => other != kind)
   if is_on { @overlays.push(kind) }
 }
+
+pub fn set_picking(is_on: Bool) { @is_picking = is_on }
+
+pub fn pick_gray(place: Place) {
+  if not @is_picking { return }
+  sample = darkroom.original.color_at(place)
+  fixed = gray.corrected(editing.shown, sample) else {
+    return toasts.show("That spot was already clipped, so its real color is unknown. Try a midtone.")
+  }
+
+  @is_picking = false
+  editing.settle(fixed)
+  if sample.red == sample.green == sample.blue {
+    toasts.show("That spot was already gray in the original. Each color curve now has a point to keep it so.")
+  } else {
+    toasts.show("That spot was {levels_of(sample)}. A point on each color curve now makes it gray.")
+  }
+}
+
+pub fn levels_of(shown: Color) -> Text { "{shown.red}, {shown.green}, {shown.blue}" }

@@ -1,0 +1,75 @@
+import test_tabs { BrowserTab, css, role, wait }
+import ../steps { open_scene, pixel, points }
+
+with test_tabs
+
+// Points at one of the photo's 900 by 600 pixels.
+fn point_at_pixel(tab: BrowserTab, x: Int, y: Int) {
+  scale = tab.bounding_box(css(".layers")).width / 900.0
+  tab.point_at(css(".layers"), (F64(x) + 0.5) * scale, (F64(y) + 0.5) * scale)
+}
+
+fn click_pixel(tab: BrowserTab, x: Int, y: Int) {
+  point_at_pixel(tab, x, y)
+  tab.pointer_down()
+  tab.pointer_up()
+}
+
+fn is_gray(found: (Int, Int, Int)) -> Bool { found.0 == found.1 == found.2 }
+
+test "clicking the cue ball puts a point on each color curve, and makes it gray" {
+  tab = open_scene("Pool hall")
+  (red, green, blue) = pixel(tab, "adjusted", 200, 400)
+  expect red > blue + 40
+  tab.click("Lighten")
+  tab.click("Pick a gray")
+  click_pixel(tab, 200, 400)
+  expect is_gray(pixel(tab, "adjusted", 200, 400))
+  expect tab.has_text(css(".toast"), "was {red}, {green}, {blue}.")
+
+  target = (299 * red + 587 * green + 114 * blue + 500) / 1000
+  for (name, level) in [("Red", red), ("Green", green), ("Blue", blue)] {
+    tab.click(role(:tab, name))
+    expect points(tab) == [(0, 0), (level, target), (255, 255)]
+  }
+
+  tab.click("Undo")
+  expect points(tab) == [(0, 0), (255, 255)]
+}
+
+test "a clipped spot is refused, and Escape puts the picker away" {
+  tab = open_scene("Test chart")
+  tab.click("Pick a gray")
+  click_pixel(tab, 870, 200)
+  expect tab.has_text(css(".toast"), "already clipped")
+  expect tab.attribute("Pick a gray", "aria-pressed") == "true"
+  tab.press("escape")
+  click_pixel(tab, 300, 420)
+  expect tab.is_disabled("Undo")
+}
+
+test "the suggested gray can be picked from the keyboard" {
+  tab = open_scene("Snowy cabin")
+  expect not is_gray(pixel(tab, "adjusted", 504, 510))
+  tab.press_in("Pick a gray", "enter")
+  expect tab.is_focused("Pick the snow")
+  tab.press("enter")
+  expect is_gray(pixel(tab, "adjusted", 504, 510))
+}
+
+test "when zoomed in, a pan doesn't pick, and a click picks what's under it" {
+  tab = open_scene("Test chart")
+  tab.click("Pick a gray")
+  tab.click("Zoom in")
+  wait(1s)
+  point_at_pixel(tab, 350, 300)
+  tab.pointer_down()
+  point_at_pixel(tab, 400, 330)
+  tab.pointer_up()
+  wait(1s)
+  expect tab.is_disabled("Undo")
+
+  click_pixel(tab, 370, 220)
+  tab.click(role(:tab, "Red"))
+  expect points(tab) == [(0, 0), (102, 102), (255, 255)]
+}
