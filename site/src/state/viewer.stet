@@ -7,9 +7,28 @@ import ../rules/picture { Place }
 import ./darkroom
 import ./editing
 
+pub table Comparison | label: Str {
+  before | "Before"
+  split | "Split"
+  after | "After"
+}
+
+pub var comparison = Comparison.after
 pub var overlays: List<Damage> = [:shadows, :highlights]
 pub var is_picking = false
 pub var pointed: Place? = none
+
+// The original color under the pointer.
+pub live pointed_color: Color? = @pointed.map(place => darkroom.original.color_at(place))
+
+// An edit would seem to do nothing while only the original was showing.
+task show_each_edit {
+  restart on editing.shown
+
+  if @comparison == :before { @comparison = :after }
+}
+
+pub fn compare(next: Comparison) { @comparison = next }
 
 pub fn point_at(place: Place?) { @pointed = place }
 
@@ -36,4 +55,4 @@ pub fn pick_gray(place: Place) {
   }
 }
 
-pub fn levels_of(shown: Color) -> Text { "{shown.red}, {shown.green}, {shown.blue}" }
+fn levels_of(shown: Color) -> Text { "{shown.red}, {shown.green}, {shown.blue}" }

@@ -11,3 +11,5 @@ polyline { fill: none; stroke: var(--ink); stroke-linejoin: round }
 .handle { fill: var(--well); stroke: var(--ink); stroke-width: 1.6; cursor: grab; outline: none }
 .handle:hover, .handle.selected { fill: var(--ink) }
 .handle:focus-visible { stroke: var(--primary); stroke-width: 3 }
+
+.probe { fill: var(--ink); stroke: var(--ink); stroke-width: .6 }

@@ -1,12 +1,13 @@
 // The graph whose points are pulled. Its coordinates are levels, with the output turned upside
 // down.
-import ../rules/adjustment { CurveName }
-import ../rules/color { Level, all_levels, nearest_level, white }
+import ../rules/adjustment { CurveName, curve_of }
+import ../rules/color { Channel, Color, all_levels, nearest_level, white }
 import ../rules/curve { Curve, Point }
 import ../rules/drag { Spot }
 import ../rules/histogram
 import ../state/darkroom
 import ../state/editing
+import ../state/viewer
 import ./skyline { skyline }
 
 // The margins hold the two ramps, and the halves of points that are at an edge.
@@ -44,6 +45,7 @@ pub view CurveGraph() {
       }
     }
     <polyline class="curve" points={line_of(editing.shown_curve)}/>
+    if viewer.pointed_color is some(original) { <Probes original={original}/> }
     for index, point in editing.shown_curve.points key index {
       <Handle index={index} point={point}/>
     }
@@ -65,6 +67,23 @@ view Paper() {
     <rect width="255" height="11" rx="2" fill="url(#ramp)"/>
     <text x="4" y="8.3">"Output"</text>
   </g>
+}
+
+// Shows where a pixel meets the curve. All three of its channels meet the master, each after its own
+// curve.
+view Probes(original: Color) {
+  for channel in Channel.all {
+    own = curve_of(channel)
+    is_master = editing.curve_name == :master
+    if not is_master and editing.curve_name != own { continue }
+    level = original.get(channel)
+    input = if is_master { editing.shown.curve(own).output(level) } else { level }
+    y = white - editing.shown_curve.output(input)
+    <g class="probe ink-{channel.name}">
+      <line x1={input} x2={input} y1="255" y2={y}/>
+      <circle cx={input} cy={y} r="2.6"/>
+    </g>
+  }
 }
 
 view Handle(index: Size, point: Point) {

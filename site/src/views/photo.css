@@ -1,6 +1,11 @@
 .photo { container-type: inline-size; border-radius: 6px }
 .layers { position: relative; width: 100cqw; aspect-ratio: 3 / 2 }
-.layers :global(canvas) { position: absolute; inset: 0; width: 100%; height: 100%; pointer-events: none }
+.layers :global(canvas) { position: absolute; inset: 0; width: 100cqw; max-width: none; height: 100%; pointer-events: none }
 
 .picking, .picking button { cursor: crosshair }
 .suggestion { position: absolute; width: 1.5rem; height: 1.5rem; min-height: 0; margin: -.75rem; padding: 0; border: 2px solid white; border-radius: 50%; background: none; box-shadow: 0 0 0 2px #0009 }
+
+.frame { position: relative }
+.before { position: absolute; inset: 0; overflow: hidden; box-shadow: 1px 0 white }
+.splitter { position: absolute; top: .5rem; left: 50%; translate: -50%; display: flex; align-items: center; gap: .5rem; padding: .2rem .8rem; border-radius: 1rem; background: #000b; font-size: .75rem; white-space: nowrap }
+.splitter input { width: 9rem }

@@ -5,27 +5,53 @@ import ../scenes/lesson
 import ../state/darkroom
 import ../state/editing
 import ../state/viewer
-import ./bitmap { MarkedPrint }
+import ./bitmap { Bitmap, MarkedPrint }
 
 pub view Photo() {
-  <Zoomable label="Photo" class="photo" key={editing.chosen_scene}>
-    <div
-      class="layers"
-      class.picking={viewer.is_picking}
-      role="presentation"
-      on.pointermove={viewer.point_at(place_of(event))}
-      on.pointerup={viewer.point_at(place_of(event))}
-      on.pointerleave={if not event.touch { viewer.point_at(none) }}
-      on.click={pick(event)}
-    >
-      <MarkedPrint
-        print={darkroom.print}
-        kinds={viewer.overlays}
-        label="{editing.chosen_scene.title}, with your curves"
-      />
-      if viewer.is_picking { <Suggestion/> }
-    </div>
-  </Zoomable>
+  var split = 50
+  live uncovered = match viewer.comparison {
+    :before => 100
+    :split => @split
+    :after => 0
+  }
+
+  <div class="frame">
+    <Zoomable label="Photo" class="photo" key={editing.chosen_scene}>
+      <Layers uncovered={@uncovered}/>
+    </Zoomable>
+    if viewer.comparison == :split {
+      <div class="splitter">
+        "Before"
+        <input type="range" aria-label="Where the split is" min="0" max="100" value={edit @split}/>
+        "After"
+      </div>
+    }
+  </div>
+}
+
+// The original shows in the left `uncovered` percent of the photo.
+view Layers(uncovered: Int) {
+  <div
+    class="layers"
+    class.picking={viewer.is_picking}
+    role="presentation"
+    on.pointermove={viewer.point_at(place_of(event))}
+    on.pointerup={viewer.point_at(place_of(event))}
+    on.pointerleave={if not event.touch { viewer.point_at(none) }}
+    on.click={pick(event)}
+  >
+    <MarkedPrint
+      print={darkroom.print}
+      kinds={viewer.overlays}
+      label="{editing.chosen_scene.title}, with your curves"
+    />
+    if uncovered > 0 {
+      <div class="before" style.width="{uncovered}%">
+        <Bitmap id="original" shown={darkroom.original} role="img" aria-label="The original"/>
+      </div>
+    }
+    if viewer.is_picking { <Suggestion/> }
+  </div>
 }
 
 // A ring round something gray. It's also how a gray is picked from the keyboard.

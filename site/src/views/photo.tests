@@ -1,5 +1,5 @@
 import test_tabs { BrowserTab, css, role, wait }
-import ../steps { open_scene, pixel, points }
+import ../steps { open_scene, pixel, points, pull }
 
 with test_tabs
 
@@ -72,4 +72,40 @@ test "when zoomed in, a pan doesn't pick, and a click picks what's under it" {
   click_pixel(tab, 370, 220)
   tab.click(role(:tab, "Red"))
   expect points(tab) == [(0, 0), (102, 102), (255, 255)]
+}
+
+fn probe(tab: BrowserTab, channel: Str) -> List<Text?> {
+  ["cx", "cy"].map(name => tab.attribute(css(".probe.ink-{channel} circle"), name))
+}
+
+test "pointing at the photo gives its levels before and after, and their place on the curve" {
+  tab = open_scene("Test chart")
+  pull(tab, (255, 255), (255, 85))
+  tab.click(role(:tab, "Blue"))
+  tab.click("Invert")
+  point_at_pixel(tab, 200, 200)
+  expect tab.texts(css("#readout")) == ["51 51 51 → 17 17 68"]
+  expect tab.count(css(".probe")) == 1 and probe(tab, "blue") == ["51", "51"]
+
+  tab.click(role(:tab, "Master"))
+  expect tab.count(css(".probe")) == 0
+  point_at_pixel(tab, 200, 200)
+  expect probe(tab, "red") == ["51", "238"] and probe(tab, "blue") == ["204", "187"]
+}
+
+test "the original can be shown beside the result or alone, until the next edit" {
+  tab = open_scene("Test chart")
+  tab.click("Invert")
+  tab.click("Split")
+  tab.type("Where the split is", "25")
+  share = tab.bounding_box(css("div.before")).width / tab.bounding_box(css("#adjusted")).width
+  expect share.is_near(0.25, 0.001)
+  expect tab.bounding_box(css("#original")) == tab.bounding_box(css("#adjusted"))
+  expect pixel(tab, "original", 200, 200) == (51, 51, 51)
+  expect pixel(tab, "adjusted", 200, 200) == (204, 204, 204)
+
+  tab.click("Before")
+  expect tab.bounding_box(css("div.before")) == tab.bounding_box(css("#adjusted"))
+  tab.click("Lighten")
+  expect tab.count(css("#original")) == 0
 }
