@@ -4,6 +4,7 @@ import widgets/toasts
 import widgets/tooltips
 import ./state/editing
 import ./state/viewer
+import ./views/brief { Brief }
 import ./views/costs { Costs }
 import ./views/curve_panel { CurvePanel }
 import ./views/histograms { Histograms }
@@ -45,6 +46,7 @@ view Page() {
     <main>
       <SceneStrip/>
       <div class="stage">
+        <Brief/>
         <Photo/>
         <PhotoBar/>
         <Costs/>

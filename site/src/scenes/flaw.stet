@@ -8,7 +8,7 @@ pub data Response { low: Level = 0, high: Level = 255, gamma: F64 = 1.0 } where 
 
 pub type Flaw = ByChannel<Response>
 
-fn Response.record(self, light: F32) -> Level {
+pub fn Response.record(self, light: F32) -> Level {
   nearest_level(F64(@low) + F64(@high - @low) * F64(saturate(light)).pow(@gamma))
 }
 

@@ -31,8 +31,8 @@ pub fn Scene.flaw(self) -> Flaw {
       blue: Response { gamma: 1.9 },
     }
     :cabin => ByChannel {
-      red: Response { gamma: 2.5 },
-      green: Response { gamma: 1.1 },
+      red: Response { gamma: 2.2 },
+      green: Response {},
       blue: Response { gamma: 0.38 },
     }
     :lighthouse => in_all_channels(Response { high: 104, gamma: 1.3 })

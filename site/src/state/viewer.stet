@@ -8,9 +8,9 @@ import ./darkroom
 import ./editing
 
 pub table Comparison | label: Str {
-  before | "Before"
-  split | "Split"
-  after | "After"
+  before             | "Before"
+  split              | "Split"
+  after              | "After"
 }
 
 pub var comparison = Comparison.after
@@ -42,14 +42,16 @@ pub fn set_picking(is_on: Bool) { @is_picking = is_on }
 pub fn pick_gray(place: Place) {
   if not @is_picking { return }
   sample = darkroom.original.color_at(place)
-  fixed = gray.corrected(editing.shown, sample) else {
-    return toasts.show("That spot was already clipped, so its real color is unknown. Try a midtone.")
-  }
+  fixed = gray.corrected(editing.shown, sample) else return toasts.show(
+    "That spot was already clipped, so its real color is unknown. Try a midtone."
+  )
 
   @is_picking = false
   editing.settle(fixed)
   if sample.red == sample.green == sample.blue {
-    toasts.show("That spot was already gray in the original. Each color curve now has a point to keep it so.")
+    toasts.show(
+      "That spot was already gray in the original. Each color curve now has a point to keep it so."
+    )
   } else {
     toasts.show("That spot was {levels_of(sample)}. A point on each color curve now makes it gray.")
   }

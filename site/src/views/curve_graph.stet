@@ -69,8 +69,8 @@ view Paper() {
   </g>
 }
 
-// Shows where a pixel meets the curve. All three of its channels meet the master, each after its own
-// curve.
+// Shows where a pixel meets the curve. All three of its channels meet the master, each after its
+// own curve.
 view Probes(original: Color) {
   for channel in Channel.all {
     own = curve_of(channel)

@@ -9,7 +9,12 @@ import ../state/viewer { Comparison }
 
 pub view PhotoBar() {
   <div class="row">
-    <button class="small picker" aria-pressed={viewer.is_picking} data-tip="Replaces the inner points of the red, green and blue curves" on.click={viewer.set_picking(not viewer.is_picking)}>
+    <button
+      class="small picker"
+      aria-pressed={viewer.is_picking}
+      data-tip="Replaces the inner points of the red, green and blue curves"
+      on.click={viewer.set_picking(not viewer.is_picking)}
+    >
       <Icon name={icons.pipette}/>
       "Pick a gray"
     </button>
@@ -26,7 +31,11 @@ pub view PhotoBar() {
     </p>
     <div class="segmented end" role="group" aria-label="Compare">
       for choice in Comparison.all {
-        <button class="small" aria-pressed={viewer.comparison == choice} on.click={viewer.compare(choice)}>
+        <button
+          class="small"
+          aria-pressed={viewer.comparison == choice}
+          on.click={viewer.compare(choice)}
+        >
           {choice.label}
         </button>
       }

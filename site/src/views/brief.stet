@@ -1,0 +1,28 @@
+// What to try on this scene, and how far that has got.
+import icons { Icon }
+import ../scenes/lesson
+import ../scenes/repair
+import ../state/darkroom
+import ../state/editing
+
+pub view Brief() {
+  live camera = editing.chosen_scene.flaw()
+
+  <section class="brief" aria-label="What to try">
+    <p><strong>"{editing.chosen_scene.title}. "</strong>{lesson.advice(editing.chosen_scene)}</p>
+    if repair.percent_restored(@camera, darkroom.before, darkroom.tables) is some(percent) {
+      <div class="goal">
+        <label data-tip="How much closer this is to the scene as it really looked">
+          <span id="restored">
+            if percent < 0 { "Worse than before" } else { "{percent}% restored" }
+          </span>
+          <progress max="100" value={max(percent, 0)}></progress>
+        </label>
+        <button class="link" on.click={editing.settle(repair.fix_for(@camera))}>
+          <Icon name={icons.wand_sparkles}/>
+          "Show me a fix"
+        </button>
+      </div>
+    }
+  </section>
+}

@@ -1,0 +1,29 @@
+import test_tabs { css }
+import ../steps { open_page, open_scene, points, pull }
+
+with test_tabs
+
+test "following the lake's advice restores it" {
+  tab = open_page()
+  expect tab.texts(css("#restored")) == ["0% restored"]
+  pull(tab, (0, 0), (84, 0))
+  pull(tab, (255, 255), (200, 255))
+  expect tab.texts(css("#restored")) == ["100% restored"]
+  tab.click("Invert")
+  expect tab.texts(css("#restored")) == ["Worse than before"]
+}
+
+test "the lake's fix clips nothing, and can be undone" {
+  tab = open_page()
+  tab.click("Show me a fix")
+  expect points(tab) == [(83, 0), (201, 255)]
+  expect tab.texts(css(".costs .figure"))[..2] == ["0% 0 pixels", "0% 0 pixels"]
+  tab.click("Undo")
+  expect tab.texts(css("#restored")) == ["0% restored"]
+}
+
+test "the chart has nothing to restore, and its black and white aren't counted as clipped" {
+  tab = open_scene("Test chart")
+  expect tab.count(css("#restored")) == 0
+  expect tab.texts(css(".costs .figure")) == ["0% 0 pixels", "0% 0 pixels", "0% 0 pixels"]
+}
