@@ -2,8 +2,11 @@
 import icons { Icon }
 import ../rules/adjustment { Adjustment }
 import ../state/editing
+import ./tables_sheet { TablesSheet }
 
 pub view TopBar() {
+  var shows_tables = false
+
   <header>
     <h1><Icon name={icons.spline}/>"Photo Tone Curves"</h1>
     <div class="row">
@@ -33,6 +36,11 @@ pub view TopBar() {
         <Icon name={icons.rotate_ccw}/>
         "Start over"
       </button>
+      <button class="primary small end" on.click={@shows_tables = true}>
+        <Icon name={icons.download}/>
+        "Lookup tables"
+      </button>
     </div>
   </header>
+  if @shows_tables { <TablesSheet on.close={@shows_tables = false}/> }
 }
