@@ -4,7 +4,7 @@ import ./color { Channel, Level, black, white }
 import ./picture { Picture }
 
 // A step of this many levels shows as an edge in a smooth gradient.
-pub const visible_step = 3
+const visible_step = 3
 
 pub table Damage | bit: u8 {
   shadows        | 1
@@ -59,17 +59,22 @@ fn clips(end: Level, was: Level, now: Level) -> Bool {
   now == end and was != black and was != white
 }
 
-// A pixel is on the edge of a band if it has been torn from the one to its right or below it.
+// A pixel is banded if a band ends just to its right or just below it.
 inline fn is_banded(before: Picture, after: Picture, index: Size) -> Bool {
-  (right, below) = (index + 1, index + before.width)
-  (below < before.pixel_count() and is_torn(before, after, index, below))
-    or (right < before.pixel_count()
-      and is_torn(before, after, index, right)
-      and right % before.width != 0)
+  ends_band(before, after, index, before.width)
+    or (ends_band(before, after, index, 1) and 0 < index % before.width < before.width - 2)
 }
 
-inline fn is_torn(before: Picture, after: Picture, one: Int, other: Int) -> Bool {
-  step_between(after, one, other) >= visible_step and step_between(before, one, other) == 1
+// A band ends where a step of one level has become visible, with flat color on both sides of it. In
+// a texture, such as rock, the same step goes unnoticed.
+inline fn ends_band(before: Picture, after: Picture, index: Size, stride: Size) -> Bool {
+  next = index + stride
+  index >= stride
+    and next + stride < before.pixel_count()
+    and step_between(after, index, next) >= visible_step
+    and step_between(before, index, next) == 1
+    and step_between(before, index - stride, index) == 0
+    and step_between(before, next, next + stride) == 0
 }
 
 inline fn step_between(image: Picture, one: Int, other: Int) -> Int {

@@ -27,17 +27,24 @@ test "a negative swaps black and white, and clips nothing" {
   expect not marks.listed(each(Damage.all)).has(true)
 }
 
-test "a smooth step that's tripled is banding, but a real edge isn't" {
-  expect marks_after(grays([20, 20, 21, 23, 60]), stretch(10, 95)).listed(:banding)
-    == [false, true, false, false, false]
-  expect not marks_after(grays([20, 21]), line(Point(0, 0), Point(100, 200)))
-    .listed(:banding)
-    .has(true)
+fn banded_by_tripling(width: Size, levels: [Level]) -> List<Int> {
+  scene = Picture.painted(width, levels.size / width, (x, y) => rgb(40, 40, levels[y * width + x]))
+  marks = marks_after(scene, stretch(10, 95))
+  List.filled_by(levels.size, index => Int(index)).filter(index => marks.has(:banding, index))
+}
+
+test "a smooth step that's tripled is banding, but a real edge or a texture isn't" {
+  expect banded_by_tripling(6, [20, 20, 21, 21, 23, 23]) == [1]
+  expect banded_by_tripling(6, [20, 20, 21, 20, 21, 21]) == []
+}
+
+test "a step that's only doubled isn't banding" {
+  marks = marks_after(grays([20, 20, 21, 21]), line(Point(0, 0), Point(100, 200)))
+  expect marks.count(:banding) == 0
 }
 
 test "banding looks down a column, and doesn't wrap round the end of a row" {
-  levels: List<Level> = [20, 50, 51, 80, 52, 30]
-  scene = Picture.painted(2, 3, (x, y) => rgb(40, 40, levels[2 * y + x]))
-  expect marks_after(scene, stretch(10, 95)).listed(:banding)
-    == [false, false, true, false, false, false]
+  expect banded_by_tripling(2, [20, 50, 20, 50, 20, 51, 20, 51]) == [3]
+  expect banded_by_tripling(4, [70, 20, 20, 21, 21, 50, 50, 50]) == []
+  expect banded_by_tripling(4, [70, 70, 70, 20, 20, 21, 21, 50]) == []
 }

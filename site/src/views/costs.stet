@@ -1,5 +1,5 @@
 // How many pixels have each kind of damage, with a switch for its overlay.
-import ../rules/damage { Damage, visible_step }
+import ../rules/damage { Damage }
 import ../state/darkroom
 import ../state/viewer
 
@@ -9,10 +9,10 @@ table title_of(kind: Damage) -> Str {
   :banding    => "Banding"
 }
 
-table meaning_of(kind: Damage) -> Text {
+table meaning_of(kind: Damage) -> Str {
   :shadows    => "A channel was pushed down to 0."
   :highlights => "A channel was pushed up to 255."
-  :banding    => "A step of 1 level grew to {visible_step} or more."
+  :banding    => "A smooth blend broke into steps."
 }
 
 pub view Costs() {

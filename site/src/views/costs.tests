@@ -13,13 +13,18 @@ fn damaged_by_tripling(kind: Damage) -> List<Int> {
   List.filled_by(540_000, at => Int(at)).filter(at => match kind {
     :shadows => pixels[at].any(level => level <= 100)
     :highlights => pixels[at].any(level => level >= 185)
-    :banding => (at % 900 < 899 and are_banded(pixels[at], pixels[at + 1]))
-      or (at / 900 < 599 and are_banded(pixels[at], pixels[at + 900]))
+    :banding => (1 <= at % 900 <= 897
+        and are_two_bands([-1, 0, 1, 2].map(step => pixels[at + step])))
+      or (1 <= at / 900 <= 597
+        and are_two_bands([-1, 0, 1, 2].map(step => pixels[at + 900 * step])))
   })
 }
 
-fn are_banded(one: [Int], other: [Int]) -> Bool {
-  [0, 1, 2].all(at => (one[at] - other[at]).abs() <= 1)
+fn are_two_bands(run: [[Int; 3]]) -> Bool {
+  (one, other) = (run[1], run[2])
+  run[0] == one
+    and run[3] == other
+    and [0, 1, 2].all(at => (one[at] - other[at]).abs() <= 1)
     and [0, 1, 2].any(at => one[at] != other[at] and 100 <= min(one[at], other[at]) < 185)
 }
 
@@ -33,7 +38,7 @@ test "each kind of damage is counted, and marked while its switch is on" {
   tab.click("Mark blown highlights")
 
   switches = ["Mark lost shadows", "Mark blown highlights", "Mark banding"]
-  inks = [(45, 110, 255), (255, 50, 50), (255, 70, 235)]
+  inks = [(45, 110, 255), (255, 50, 50), (70, 255, 150)]
   for index, kind in Damage.all {
     damaged = damaged_by_tripling(kind)
     share = (F64(damaged.size) / 5400.0).to_fixed(1)

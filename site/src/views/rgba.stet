@@ -7,7 +7,7 @@ import ../rules/picture { Picture }
 table ink_for(kind: Damage) -> Color {
   :shadows    => ByChannel { red: 45, green: 110, blue: 255 }
   :highlights => ByChannel { red: 255, green: 50, blue: 50 }
-  :banding    => ByChannel { red: 255, green: 70, blue: 235 }
+  :banding    => ByChannel { red: 70, green: 255, blue: 150 }
 }
 
 export fn of_picture(shown: Picture) -> List<u8> {
