@@ -10,10 +10,22 @@
 .ink-green { --ink: #58d47e }
 .ink-blue { --ink: #6aa9ff }
 
-.app { display: grid; grid-template-rows: auto 1fr; min-height: 100dvh }
-main { display: grid; grid-template-columns: auto minmax(0, 1fr) clamp(21rem, 46dvh, 30rem) }
+.app { display: grid; grid-template: auto 1fr / minmax(0, 1fr); min-height: 100dvh }
+main { display: grid; grid-template-columns: auto minmax(0, 1fr) clamp(23rem, 46dvh, 30rem) }
 .stage, .tools { display: grid; grid-template-columns: minmax(0, 1fr); gap: .6rem; align-content: start; padding: .75rem 1rem }
 .tools { padding-top: .25rem; background: var(--panel); border-left: 1px solid var(--border) }
 
 /* The photo is as large as it can be while all that's under it stays in the window. */
-.stage { width: 100%; max-width: max(42rem, (100dvh - 18rem) * 1.5); margin-inline: auto }
+.stage { width: 100%; max-width: max(42rem, (100dvh - 16rem) * 1.5); margin-inline: auto }
+
+@media (width < 1080px) {
+  main { grid-template: auto 1fr / minmax(0, 1fr) 23rem }
+}
+
+/* On a phone everything is in one column, and the photo stays in sight above the curve. */
+@media (width < 760px) {
+  main { display: flex; flex-direction: column; gap: .6rem; padding-bottom: 1.5rem }
+  .stage, .tools { display: contents }
+  .stage > *, .tools > * { margin-inline: .75rem }
+  .costs { order: 1 }
+}

@@ -1,11 +1,11 @@
-.costs { display: grid; grid-template-columns: repeat(auto-fit, minmax(11rem, 1fr)); gap: .5rem }
+.costs { display: flex; flex-wrap: wrap; gap: .5rem }
 
 /* These match the inks in bitmap.stet. */
 #cost-shadows { --swatch: rgb(45 110 255) }
 #cost-highlights { --swatch: rgb(255 50 50) }
 #cost-banding { --swatch: rgb(70 255 150) }
 
-label { display: grid; grid-template-columns: 1fr auto; gap: 0; align-items: center; align-content: start; margin: 0; padding: .5rem .7rem; border-radius: 8px; background: var(--panel); font-size: .85rem; cursor: pointer }
+label { flex: 1 1 11rem; display: grid; grid-template-columns: 1fr auto; gap: 0; align-items: center; align-content: start; margin: 0; padding: .5rem .7rem; border-radius: 8px; background: var(--panel); font-size: .85rem; cursor: pointer }
 input { grid-area: 1 / 2; margin: 0 }
 .title { grid-area: 1 / 1 }
 .title::before { content: ""; display: inline-block; width: .65rem; height: .65rem; margin-right: .45rem; border-radius: 2px; background: var(--swatch) }

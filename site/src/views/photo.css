@@ -9,3 +9,7 @@
 .before { position: absolute; inset: 0; overflow: hidden; box-shadow: 1px 0 white }
 .splitter { position: absolute; top: .5rem; left: 50%; translate: -50%; display: flex; align-items: center; gap: .5rem; padding: .2rem .8rem; border-radius: 1rem; background: #000b; font-size: .75rem; white-space: nowrap }
 .splitter input { width: 9rem }
+
+@media (width < 760px) and (orientation: portrait) {
+  .frame { position: sticky; top: 0; z-index: 2 }
+}

@@ -2,3 +2,7 @@ header { display: flex; flex-wrap: wrap; justify-content: space-between; align-i
 h1 { display: flex; align-items: center; gap: .5rem; margin: 0; font-size: 1.05rem }
 h1 :global(svg) { color: var(--primary-text) }
 .row { --gap: .3rem }
+
+@media (width < 560px) {
+  .row { flex-basis: 100% }
+}

@@ -1,0 +1,27 @@
+import test_tabs { css }
+import ./steps { open_page, points }
+
+with test_tabs
+
+test "the page fits a phone, a tablet and a laptop" {
+  tab = open_page()
+  for (width, height) in [(360, 740), (800, 1000), (1366, 650)] {
+    tab.resize(width, height)
+    expect not tab.overflows_horizontally(css("html"))
+    expect not tab.overflows_horizontally(css("figcaption"))
+  }
+}
+
+test "a number that's left half typed goes to the point that it was typed for" {
+  tab = open_page()
+  tab.type("Output", "40")
+  tab.click("Test chart")
+  expect points(tab) == [(0, 0), (255, 255)] and tab.value("Output") == "0"
+  tab.click("Misty lake")
+  expect points(tab) == [(0, 40), (255, 255)]
+}
+
+test "random use never breaks the page" {
+  set_time_limit(180s)
+  open_page().run_random_steps(80)
+}
