@@ -77,3 +77,23 @@ test "a full curve says why it takes no more points" {
   expect tab.count(css(".handle")) == 16
   expect tab.is_visible("A curve holds 16 points. Remove one to make room.")
 }
+
+test "a half-typed number never lands on the next point that's touched" {
+  tab = open_page()
+  tab.type("Output", "40")
+  tab.finger_down(graph(), 100.0, 55.0)
+  tab.finger_up()
+  expect points(tab)[1..] == [(100, 200), (255, 255)]
+  expect tab.value("Output") == "200"
+}
+
+test "pressing on a point keeps it where it is, and hands it the keys" {
+  tab = open_page()
+  pull(tab, (100, 100), (100, 120))
+  pull(tab, (254, 254), (254, 254))
+  tab.press("left")
+  expect points(tab) == [(0, 0), (100, 120), (254, 255)]
+  tab.press("delete")
+  tab.press("up")
+  expect points(tab) == [(0, 0), (100, 121)]
+}
