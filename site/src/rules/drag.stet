@@ -5,12 +5,14 @@ import ./curve { Curve, Point }
 // Where a pointer is, in levels. It may be between two of them, or off the graph.
 pub data Spot { input: F64, output: F64 }
 
+pub fn Spot.is_on_graph(self) -> Bool { -1.0 < @input < 256.0 and -1.0 < @output < 256.0 }
+
 // `offset` goes from the pointer to the point, so that a point doesn't jump when it's taken.
 pub type Drag { pub readonly curve: Curve, pub readonly index: Size, offset: Spot }
   claim @index < @curve.points.size
 
 // Takes the nearest point if it's within reach, and otherwise puts one under the pointer. Returns
-// none if the curve has no room for that.
+// none if that would be off the graph, or the curve is full.
 pub fn begin(take held: Curve, spot: Spot, reach: F64) -> Drag? {
   nearest = nearest_point(held, spot)
   found = held.points[nearest]
@@ -18,6 +20,7 @@ pub fn begin(take held: Curve, spot: Spot, reach: F64) -> Drag? {
     return Drag { curve: held, index: nearest, offset: spot.offset_to(found) }
   }
 
+  if not spot.is_on_graph() { return none }
   point = Point(nearest_level(spot.input), nearest_level(spot.output))
   index = held.points.find_where(other => other.input == point.input) else try held.add(point)
   held.move(index, point)

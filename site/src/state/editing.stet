@@ -79,7 +79,11 @@ pub fn select(index: Size) { @selection = index }
 
 pub fn grab(pointer: Int, spot: Spot, reach: F64) {
   if @hold is some(held) and held.pointer != pointer { return }
-  begun = drag.begin(@settled.curve(@curve_name), spot, reach) else return say_curve_is_full()
+  begun = drag.begin(@settled.curve(@curve_name), spot, reach) else {
+    if spot.is_on_graph() { say_curve_is_full() }
+    return
+  }
+
   @hold = Hold { pointer, drag: begun }
 }
 

@@ -97,3 +97,9 @@ test "pressing on a point keeps it where it is, and hands it the keys" {
   tab.press("up")
   expect points(tab) == [(0, 0), (100, 121)]
 }
+
+test "a press on the ramp under the graph adds no point" {
+  tab = open_page()
+  pull(tab, (128, -14), (128, -14))
+  expect points(tab) == diagonal and tab.count(css(".toast")) == 0
+}
