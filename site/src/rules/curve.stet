@@ -107,7 +107,6 @@ fn shared_slope(
 
   own_part = (width + other_width) * other_slope
   whole = own_part + other_width * other_slope + (2 * width + other_width) * slope
-  proof quotient_bound(steepest * own_part, whole, steepest + 1)
   steepest * own_part / whole
 }
 
@@ -127,8 +126,6 @@ pub proof fn follows_its_points(curve: Curve, span: Size, darker: Level, lighter
 
   start = curve.points[span].input
   ease.never_slips_back(curve.ease(span), darker - start, lighter - start)
-  prove curve.output(darker) == curve.along(span, darker)
-  prove curve.output(lighter) == curve.along(span, lighter)
 }
 
 pub spec fn Curve.has_rising_points(self) -> Bool {
@@ -144,9 +141,7 @@ pub proof fn keeps_tones_in_order(curve: Curve, darker: Level, lighter: Level) {
   if darker == lighter { return }
   keeps_tones_in_order(curve, darker, lighter - 1)
   if curve.points.find_where(point => lighter <= point.input) is some(next) and next > 0 {
-    prove curve.points[next - 1].output <= curve.points[next].output
     follows_its_points(curve, next - 1, lighter - 1, lighter)
-    prove curve.output(lighter - 1) <= curve.output(lighter)
   }
 }
 

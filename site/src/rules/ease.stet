@@ -49,8 +49,6 @@ fn share_of(height: Distance, done: Progress, whole: Progress) -> Distance {
   claim if done == whole { result == height }
   claim never panics
 
-  proof mul_monotonic(done, whole, height)
-  proof quotient_bound(2 * height * done + whole, 2 * whole, height + 1)
   (2 * height * done + whole) / (2 * whole)
 }
 

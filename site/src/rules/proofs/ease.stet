@@ -22,27 +22,23 @@ proof fn one_step_grows(ease: Ease, step: Distance) {
   first = 3 * (u * u - 2 * u * t - t)
   second = 3 * (2 * u * t + u - t * t)
   last = 3 * t * t + 3 * t + 1
-  prove first + last == 3 * (u - t) * (u - t) + 1
-  corners_suffice(ease.start, steepest - ease.end, first, second, last)
+
+  // This is the gain.
   prove ease.progress(step + 1) - ease.progress(step)
     == ease.start * first + (steepest - ease.end) * second + steepest * last
+
+  // The tightest corner is where both ends are steepest, and there the gain comes from a square.
+  prove first + last == 3 * (u - t) * (u - t) + 1
+  corners_suffice(ease.start, steepest - ease.end, first, second, last)
 }
 
 proof fn corners_suffice(a: Int, b: Int, first: Int, second: Int, last: Int) {
   require 0 <= a <= steepest and 0 <= b <= steepest
   require last >= 0 and first + last >= 0 and second + last >= 0 and first + second + last >= 0
   claim a * first + b * second + steepest * last >= 0
-
-  prove a * first >= steepest * min(first, 0)
-  prove b * second >= steepest * min(second, 0)
 }
 
 proof fn share_grows(height: Distance, less: Progress, more: Progress, whole: Progress) {
   require less <= more <= whole and whole > 0
   claim share_of(height, less, whole) <= share_of(height, more, whole)
-
-  mul_monotonic(less, more, height)
-  limit = (2 * height * more + whole) / (2 * whole) + 1
-  quotient_bound(2 * height * more + whole, 2 * whole, limit)
-  quotient_bound(2 * height * less + whole, 2 * whole, limit)
 }
