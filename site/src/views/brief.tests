@@ -9,8 +9,10 @@ test "following the lake's advice restores it" {
   pull(tab, (0, 0), (84, 0))
   pull(tab, (255, 255), (200, 255))
   expect tab.texts(css("#restored")) == ["100% restored"]
+  expect tab.attribute(css("progress"), "value") == "100"
   tab.click("Invert")
   expect tab.texts(css("#restored")) == ["Worse than before"]
+  expect tab.attribute(css("progress"), "value") == "0"
 }
 
 test "the lake's fix clips nothing, and can be undone" {

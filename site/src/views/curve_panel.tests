@@ -25,6 +25,7 @@ test "a color's curve changes only that color" {
   tab.click(role(:tab, "Master"))
   expect points(tab) == diagonal
   expect tab.count(css(".other-curve")) == 1 and tab.count(css(".other-curve.ink-green")) == 1
+  expect tab.attribute(css(".other-curve"), "points")?.contains(" {green},55 ") == true
 }
 
 test "Escape calls off a drag" {

@@ -20,3 +20,7 @@ test "after several quick choices, the last scene is the one that's painted" {
   expect tab.attribute(css("#adjusted"), "width") == "900"
   expect pixel(tab, "adjusted", 200, 200) == (51, 51, 51)
 }
+
+test "a scene's button shows that scene" {
+  expect pixel(open_page(), "preview-chart", 200, 200) == (51, 51, 51)
+}
