@@ -16,7 +16,7 @@ const columns = [
 ]
 
 fn level_column(field: Str, label: Str, ink: HtmlName) -> data_table.Column {
-  data_table.column(field, label, sortable: false, width: 72, numeric: true, cell_class: ink)
+  data_table.column(field, label, sortable: false, width: 60, numeric: true, cell_class: ink)
 }
 
 pub view TablesSheet(on.close) {

@@ -31,3 +31,13 @@ test "the tables that are listed, saved and copied are those of the curves" {
   tab.click("Close")
   expect tab.count(css("tbody")) == 0
 }
+
+test "the four columns are even, and all fit a phone" {
+  tab = open_page()
+  tab.resize(360, 700)
+  tab.click("Lookup tables")
+  wait(1s)
+  expect not tab.overflows_horizontally(css(".levels"))
+  widths = tab.bounding_boxes(css("thead th")).map(box => box.width)
+  expect widths.size == 4 and widths.all(width => width.is_near(widths[0], 1.0))
+}
