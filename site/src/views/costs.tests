@@ -1,6 +1,6 @@
 import test_tabs { BrowserTab, css }
 import ../scenes/scene { photograph }
-import ../steps { open_page, pixel, pull }
+import ../steps { open_page, pixel, points, pull }
 
 with test_tabs
 
@@ -53,4 +53,37 @@ test "each kind of damage is counted, and marked while its switch is on" {
     expect pixel(tab, "overlay", spared % 900, spared / 900) == (0, 0, 0)
     tab.click(switches[index])
   }
+}
+
+test "clipping is counted and marked when an end of the curve stops short of black or white" {
+  set_time_limit(120s)
+  tab = open_page()
+  pull(tab, (0, 0), (140, 1))
+  expect figures(tab) == ["58.0% 313,111 pixels", "0% 0 pixels", "3.0% 16,092 pixels"]
+  expect overlay_at_extremes(tab) == [(45, 110, 255), (0, 0, 0)]
+
+  tab.click("Straight")
+  pull(tab, (255, 255), (170, 253))
+  expect figures(tab)[..2] == ["0% 0 pixels", "31.9% 172,074 pixels"]
+  expect overlay_at_extremes(tab) == [(0, 0, 0), (255, 50, 50)]
+}
+
+// The overlay's color over the lake's darkest pixel, and over its brightest.
+fn overlay_at_extremes(tab: BrowserTab) -> List<(Int, Int, Int)> {
+  greens = photograph(:lake, 600).planes.green
+  [greens.min(), greens.max()].map(extreme => {
+    at = greens.find_where(level => level == extreme) else panic("the lake has pixels")
+    pixel(tab, "overlay", at % 900, at / 900)
+  })
+}
+
+test "what the red curve clipped is still counted after the master is lifted" {
+  tab = open_page()
+  tab.click("Red")
+  pull(tab, (0, 0), (140, 0))
+  expect figures(tab)[0] == "57.4% 310,199 pixels"
+  tab.click("Master")
+  pull(tab, (0, 0), (0, 40))
+  expect points(tab) == [(0, 40), (255, 255)]
+  expect figures(tab)[0] == "57.4% 310,199 pixels"
 }

@@ -1,0 +1,55 @@
+// What's counted as clipped, in whole scenes.
+import ../scenes/scene { Scene, photograph }
+import ./adjustment { Adjustment }
+import ./curve { Curve, Point }
+import ./presets { Preset }
+import ./samples { line, stretch }
+
+fn printed(subject: Scene, master: Curve, red: Curve = Curve()) -> Print {
+  print_of(photograph(subject, 600), Adjustment { master, red }.tables())
+}
+
+// How many pixels have lost shadows, and how many have blown highlights.
+fn Print.clipped(self) -> (Int, Int) {
+  (@damaged[Int(Damage.shadows)], @damaged[Int(Damage.highlights)])
+}
+
+fn mark_alike(kind: Damage, one: Print, other: Print) -> Bool {
+  one.marks.bits.map(bits => bits & kind.bit) == other.marks.bits.map(bits => bits & kind.bit)
+}
+
+test "shadows that are flattened at 1 are as lost as at 0" {
+  lifted = printed(:lake, line(Point(140, 1), Point(255, 255)))
+  expect lifted.clipped() == (313_111, 0)
+  expect mark_alike(:shadows, lifted, printed(:lake, stretch(140, 255)))
+  expect lifted.damaged[Int(Damage.banding)] == 16_092
+}
+
+test "highlights that are flattened at 253 are as blown as at 255" {
+  lowered = printed(:lake, line(Point(0, 0), Point(170, 253)))
+  expect lowered.clipped() == (0, 172_074)
+  expect mark_alike(:highlights, lowered, printed(:lake, stretch(0, 170)))
+}
+
+test "lifting the master doesn't hide what a color's curve clipped" {
+  lifted = printed(:lake, line(Point(0, 40), Point(255, 255)), red: stretch(140, 255))
+  expect lifted.clipped() == (310_199, 0)
+  expect mark_alike(:shadows, lifted, printed(:lake, Curve(), red: stretch(140, 255)))
+}
+
+test "the level that others are flattened to didn't change, and isn't counted" {
+  expect printed(:lake, line(Point(140, 140), Point(255, 255))).clipped() == (307_206, 0)
+}
+
+test "a lowest or highest output that only one input gives clips nothing" {
+  expect printed(:chart, line(Point(0, 20), Point(255, 235))).clipped() == (0, 0)
+  expect printed(:chart, Preset.invert.curve()).clipped() == (0, 0)
+
+  notch = [Point(0, 20), Point(127, 127), Point(128, 10), Point(129, 129), Point(255, 255)]
+  expect printed(:chart, Curve.through(notch)).damaged[Int(Damage.shadows)] == 0
+}
+
+test "a level table loses shadows up to 127, and blows highlights from 128" {
+  expect printed(:chart, line(Point(0, 127), Point(255, 127))).clipped() == (516_900, 0)
+  expect printed(:chart, line(Point(0, 128), Point(255, 128))).clipped() == (0, 510_012)
+}
