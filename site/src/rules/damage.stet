@@ -1,5 +1,5 @@
 // Which pixels an adjustment has damaged, found by comparing the picture before and after it.
-import ./adjustment { Tables }
+import ./adjustment { Table, Tables }
 import ./color { Channel, Level, black, white }
 import ./picture { Picture }
 
@@ -18,25 +18,46 @@ pub data Marks { bits: List<u8> }
 pub fn Marks.has(self, kind: Damage, index: Size) -> Bool { (@bits[index] & kind.bit) != 0 }
 pub fn Marks.count(self, kind: Damage) -> Int { @bits.count(bits => (bits & kind.bit) != 0) }
 
-pub fn mark(before: Picture, after: Picture) -> Marks {
-  require before.pixel_count() == after.pixel_count()
+pub fn mark(before: Picture, tables: Tables, after: Picture) -> Marks {
+  proved require after == before.adjusted(tables)
   claim result.bits.size == before.pixel_count()
   claim every index in 0..before.pixel_count() {
-    result.has(:shadows, index) == was_clipped_to(black, before, after, index)
+    result.has(:shadows, index) == any channel: Channel {
+      loses_shadows(tables.get(channel), before.planes.get(channel)[index])
+    }
   }
 
   claim every index in 0..before.pixel_count() {
-    result.has(:highlights, index) == was_clipped_to(white, before, after, index)
+    result.has(:highlights, index) == any channel: Channel {
+      blows_highlights(tables.get(channel), before.planes.get(channel)[index])
+    }
   }
 
   Marks { bits: List.filled_by(before.pixel_count(), index => bits_at(before, after, index)) }
 }
 
-// A channel that was already at either end had no detail to lose, so it doesn't count.
-spec fn was_clipped_to(end: Level, before: Picture, after: Picture, index: Int) -> Bool {
-  any channel: Channel {
-    black < before.planes.get(channel)[index] < white and after.planes.get(channel)[index] == end
-  }
+// A level that was already at either end had no detail to lose, so it doesn't count.
+spec fn loses_shadows(table: Table, was: Level) -> Bool {
+  now = table.outputs[was]
+  is_lowest = every input: Level { now <= table.outputs[input] }
+  is_dark_end = is_lowest and (now <= 127 or not has_one_output(table))
+  black < was < white and (now == black or (is_dark_end and is_moved_and_merged(table, was)))
+}
+
+spec fn blows_highlights(table: Table, was: Level) -> Bool {
+  now = table.outputs[was]
+  is_highest = every input: Level { now >= table.outputs[input] }
+  is_bright_end = is_highest and (now > 127 or not has_one_output(table))
+  black < was < white and (now == white or (is_bright_end and is_moved_and_merged(table, was)))
+}
+
+spec fn is_moved_and_merged(table: Table, was: Level) -> Bool {
+  now = table.outputs[was]
+  now != was and any other: Level { other != was and table.outputs[other] == now }
+}
+
+spec fn has_one_output(table: Table) -> Bool {
+  every input: Level { table.outputs[input] == table.outputs[black] }
 }
 
 fn bits_at(before: Picture, after: Picture, index: Size) -> u8 {
@@ -89,7 +110,46 @@ fn step_in(plane: [Level], one: Int, other: Int) -> Int { (Int(plane[one]) - pla
 pub proof fn spares_untouched_pixels(scene: Picture, tables: Tables, index: Size) {
   require index < scene.pixel_count()
   require scene.adjusted(tables).pixel(index) == scene.pixel(index)
-  claim if mark(scene, scene.adjusted(tables)) returns marks {
+  claim if mark(scene, tables, scene.adjusted(tables)) returns marks {
     not marks.has(:shadows, index) and not marks.has(:highlights, index)
+  }
+}
+
+// A channel that's taken to black or white is always marked, whatever else its table does.
+pub proof fn marks_new_black_and_white(
+  scene: Picture,
+  tables: Tables,
+  channel: Channel,
+  index: Size,
+) {
+  require index < scene.pixel_count()
+  require black < scene.planes.get(channel)[index] < white
+
+  spec now = scene.adjusted(tables).planes.get(channel)[index]
+  claim if mark(scene, tables, scene.adjusted(tables)) returns marks {
+    (now != black or marks.has(:shadows, index)) and (now != white or marks.has(:highlights, index))
+  }
+}
+
+// Detail never vanishes unmarked into the darkest or brightest that a channel can be. If two pixels
+// could be told apart, and are now both there, at least one is marked.
+pub proof fn marks_flattened_detail(
+  scene: Picture,
+  tables: Tables,
+  channel: Channel,
+  one: Size,
+  other: Size,
+) {
+  require one < scene.pixel_count() and other < scene.pixel_count()
+  require black < scene.planes.get(channel)[one] < scene.planes.get(channel)[other] < white
+
+  spec now = scene.adjusted(tables).planes.get(channel)
+  spec outputs = tables.get(channel).outputs
+
+  require now[one] == now[other]
+  require outputs.min() == now[one] or outputs.max() == now[one]
+
+  claim if mark(scene, tables, scene.adjusted(tables)) returns marks {
+    any index in [one, other] { marks.has(:shadows, index) or marks.has(:highlights, index) }
   }
 }

@@ -3,7 +3,8 @@ import ./curve { Curve, Point }
 import ./samples { grays, line, rgb, row_of, stretch }
 
 fn marks_after(scene: Picture, master: Curve) -> Marks {
-  mark(scene, scene.adjusted(Adjustment { master }.tables()))
+  tables = Adjustment { master }.tables()
+  mark(scene, tables, scene.adjusted(tables))
 }
 
 fn Marks.listed(self, kind: Damage) -> List<Bool> {

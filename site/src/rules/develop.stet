@@ -19,7 +19,7 @@ pub data Print {
 export fn print_of(scene: Picture, tables: Tables) -> Print {
   claim result.adjusted == scene.adjusted(tables)
   claim result.histograms == histogram.of_picture(result.adjusted)
-  claim result.marks == damage.mark(scene, result.adjusted)
+  claim result.marks == damage.mark(scene, tables, result.adjusted)
 
   // No adjustment makes a histogram gain or lose a pixel.
   claim every channel: Channel {
@@ -27,7 +27,7 @@ export fn print_of(scene: Picture, tables: Tables) -> Print {
   }
 
   adjusted = scene.adjusted(tables)
-  marks = damage.mark(scene, adjusted)
+  marks = damage.mark(scene, tables, adjusted)
   damaged = Damage.all.map(kind => marks.count(kind))
   Print { tables, histograms: histogram.of_picture(adjusted), adjusted, marks, damaged }
 }
