@@ -24,7 +24,9 @@ Ctrl+Z undoes a step. Each scene's curves are saved in the browser.
 | Lookup table | A level from 0 to 255 goes through its color's curve, and then through the master. |
 | Crushed | A level that the scene uses comes out the same as a darker one that it uses. |
 | Skipped | No pixel has this output level, though it's between the outputs of two adjacent levels that the scene uses. |
-| Lost shadows, blown highlights | One of a pixel's channels was from 1 to 254, and is now 0, or 255. A channel that began at either end doesn't count. |
+| Lost shadows | One of a pixel's channels began from 1 to 254, and either is now 0, or was flattened to the lowest output in that channel's lookup table. |
+| Blown highlights | The same, with 255 and the highest output. |
+| Flattened | The channel's level has changed, and is now an output that two or more of the table's 256 inputs give, whether or not the scene uses them. If all 256 give it, that counts only as lost shadows when it's 127 or less, and otherwise only as blown highlights. |
 | Banding | Two flat runs of pixels were one level apart, and are now three or more. The pixels along that edge are counted. |
 | Restored | The share of the original's total error, in levels, that has gone. |
 
@@ -37,7 +39,7 @@ These are **proved**, for every curve and picture. The code is in site/src/rules
 - **Each table has exactly one whole-number output for every input level,** and it's the one that the curves give. The adjusted picture and the rows to export have exactly those outputs.
 - **Histogram counts always add up to the number of pixels,** before and after an adjustment. Each count is the number of pixels at that level.
 - **Between rising points the curve never dips.** It passes through every point, and never climbs between falling ones. If all the points of a color's curve and of the master rise, that table never dips.
-- **A pixel is marked newly clipped only if the adjustment clipped it,** and every pixel that it clipped is marked, by the meaning above. A pixel that didn't change is never marked as clipped.
+- **A pixel is marked newly clipped only if the adjustment clipped it,** and every pixel that it clipped is marked, by the meaning above. A pixel that didn't change is never marked as clipped, and one with a channel that began from 1 to 254 and is now 0 or 255 always is. If two pixels had different levels from 1 to 254 in a channel, and both are now at its table's lowest output, or both at its highest, at least one is marked.
 - **A picked color comes out exactly gray.** A pick leaves the master alone and the color curves rising, and is refused only if a channel of that color is 0 or 255.
 - A table that changes nothing crushes and skips nothing.
 

@@ -16,7 +16,7 @@ main { display: grid; grid-template-columns: auto minmax(0, 1fr) clamp(23rem, 46
 .tools { padding-top: .25rem; background: var(--panel); border-left: 1px solid var(--border) }
 
 /* The photo is as large as it can be while all that's under it stays in the window. */
-.stage { width: 100%; max-width: max(42rem, (100dvh - 16rem) * 1.5); margin-inline: auto }
+.stage { width: 100%; max-width: max(42rem, (100dvh - 17rem) * 1.5); margin-inline: auto }
 
 @media (width < 1080px) {
   main { grid-template: auto 1fr / minmax(0, 1fr) 23rem }

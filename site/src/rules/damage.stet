@@ -1,10 +1,13 @@
-// Which pixels an adjustment has damaged, found by comparing the picture before and after it.
+// Which pixels an adjustment has damaged, found from its tables and the picture before and after.
 import ./adjustment { Table, Tables }
-import ./color { Channel, Level, black, white }
+import ./color { ByChannel, Channel, Level, black, by_channel, level_count, white }
 import ./picture { Picture }
 
 // A step of this many levels shows as an edge in a smooth gradient.
 const visible_step = 3
+
+// A table with just one output loses shadows if that's below this, and otherwise blows highlights.
+const middle_gray = 128
 
 pub table Damage | bit: u8 {
   shadows        | 1
@@ -12,7 +15,7 @@ pub table Damage | bit: u8 {
   banding        | 4
 }
 
-// For each pixel, the bits of the damage that it has.
+// For each pixel, or each input of a table, the bits of the damage that it has.
 pub data Marks { bits: List<u8> }
 
 pub fn Marks.has(self, kind: Damage, index: Size) -> Bool { (@bits[index] & kind.bit) != 0 }
@@ -33,7 +36,10 @@ pub fn mark(before: Picture, tables: Tables, after: Picture) -> Marks {
     }
   }
 
-  Marks { bits: List.filled_by(before.pixel_count(), index => bits_at(before, after, index)) }
+  clipped = by_channel(channel => clipped_levels(tables.get(channel)))
+  Marks {
+    bits: List.filled_by(before.pixel_count(), index => bits_at(clipped, before, after, index)),
+  }
 }
 
 // A level that was already at either end had no detail to lose, so it doesn't count.
@@ -60,24 +66,56 @@ spec fn has_one_output(table: Table) -> Bool {
   every input: Level { table.outputs[input] == table.outputs[black] }
 }
 
-fn bits_at(before: Picture, after: Picture, index: Size) -> u8 {
-  bit_if(is_newly(black, before, after, index), :shadows)
-    | bit_if(is_newly(white, before, after, index), :highlights)
-    | bit_if(is_banded(before, after, index), :banding)
+// Clipping is decided once for each level, and only looked up for each pixel.
+fn clipped_levels(table: Table) -> Marks {
+  claim result.bits.size == level_count
+  claim every was: Level { result.has(:shadows, was) == loses_shadows(table, was) }
+  claim every was: Level { result.has(:highlights, was) == blows_highlights(table, was) }
+
+  lowest = table.outputs.min() else panic("a table has 256 outputs")
+  highest = table.outputs.max() else panic("a table has 256 outputs")
+  flattens_shadows = is_shared(table, lowest) and (lowest < highest or lowest < middle_gray)
+  flattens_highlights = is_shared(table, highest) and (lowest < highest or highest >= middle_gray)
+  floor = if flattens_shadows { lowest } else { black }
+  ceiling = if flattens_highlights { highest } else { white }
+
+  bits = List.filled_by(level_count, was => {
+    now = table.outputs[was]
+    can_clip = black < was < white and now != was
+    bit_if(can_clip and now == floor, :shadows) | bit_if(can_clip and now == ceiling, :highlights)
+  })
+
+  Marks { bits }
+}
+
+// Whether two or more inputs give that output.
+fn is_shared(table: Table, output: Level) -> Bool {
+  table.outputs.find(output) != table.outputs.find_last(output)
+}
+
+inline fn bits_at(clipped: ByChannel<Marks>, before: Picture, after: Picture, index: Size) -> u8 {
+  claim every kind in [Damage.shadows, Damage.highlights] {
+    ((result & kind.bit) != 0) == any channel: Channel {
+      clipped.get(channel).has(kind, before.planes.get(channel)[index])
+    }
+  }
+
+  red = clipped.red.bits[before.planes.red[index]]
+  green = clipped.green.bits[before.planes.green[index]]
+  blue = clipped.blue.bits[before.planes.blue[index]]
+  bits = red | green | blue | bit_if(is_banded(before, after, index), :banding)
+
+  // The joined bits have a kind of clipping exactly if one of the three channels does.
+  prove every kind in [Damage.shadows, Damage.highlights] {
+    ((bits & kind.bit) != 0)
+      == ((red & kind.bit) != 0 or (green & kind.bit) != 0 or (blue & kind.bit) != 0)
+  }
+
+  bits
 }
 
 fn bit_if(is_damaged: Bool, kind: Damage) -> u8 {
   if is_damaged { kind.bit } else { 0 }
-}
-
-inline fn is_newly(end: Level, before: Picture, after: Picture, index: Size) -> Bool {
-  clips(end, before.planes.red[index], after.planes.red[index])
-    or clips(end, before.planes.green[index], after.planes.green[index])
-    or clips(end, before.planes.blue[index], after.planes.blue[index])
-}
-
-fn clips(end: Level, was: Level, now: Level) -> Bool {
-  now == end and was != black and was != white
 }
 
 // A pixel is banded if a band ends just to its right or just below it.

@@ -28,6 +28,29 @@ test "a negative swaps black and white, and clips nothing" {
   expect not marks.listed(each(Damage.all)).has(true)
 }
 
+test "two inputs at an end of the table are enough, even if the scene has just one of them" {
+  marks = marks_after(grays([1, 2, 253, 254]), line(Point(1, 2), Point(254, 253)))
+  expect marks.listed(:shadows) == [true, false, false, false]
+  expect marks.listed(:highlights) == [false, false, false, true]
+}
+
+test "a level stretch of curve clips only if it's the lowest or the highest" {
+  (output, is_lost, is_blown) = each((30, true, false), (90, false, false), (220, false, true))
+  points = [Point(0, 60), Point(100, u8(output)), Point(110, u8(output)), Point(255, 190)]
+  marks = marks_after(grays([0, 105, 255]), Curve.through(points))
+  expect marks.listed(:shadows) == [false, is_lost, false]
+  expect marks.listed(:highlights) == [false, is_blown, false]
+}
+
+test "each channel goes by its own table" {
+  scene = row_of([rgb(20, 99, 99), rgb(99, 20, 99)])
+  red = line(Point(50, 40), Point(255, 255))
+  tables = Adjustment { red, green: line(Point(0, 0), Point(100, 200)) }.tables()
+  after = scene.adjusted(tables)
+  expect after.pixel(0).red == after.pixel(1).green == 40
+  expect mark(scene, tables, after).listed(:shadows) == [true, false]
+}
+
 fn banded_by_tripling(width: Size, levels: [Level]) -> List<Int> {
   scene = Picture.painted(width, levels.size / width, (x, y) => rgb(40, 40, levels[y * width + x]))
   marks = marks_after(scene, stretch(10, 95))

@@ -10,8 +10,8 @@ table title_of(kind: Damage) -> Str {
 }
 
 table meaning_of(kind: Damage) -> Str {
-  :shadows    => "A channel was pushed down to 0."
-  :highlights => "A channel was pushed up to 255."
+  :shadows    => "A channel hit 0, or went flat at its darkest."
+  :highlights => "A channel hit 255, or went flat at its brightest."
   :banding    => "A smooth blend broke into steps."
 }
 

@@ -87,3 +87,11 @@ test "what the red curve clipped is still counted after the master is lifted" {
   expect points(tab) == [(0, 40), (255, 255)]
   expect figures(tab)[0] == "57.4% 310,199 pixels"
 }
+
+test "each figure says what it counts" {
+  expect open_page().texts(css(".costs small")) == [
+    "A channel hit 0, or went flat at its darkest.",
+    "A channel hit 255, or went flat at its brightest.",
+    "A smooth blend broke into steps.",
+  ]
+}
