@@ -23,6 +23,8 @@ pub fn Marks.count(self, kind: Damage) -> Int { @bits.count(bits => (bits & kind
 
 pub fn mark(before: Picture, tables: Tables, after: Picture) -> Marks {
   proved require after == before.adjusted(tables)
+  claim never panics
+  claim terminates
   claim result.bits.size == before.pixel_count()
   claim every index in 0..before.pixel_count() {
     result.has(:shadows, index) == any channel: Channel {
@@ -148,9 +150,9 @@ fn step_in(plane: [Level], one: Int, other: Int) -> Int { (Int(plane[one]) - pla
 pub proof fn spares_untouched_pixels(scene: Picture, tables: Tables, index: Size) {
   require index < scene.pixel_count()
   require scene.adjusted(tables).pixel(index) == scene.pixel(index)
-  claim if mark(scene, tables, scene.adjusted(tables)) returns marks {
-    not marks.has(:shadows, index) and not marks.has(:highlights, index)
-  }
+
+  spec marks = mark(scene, tables, scene.adjusted(tables))
+  claim not marks.has(:shadows, index) and not marks.has(:highlights, index)
 }
 
 // A channel that's taken to black or white is always marked, whatever else its table does.
@@ -164,9 +166,9 @@ pub proof fn marks_new_black_and_white(
   require black < scene.planes.get(channel)[index] < white
 
   spec now = scene.adjusted(tables).planes.get(channel)[index]
-  claim if mark(scene, tables, scene.adjusted(tables)) returns marks {
-    (now != black or marks.has(:shadows, index)) and (now != white or marks.has(:highlights, index))
-  }
+  spec marks = mark(scene, tables, scene.adjusted(tables))
+  claim if now == black { marks.has(:shadows, index) }
+  claim if now == white { marks.has(:highlights, index) }
 }
 
 // Detail never vanishes unmarked into the darkest or brightest that a channel can be. If two pixels
@@ -187,7 +189,6 @@ pub proof fn marks_flattened_detail(
   require now[one] == now[other]
   require outputs.min() == now[one] or outputs.max() == now[one]
 
-  claim if mark(scene, tables, scene.adjusted(tables)) returns marks {
-    any index in [one, other] { marks.has(:shadows, index) or marks.has(:highlights, index) }
-  }
+  spec marks = mark(scene, tables, scene.adjusted(tables))
+  claim any index in [one, other] { marks.has(:shadows, index) or marks.has(:highlights, index) }
 }

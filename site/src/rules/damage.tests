@@ -72,3 +72,10 @@ test "banding looks down a column, and doesn't wrap round the end of a row" {
   expect banded_by_tripling(4, [70, 20, 20, 21, 21, 50, 50, 50]) == []
   expect banded_by_tripling(4, [70, 70, 70, 20, 20, 21, 21, 50]) == []
 }
+
+test "a picture may have no columns, no rows or just one of either" {
+  (width, height) = each((0, 0), (0, 4), (4, 0))
+  expect marks_after(Picture.painted(width, height, (_, _) => rgb(20, 20, 20)), stretch(0, 85)).bits
+    == []
+  expect banded_by_tripling(each(1, 4), [20, 20, 21, 21]) == [1]
+}

@@ -17,6 +17,8 @@ pub data Print {
 }
 
 export fn print_of(scene: Picture, tables: Tables) -> Print {
+  claim never panics
+  claim terminates
   claim result.adjusted == scene.adjusted(tables)
   claim result.histograms == histogram.of_picture(result.adjusted)
   claim result.marks == damage.mark(scene, tables, result.adjusted)

@@ -2,10 +2,12 @@
 import ./adjustment { Table, Tables }
 import ./color { ByChannel, Channel, Color, Level, by_channel }
 
-pub data Picture { width: Size, planes: ByChannel<List<Level>> }
-  where planes.green.size == planes.red.size and planes.blue.size == planes.red.size
+pub data Picture { width: Size, height: Size, planes: ByChannel<List<Level>> }
+  where planes.red.size == planes.green.size == planes.blue.size == width * height
 
 pub fn Picture.painted(width: Size, height: Size, color_at: fn(Int, Int) -> Color) -> Picture {
+  claim result.width == width and result.height == height
+
   var planes = by_channel(_ => List.filled(width * height, u8(0)))
   for index in 0..width * height {
     painted = color_at(index % width, index / width)
@@ -14,13 +16,13 @@ pub fn Picture.painted(width: Size, height: Size, color_at: fn(Int, Int) -> Colo
     planes.blue[index] = painted.blue
   }
 
-  Picture { width, planes }
+  Picture { width, height, planes }
 }
 
-pub fn Picture.pixel_count(self) -> Size { @planes.red.size }
+pub fn Picture.pixel_count(self) -> Size {
+  claim result == @width * @height
 
-pub fn Picture.height(self) -> Size {
-  if @width == 0 { 0 } else { @pixel_count() / @width }
+  @planes.red.size
 }
 
 pub fn Picture.pixel(self, index: Size) -> Color {
@@ -30,7 +32,8 @@ pub fn Picture.pixel(self, index: Size) -> Color {
 }
 
 pub fn Picture.adjusted(self, tables: Tables) -> Picture {
-  claim result.width == @width and result.pixel_count() == @pixel_count()
+  claim result.width == @width and result.height == @height
+  claim result.pixel_count() == @pixel_count()
 
   // What's shown is exactly what the tables give.
   claim every channel: Channel {
@@ -40,7 +43,7 @@ pub fn Picture.adjusted(self, tables: Tables) -> Picture {
   }
 
   planes = by_channel(channel => passed_through(@planes.get(channel), tables.get(channel)))
-  Picture { width: @width, planes }
+  Picture { width: @width, height: @height, planes }
 }
 
 fn passed_through(plane: [Level], table: Table) -> List<Level> {
@@ -55,9 +58,10 @@ pub data Place { across: F64, down: F64 }
 
 // A place that's off the picture gets the nearest pixel.
 pub fn Picture.color_at(self, place: Place) -> Color {
-  require @height() > 0
+  require @width > 0 and @height > 0
+  claim never panics
 
   x = (place.across * F64(@width)).floor().to_int_clamped(0, @width - 1)
-  y = (place.down * F64(@height())).floor().to_int_clamped(0, @height() - 1)
+  y = (place.down * F64(@height)).floor().to_int_clamped(0, @height - 1)
   @pixel(y * @width + x)
 }

@@ -3,7 +3,7 @@ import ./samples { rgb, row_of, stretch }
 
 test "pixels are kept row by row" {
   picture = Picture.painted(3, 2, (x, y) => rgb(u8(x), u8(y), 9))
-  expect (picture.pixel_count(), picture.height()) == (6, 2)
+  expect (picture.pixel_count(), picture.height) == (6, 2)
   expect picture.pixel(5) == rgb(2, 1, 9)
 }
 

@@ -13,13 +13,13 @@ pub view Bitmap(id: HtmlName, shown: Picture, ...canvas) {
     put(id, rgba.of_picture(shown), shown.width)
   }
 
-  <canvas id={id} width={shown.width} height={shown.height()} ...></canvas>
+  <canvas id={id} width={shown.width} height={shown.height} ...></canvas>
 }
 
 // The adjusted picture, and a second canvas to lay over it that marks those `kinds` of damage.
 pub view MarkedPrint(print: Print, kinds: List<Damage>, label: Str) {
   live width = print.adjusted.width
-  live height = print.adjusted.height()
+  live height = print.adjusted.height
 
   task draw {
     restart on print, kinds
