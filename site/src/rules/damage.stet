@@ -3,6 +3,8 @@ import ./adjustment { Table, Tables }
 import ./color { ByChannel, Channel, Level, black, by_channel, level_count, white }
 import ./picture { Picture }
 
+part proofs/damage
+
 // A step of this many levels shows as an edge in a smooth gradient.
 const visible_step = 3
 
@@ -38,6 +40,16 @@ pub fn mark(before: Picture, tables: Tables, after: Picture) -> Marks {
     }
   }
 
+  claim every index in 0..before.pixel_count() {
+    result.has(:banding, index) == is_on_band_edge(before, tables, index)
+  }
+
+  prove every index in 0..before.pixel_count() {
+    is_banded(before, after, index) == is_on_band_edge(before, tables, index)
+  } by {
+    finds_band_edges(before, tables, after, index)
+  }
+
   clipped = by_channel(channel => clipped_levels(tables.get(channel)))
   Marks {
     bits: List.filled_by(before.pixel_count(), index => bits_at(clipped, before, after, index)),
@@ -68,11 +80,41 @@ spec fn has_one_output(table: Table) -> Bool {
   every input: Level { table.outputs[input] == table.outputs[black] }
 }
 
+// The pixel that counts is the one to the left of the edge, or above it. Both bands have to be in
+// its own row, or its own column.
+spec fn is_on_band_edge(scene: Picture, tables: Tables, index: Int) -> Bool {
+  require 0 <= index < scene.pixel_count()
+
+  (x, y) = (index % scene.width, index / scene.width)
+  (1 <= x < scene.width - 2 and are_two_bands(scene, tables, index, 1))
+    or (1 <= y < scene.height - 2 and are_two_bands(scene, tables, index, scene.width))
+}
+
+// Four pixels in a line, with the second at `index`, were two flat runs one level apart, and are
+// now three or more.
+spec fn are_two_bands(scene: Picture, tables: Tables, index: Int, stride: Int) -> Bool {
+  require 0 <= stride <= index and index + 2 * stride < scene.pixel_count()
+
+  next = index + stride
+  was_smooth = every channel: Channel {
+    was = scene.planes.get(channel)
+    was[index - stride] == was[index]
+      and was[next] == was[next + stride]
+      and (Int(was[index]) - was[next]).abs() <= 1
+  }
+
+  was_smooth and any channel: Channel {
+    (was, outputs) = (scene.planes.get(channel), tables.get(channel).outputs)
+    (Int(outputs[was[index]]) - outputs[was[next]]).abs() >= 3
+  }
+}
+
 // Clipping is decided once for each level, and only looked up for each pixel.
 fn clipped_levels(table: Table) -> Marks {
   claim result.bits.size == level_count
   claim every was: Level { result.has(:shadows, was) == loses_shadows(table, was) }
   claim every was: Level { result.has(:highlights, was) == blows_highlights(table, was) }
+  claim every was: Level { not result.has(:banding, was) }
 
   lowest = table.outputs.min() else panic("a table has 256 outputs")
   highest = table.outputs.max() else panic("a table has 256 outputs")
@@ -96,24 +138,22 @@ fn is_shared(table: Table, output: Level) -> Bool {
 }
 
 inline fn bits_at(clipped: ByChannel<Marks>, before: Picture, after: Picture, index: Size) -> u8 {
-  claim every kind in [Damage.shadows, Damage.highlights] {
-    ((result & kind.bit) != 0) == any channel: Channel {
-      clipped.get(channel).has(kind, before.planes.get(channel)[index])
-    }
-  }
-
   red = clipped.red.bits[before.planes.red[index]]
   green = clipped.green.bits[before.planes.green[index]]
   blue = clipped.blue.bits[before.planes.blue[index]]
-  bits = red | green | blue | bit_if(is_banded(before, after, index), :banding)
+  joined(red, green, blue, is_banded(before, after, index))
+}
 
-  // The joined bits have a kind of clipping exactly if one of the three channels does.
-  prove every kind in [Damage.shadows, Damage.highlights] {
-    ((bits & kind.bit) != 0)
-      == ((red & kind.bit) != 0 or (green & kind.bit) != 0 or (blue & kind.bit) != 0)
+inline fn joined(red: u8, green: u8, blue: u8, has_banding: Bool) -> u8 {
+  claim every kind: Damage {
+    ((result & kind.bit) != 0)
+      == ((red & kind.bit) != 0
+        or (green & kind.bit) != 0
+        or (blue & kind.bit) != 0
+        or (kind == :banding and has_banding))
   }
 
-  bits
+  red | green | blue | bit_if(has_banding, :banding)
 }
 
 fn bit_if(is_damaged: Bool, kind: Damage) -> u8 {
@@ -191,4 +231,21 @@ pub proof fn marks_flattened_detail(
 
   spec marks = mark(scene, tables, scene.adjusted(tables))
   claim any index in [one, other] { marks.has(:shadows, index) or marks.has(:highlights, index) }
+}
+
+// Only a steep table is blamed for banding. So one that changes nothing, lowers the contrast or
+// doubles it never is, whatever edges the scene has.
+pub proof fn spares_gentle_tables(scene: Picture, tables: Tables, index: Size) {
+  require index < scene.pixel_count()
+  require every channel: Channel { is_gentle(tables.get(channel)) }
+  claim not mark(scene, tables, scene.adjusted(tables)).has(:banding, index)
+
+  finds_steep_step(scene, tables, index, 1)
+  finds_steep_step(scene, tables, index, scene.width)
+}
+
+spec fn is_gentle(table: Table) -> Bool {
+  every input in 1..level_count {
+    (Int(table.outputs[input]) - table.outputs[input - 1]).abs() <= 2
+  }
 }

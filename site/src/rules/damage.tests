@@ -73,6 +73,18 @@ test "banding looks down a column, and doesn't wrap round the end of a row" {
   expect banded_by_tripling(4, [70, 70, 70, 20, 20, 21, 21, 50]) == []
 }
 
+test "a real edge in one channel isn't banding, though another has a smooth step there" {
+  (green, expected) = each((41, 1), (42, 0))
+  (one, other) = (rgb(20, 40, 40), rgb(21, u8(green), 40))
+  expect marks_after(row_of([one, one, other, other]), stretch(10, 95)).count(:banding) == expected
+}
+
+test "a steep negative bands too, and a banded pixel can also be clipped" {
+  marks = marks_after(grays([10, 10, 11, 11]), line(Point(10, 255), Point(95, 0)))
+  expect marks.listed(:banding) == [false, true, false, false]
+  expect marks.listed(:highlights) == [true, true, false, false]
+}
+
 test "a picture may have no columns, no rows or just one of either" {
   (width, height) = each((0, 0), (0, 4), (4, 0))
   expect marks_after(Picture.painted(width, height, (_, _) => rgb(20, 20, 20)), stretch(0, 85)).bits
