@@ -20,28 +20,28 @@ pub table Damage | bit: u8 {
 // For each pixel, or each input of a table, the bits of the damage that it has.
 pub data Marks { bits: List<u8> }
 
-pub fn Marks.has(self, kind: Damage, index: Size) -> Bool { (@bits[index] & kind.bit) != 0 }
-pub fn Marks.count(self, kind: Damage) -> Int { @bits.count(bits => (bits & kind.bit) != 0) }
+pub fn Marks.has(self, kind: Damage, index: Size) -> Bool {
+  require index < @bits.size
+  claim never panics
+
+  (@bits[index] & kind.bit) != 0
+}
+
+pub fn Marks.count(self, kind: Damage) -> Int {
+  claim result == range_list(0, @bits.size).count(index => @has(kind, index))
+
+  @bits.count(bits => (bits & kind.bit) != 0)
+}
 
 pub fn mark(before: Picture, tables: Tables, after: Picture) -> Marks {
   proved require after == before.adjusted(tables)
   claim never panics
   claim terminates
   claim result.bits.size == before.pixel_count()
-  claim every index in 0..before.pixel_count() {
-    result.has(:shadows, index) == any channel: Channel {
-      loses_shadows(tables.get(channel), before.planes.get(channel)[index])
+  claim every kind: Damage {
+    every index in 0..before.pixel_count() {
+      result.has(kind, index) == has_damage(before, tables, kind, index)
     }
-  }
-
-  claim every index in 0..before.pixel_count() {
-    result.has(:highlights, index) == any channel: Channel {
-      blows_highlights(tables.get(channel), before.planes.get(channel)[index])
-    }
-  }
-
-  claim every index in 0..before.pixel_count() {
-    result.has(:banding, index) == is_on_band_edge(before, tables, index)
   }
 
   prove every index in 0..before.pixel_count() {
@@ -53,6 +53,21 @@ pub fn mark(before: Picture, tables: Tables, after: Picture) -> Marks {
   clipped = by_channel(channel => clipped_levels(tables.get(channel)))
   Marks {
     bits: List.filled_by(before.pixel_count(), index => bits_at(clipped, before, after, index)),
+  }
+}
+
+// What each kind of damage means, as README.md gives it.
+pub spec fn has_damage(scene: Picture, tables: Tables, kind: Damage, index: Int) -> Bool {
+  require 0 <= index < scene.pixel_count()
+
+  match kind {
+    :shadows => any channel: Channel {
+      loses_shadows(tables.get(channel), scene.planes.get(channel)[index])
+    }
+    :highlights => any channel: Channel {
+      blows_highlights(tables.get(channel), scene.planes.get(channel)[index])
+    }
+    :banding => is_on_band_edge(scene, tables, index)
   }
 }
 
@@ -193,6 +208,16 @@ pub proof fn spares_untouched_pixels(scene: Picture, tables: Tables, index: Size
 
   spec marks = mark(scene, tables, scene.adjusted(tables))
   claim not marks.has(:shadows, index) and not marks.has(:highlights, index)
+}
+
+// A picture that comes out as it went in has no damage of any kind.
+pub proof fn spares_unchanged_picture(scene: Picture, tables: Tables, kind: Damage, index: Size) {
+  require scene.adjusted(tables) == scene and index < scene.pixel_count()
+  claim not has_damage(scene, tables, kind, index)
+
+  prove every channel: Channel {
+    every was in scene.planes.get(channel) { tables.get(channel).outputs[was] == was }
+  }
 }
 
 // A channel that's taken to black or white is always marked, whatever else its table does.

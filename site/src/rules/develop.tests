@@ -1,9 +1,9 @@
-// What's counted as clipped, in whole scenes.
+// What's counted as damaged, mostly in whole scenes.
 import ../scenes/scene { Scene, photograph }
 import ./adjustment { Adjustment }
 import ./curve { Curve, Point }
 import ./presets { Preset }
-import ./samples { line, stretch }
+import ./samples { grays, line, stretch }
 
 fn printed(subject: Scene, master: Curve, red: Curve = Curve()) -> Print {
   print_of(photograph(subject, 600), Adjustment { master, red }.tables())
@@ -16,6 +16,12 @@ fn Print.clipped(self) -> (Int, Int) {
 
 fn mark_alike(kind: Damage, one: Print, other: Print) -> Bool {
   one.marks.bits.map(bits => bits & kind.bit) == other.marks.bits.map(bits => bits & kind.bit)
+}
+
+test "each kind of damage has its own total, in which a pixel counts once" {
+  tables = Adjustment { master: stretch(10, 95) }.tables()
+  expect print_of(grays([0, 5, 10, 10, 11, 11, 95, 200, 255]), tables).damaged == [3, 2, 1]
+  expect print_of(grays([]), tables).damaged == [0, 0, 0]
 }
 
 test "shadows that are flattened at 1 are as lost as at 0" {
