@@ -21,6 +21,15 @@ pub fn Histogram.of(plane: [Level]) -> Histogram {
 
 pub fn Histogram.has(self, level: Level) -> Bool { @counts[level] > 0 }
 
+// The levels that are in use.
+pub fn Histogram.tones(self) -> List<Level> {
+  claim every level: Level { result.has(level) == (@counts[level] > 0) }
+  claim result.all_distinct(level => level)
+
+  proof color.lists_each_level_once()
+  all_levels.filter(level => @has(level))
+}
+
 // How many different levels are in use.
 pub fn Histogram.tone_count(self) -> Int { @counts.count(count => count > 0) }
 

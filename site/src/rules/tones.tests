@@ -22,6 +22,13 @@ test "a negative loses nothing, and a steep one skips" {
   expect skipped(Histogram.of([0, 1]), table_of(line(Point(0, 255), Point(85, 0)))) == [253, 254]
 }
 
+test "a curve that turns back crushes tones that are far apart, and can fill its own gaps" {
+  peak = table_of(Curve.through([Point(10, 0), Point(11, 4), Point(50, 2), Point(90, 0)]))
+  scene = Histogram.of([10, 11, 50, 90])
+  expect crushed(scene, peak) == [90]
+  expect skipped(scene, peak) == [1, 3]
+}
+
 test "the crushed tones are just those that the result is short of" (
   plane: List<u8>,
   points: List<Point>,
