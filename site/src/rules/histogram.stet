@@ -30,9 +30,6 @@ pub fn Histogram.tones(self) -> List<Level> {
   all_levels.filter(level => @has(level))
 }
 
-// How many different levels are in use.
-pub fn Histogram.tone_count(self) -> Int { @counts.count(count => count > 0) }
-
 pub fn of_picture(picture: Picture) -> ByChannel<Histogram> {
   // The counts always add up to the number of pixels.
   claim every channel: Channel { result.get(channel).counts.sum() == picture.pixel_count() }

@@ -1,7 +1,10 @@
 // The tones that a table crushes together or skips over, in one channel of a scene.
-import ./adjustment { Table }
-import ./color { Level, all_levels }
+import ./adjustment { Table, Tables }
+import ./color { Channel, Level, all_levels }
 import ./histogram { Histogram }
+import ./picture { Picture }
+
+part proofs/tones
 
 // The scene's tones that come out the same as a darker one, and can't be told from it any more.
 pub fn crushed(scene: Histogram, table: Table) -> List<Level> {
@@ -57,4 +60,30 @@ spec fn is_skipped(scene: Histogram, table: Table, level: Level) -> Bool {
 
 spec fn changes_nothing(table: Table) -> Bool {
   every level: Level { table.outputs[level] == level }
+}
+
+// No tone goes missing uncounted, and none is counted twice. Those that are crushed and those that
+// the adjusted picture has left add up to those that the scene had.
+pub proof fn accounts_for_every_tone(scene: Picture, tables: Tables, channel: Channel) {
+  spec before = histogram.of_picture(scene).get(channel)
+  spec after = histogram.of_picture(scene.adjusted(tables)).get(channel)
+  claim crushed(before, tables.get(channel)).size + after.tones().size == before.tones().size
+
+  adjusting_moves_tones(scene, tables, channel)
+  crushed_or_kept(before, tables.get(channel))
+  kept_are_left(before, tables.get(channel), after)
+}
+
+// No pixel of the adjusted picture has a level that's called skipped.
+pub proof fn skipped_levels_are_empty(
+  scene: Picture,
+  tables: Tables,
+  channel: Channel,
+  level: Level,
+) {
+  require skipped(histogram.of_picture(scene).get(channel), tables.get(channel)).has(level)
+  claim not scene.adjusted(tables).planes.get(channel).has(level)
+
+  adjusting_moves_tones(scene, tables, channel)
+  counts_each_tone(scene.adjusted(tables), channel)
 }

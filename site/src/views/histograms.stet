@@ -32,7 +32,7 @@ view ChannelHistogram(channel: Channel) {
   <figure id="histogram-{channel.name}" class="ink-{channel.name}">
     <figcaption>
       <strong>{channel.label}</strong>
-      <span>"{@after.tone_count()} of {@before.tone_count()} tones left"</span>
+      <span>"{@after.tones().size} of {@before.tones().size} tones left"</span>
       <span class="end" class.crushed={not @crushed.is_empty()}>"{@crushed.size} crushed"</span>
       <span class.skipped={not @skipped.is_empty()}>"{@skipped.size} skipped"</span>
     </figcaption>
