@@ -35,6 +35,13 @@ pub fn Adjustment.curve(self, name: CurveName) -> edit Curve {
 }
 
 pub fn Adjustment.with_curve(take self, name: CurveName, replacement: Curve) -> Adjustment {
+  claim result == match name {
+    :master => Adjustment { ..old self, master: replacement }
+    :red => Adjustment { ..old self, red: replacement }
+    :green => Adjustment { ..old self, green: replacement }
+    :blue => Adjustment { ..old self, blue: replacement }
+  }
+
   edit replaced = @curve(name)
   replaced = replacement
   self
@@ -57,10 +64,32 @@ pub fn Adjustment.table(self, channel: Channel) -> Table {
   Table { outputs: List.filled_by(level_count, input => @master.output(own.output(u8(input)))) }
 }
 
-pub fn Adjustment.tables(self) -> Tables { by_channel(channel => @table(channel)) }
+pub fn Adjustment.tables(self) -> Tables {
+  // This names each curve, so that a mix-up in `curve_of` or `curve` can't get past it.
+  claim every input: Level {
+    result.red.outputs[input] == @master.output(@red.output(input))
+      and result.green.outputs[input] == @master.output(@green.output(input))
+      and result.blue.outputs[input] == @master.output(@blue.output(input))
+  }
+
+  claim every channel: Channel { result.get(channel) == @table(channel) }
+  claim never panics
+
+  by_channel(channel => @table(channel))
+}
 
 pub fn look_up(tables: Tables, original: Color) -> Color {
+  claim result.red == tables.red.outputs[original.red]
+  claim result.green == tables.green.outputs[original.green]
+  claim result.blue == tables.blue.outputs[original.blue]
+
   by_channel(channel => tables.get(channel).outputs[original.get(channel)])
+}
+
+pub proof fn untouched_curves_change_nothing(channel: Channel, input: Level) {
+  claim Adjustment {}.table(channel).outputs[input] == input
+
+  curve.two_points_make_a_line(Curve(), input)
 }
 
 // If the points of both its curves rise, a table never dips.

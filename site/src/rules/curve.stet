@@ -48,6 +48,9 @@ pub fn Curve.output(self, input: Level) -> Level {
     if point.input == input { result == point.output }
   }
 
+  spec last = @points[@points.size - 1]
+  claim if input <= @points[0].input { result == @points[0].output }
+  claim if input >= last.input { result == last.output }
   claim never panics
 
   if input <= @first().input { return @first().output }
@@ -143,6 +146,23 @@ pub proof fn keeps_tones_in_order(curve: Curve, darker: Level, lighter: Level) {
   if curve.points.find_where(point => lighter <= point.input) is some(next) and next > 0 {
     follows_its_points(curve, next - 1, lighter - 1, lighter)
   }
+}
+
+// The straight line between two points, to the nearest level. It's level beyond them.
+pub spec fn on_line(from: Point, to: Point, input: Level) -> Int {
+  require from.input < to.input
+
+  (width, rise) = (Int(to.input) - from.input, Int(to.output) - from.output)
+  step = (Int(input) - from.input).clamp(0, width)
+  climbed = (2 * rise.abs() * step + width) / (2 * width)
+  if rise >= 0 { from.output + climbed } else { from.output - climbed }
+}
+
+pub proof fn two_points_make_a_line(curve: Curve, input: Level) {
+  require curve.points.size == 2
+  claim curve.output(input) == on_line(curve.points[0], curve.points[1], input)
+
+  ease.stays_straight(curve.ease(0), (Int(input) - curve.points[0].input).clamp(0, curve.width(0)))
 }
 
 // Returns the new point's index, or none if the curve is full or has a point at that input.

@@ -60,3 +60,13 @@ pub proof fn never_slips_back(ease: Ease, earlier: Distance, later: Distance) {
   progress_grows(ease, later, ease.width)
   share_grows(ease.height, ease.progress(earlier), ease.progress(later), ease.progress(ease.width))
 }
+
+// With both ends as steep as the straight line, it's that line, to the nearest level.
+pub proof fn stays_straight(ease: Ease, step: Distance) {
+  require ease.start == straight and ease.end == straight and step <= ease.width
+  claim ease.climbed(step) == (2 * ease.height * step + ease.width) / (2 * ease.width)
+
+  scale = steepest * ease.width * ease.width
+  prove ease.progress(step) == scale * step and ease.progress(ease.width) == scale * ease.width
+  cancels(2 * ease.height * step + ease.width, 2 * ease.width, scale)
+}

@@ -42,3 +42,8 @@ proof fn share_grows(height: Distance, less: Progress, more: Progress, whole: Pr
   require less <= more <= whole and whole > 0
   claim share_of(height, less, whole) <= share_of(height, more, whole)
 }
+
+proof fn cancels(part: Int, whole: Int, scale: Int) {
+  require part >= 0 and whole > 0 and scale > 0
+  claim (part * scale) / (whole * scale) == part / whole
+}
