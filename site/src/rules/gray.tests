@@ -23,3 +23,11 @@ test "ends that were pulled in are kept, unless they're in the way" {
   expect fixed.green.points == [Point(0, 0), Point(100, 63), Point(205, 255)]
   expect fixed.blue.points == [Point(0, 0), Point(100, 63), Point(255, 255)]
 }
+
+test "the gray is never black or white, even if the ends would clip the sample" {
+  ends = stretch(100, 150)
+  (sample, gray) = each((rgb(90, 80, 70), 1), (rgb(160, 170, 180), 254))
+  fixed = corrected(Adjustment { red: ends, green: ends, blue: ends }, sample)
+    else panic("it isn't clipped")
+  expect fixed.blue.output(sample.blue) == gray
+}
