@@ -40,3 +40,5 @@ pub proof fn lists_each_level_once() {
 }
 
 pub fn nearest_level(value: F64) -> Level { u8(value.round().to_int_clamped(0, 255)) }
+
+expect [-9.0, 0.49, 0.5, 254.49, 254.5, 999.0].map(nearest_level) == [0, 0, 1, 254, 255, 255]

@@ -196,6 +196,15 @@ pub fn Curve.move(edit self, index: Size, to: Point) {
   claim @points.size == old @points.size and @points[index].output == to.output
   claim every at in 0..@points.size { at == index or @points[at] == old @points[at] }
 
+  // Of all the inputs between its neighbors, it gets the nearest to the one that was asked for.
+  claim every input: Level {
+    is_free = (index == 0 or @points[index - 1].input < input)
+      and (index + 1 == @points.size or input < @points[index + 1].input)
+    not is_free or (Int(@points[index].input) - to.input).abs() <= (Int(input) - to.input).abs()
+  }
+
+  claim never panics
+
   lowest = if index == 0 { black } else { @points[index - 1].input + 1 }
   highest = if index + 1 == @points.size { white } else { @points[index + 1].input - 1 }
   @points[index] = Point(to.input.clamp(lowest, highest), to.output)

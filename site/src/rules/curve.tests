@@ -35,6 +35,14 @@ test "a point that's pulled past its neighbor stops beside it" {
   expect curve.points[1] == Point(90, 9)
 }
 
+test "an end can go back to its corner, and a point that's hemmed in only goes up or down" {
+  var curve = Curve.through([Point(9, 0), Point(10, 50), Point(11, 255)])
+  curve.move(1, Point(each(0, 255), 60))
+  curve.move(0, Point(0, 1))
+  curve.move(2, Point(255, 2))
+  expect curve.points == [Point(0, 1), Point(10, 60), Point(255, 2)]
+}
+
 test "a full curve takes no more points" {
   var curve = Curve()
   for input in 1..=14 { expect curve.add(Point(u8(input), 0)) == input }

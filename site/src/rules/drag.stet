@@ -14,6 +14,16 @@ pub type Drag { pub readonly curve: Curve, pub readonly index: Size, offset: Spo
 // Takes the nearest point if it's within reach, and otherwise puts one under the pointer. Returns
 // none if that would be off the graph, or the curve is full.
 pub fn begin(take held: Curve, spot: Spot, reach: F64) -> Drag? {
+  // Apart from the point that it takes, a press never adds, moves or loses one.
+  claim if result is some(begun) {
+    taken = begun.curve.points[begun.index]
+    every point: Point {
+      point.input == taken.input or begun.curve.points.has(point) == old held.points.has(point)
+    }
+  }
+
+  claim never panics
+
   nearest = nearest_point(held, spot)
   found = held.points[nearest]
   if spot.distance_to(found) <= reach {
@@ -28,6 +38,14 @@ pub fn begin(take held: Curve, spot: Spot, reach: F64) -> Drag? {
 }
 
 pub fn Drag.follow(edit self, spot: Spot) {
+  // Only the point that was taken moves.
+  claim @index == old @index and @curve.points.size == old @curve.points.size
+  claim every at in 0..@curve.points.size {
+    at == @index or @curve.points[at] == old @curve.points[at]
+  }
+
+  claim never panics
+
   input = nearest_level(spot.input + @offset.input)
   @curve.move(@index, Point(input, nearest_level(spot.output + @offset.output)))
 }
