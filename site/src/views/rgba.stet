@@ -11,6 +11,14 @@ table ink_for(kind: Damage) -> Color {
 }
 
 export fn of_picture(shown: Picture) -> List<u8> {
+  claim result.size == 4 * shown.pixel_count()
+  claim every index in 0..shown.pixel_count() {
+    result[4 * index] == shown.planes.red[index]
+      and result[4 * index + 1] == shown.planes.green[index]
+      and result[4 * index + 2] == shown.planes.blue[index]
+      and result[4 * index + 3] == 255
+  }
+
   var bytes = List.filled(4 * shown.pixel_count(), u8(0))
   for index in 0..shown.pixel_count() { set_pixel(edit bytes, index, shown.pixel(index)) }
   bytes
@@ -18,17 +26,36 @@ export fn of_picture(shown: Picture) -> List<u8> {
 
 // It's transparent wherever a pixel has none of those `kinds` of damage.
 export fn of_marks(marks: Marks, kinds: [Damage]) -> List<u8> {
+  claim result.size == 4 * marks.bits.size
+  claim every index in 0..marks.bits.size {
+    is_inked = any kind in kinds { marks.has(kind, index) }
+    result[4 * index + 3] == if is_inked { 255 } else { 0 }
+  }
+
   var bytes = List.filled(4 * marks.bits.size, u8(0))
 
   // Banding goes on first, so that it doesn't hide clipping.
-  for kind in reverse Damage.all {
-    if not kinds.has(kind) { continue }
-    for index in 0..marks.bits.size {
-      if marks.has(kind, index) { set_pixel(edit bytes, index, ink_for(kind)) }
-    }
+  if kinds.has(:banding) { add_ink(edit bytes, marks, :banding) }
+  if kinds.has(:highlights) { add_ink(edit bytes, marks, :highlights) }
+  if kinds.has(:shadows) { add_ink(edit bytes, marks, :shadows) }
+  bytes
+}
+
+fn add_ink(edit bytes: [u8], marks: Marks, kind: Damage) {
+  require bytes.size == 4 * marks.bits.size
+  claim every at in 0..marks.bits.size {
+    bytes[4 * at + 3] == if marks.has(kind, at) { 255 } else { old bytes[4 * at + 3] }
   }
 
-  bytes
+  ink = ink_for(kind)
+  for index in 0..marks.bits.size {
+    invariant every at in 0..marks.bits.size {
+      bytes[4 * at + 3]
+        == if at < index and marks.has(kind, at) { 255 } else { old bytes[4 * at + 3] }
+    }
+
+    if marks.has(kind, index) { set_pixel(edit bytes, index, ink) }
+  }
 }
 
 inline fn set_pixel(edit bytes: [u8], index: Size, ink: Color) {
