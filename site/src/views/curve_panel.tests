@@ -104,3 +104,19 @@ test "a press on the ramp under the graph adds no point" {
   pull(tab, (128, -14), (128, -14))
   expect points(tab) == diagonal and tab.count(css(".toast")) == 0
 }
+
+test "a right click adds no point" {
+  tab = open_page()
+  tab.right_click(graph())
+  expect points(tab) == diagonal
+}
+
+test "a press on a full curve's graph says why it adds no point" {
+  tab = open_page()
+  for _ in 0..14 { tab.click("Add a point") }
+  full = points(tab)
+  expect full.size == 16 and tab.count(css(".toast")) == 0
+  pull(tab, (40, 220), (40, 230))
+  expect points(tab) == full
+  expect tab.is_visible("A curve holds 16 points. Remove one to make room.")
+}

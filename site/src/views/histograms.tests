@@ -1,6 +1,6 @@
 import test_tabs { BrowserTab, css, role }
 import ../scenes/scene { photograph }
-import ../steps { open_page, pull }
+import ../steps { open_page, open_scene, pull }
 
 with test_tabs
 
@@ -38,6 +38,38 @@ test "a stretch is counted and drawn, in its own channel alone" {
   expect path(tab, "#histogram-red path.skipped").starts_with(ticks([1, 2, 4, 5, 7]))
   expect path(tab, "#histogram-red path.crushed") == ticks([0]).repeat(14) + ticks([255]).repeat(15)
   expect path(tab, ".graph .arriving") == skyline(before, tallest, 170.0)
+}
+
+// The postcard's channels all differ, and each gets a different stretch before the master inverts
+// it.
+test "each channel's figures and bars come from its own pixels and table" {
+  set_time_limit(120s)
+  tab = open_scene("Old postcard")
+  tab.click("Invert")
+  lows = [130, 70, 100]
+  for index, channel in Channel.all {
+    tab.click(role(:tab, channel.label))
+    pull(tab, (0, 0), (lows[index], 0))
+    pull(tab, (255, 255), (lows[index] + 85, 255))
+  }
+
+  planes = photograph(:balloons, 600).planes
+  for index, channel in Channel.all {
+    outputs = List.filled_by(256, level => 255 - (3 * (level - lows[index])).clamp(0, 255))
+    before = counts_of(planes.get(channel), level => level)
+    after = counts_of(planes.get(channel), level => outputs[level])
+    (had, left) = (before.count(count => count > 0), after.count(count => count > 0))
+    var skipped = 0
+    for level in lows[index]..lows[index] + 85 {
+      if before[level] > 0 and before[level + 1] > 0 { skipped += 2 }
+    }
+
+    expect figures(tab, channel.name)
+      == ["{left} of {had} tones left", "{had - left} crushed", "{skipped} skipped"]
+    full = (before.max() else 0) * 5 / 4
+    expect path(tab, "#histogram-{channel.name} .before") == skyline(before, full, 40.0)
+    expect path(tab, "#histogram-{channel.name} .after") == skyline(after, full, 40.0)
+  }
 }
 
 test "the master's graph shows the tones that the color curves hand it" {

@@ -37,6 +37,20 @@ test "clicking the cue ball puts a point on each color curve, and makes it gray"
   expect points(tab) == [(0, 0), (255, 255)]
 }
 
+test "a pick keeps the master and the ends that were set, and goes by the original's color" {
+  tab = open_scene("Test chart")
+  tab.click("Lighten")
+  tab.click(role(:tab, "Red"))
+  pull(tab, (255, 255), (170, 255))
+  tab.click("Pick a gray")
+  click_pixel(tab, 370, 220)
+
+  // That step is 102, and its red has become 153, which adds 0.299 of 51 to its brightness.
+  expect points(tab) == [(0, 0), (102, 117), (170, 255)]
+  tab.click(role(:tab, "Master"))
+  expect points(tab) == [(0, 0), (104, 152), (255, 255)]
+}
+
 test "a clipped spot is refused, and Escape puts the picker away" {
   tab = open_scene("Test chart")
   tab.click("Pick a gray")

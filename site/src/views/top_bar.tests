@@ -37,6 +37,19 @@ test "Undo in the middle of a drag only calls off the drag" {
   expect points(tab) == lifted
 }
 
+test "Redo in the middle of a drag does nothing" {
+  tab = open_page()
+  pull(tab, (100, 100), (100, 140))
+  tab.press("ctrl+z")
+  hold(tab, (200, 100), (200, 50))
+  tab.press("ctrl+shift+z")
+  tab.press("escape")
+  tab.pointer_up()
+  expect points(tab) == diagonal
+  tab.click("Redo")
+  expect points(tab) == lifted
+}
+
 test "a preset replaces one curve, and starting over can be undone" {
   tab = open_page()
   pull(tab, (100, 100), (100, 140))
