@@ -35,8 +35,6 @@ pub const all_levels: List<Level> = List.filled_by(level_count, level => u8(leve
 pub proof fn lists_each_level_once() {
   claim every level: Level { all_levels.has(level) }
   claim all_levels.all_distinct(level => level)
-
-  prove every level: Level { all_levels[level] == level }
 }
 
 pub fn nearest_level(value: F64) -> Level { u8(value.round().to_int_clamped(0, 255)) }

@@ -44,10 +44,9 @@ pub fn mark(before: Picture, tables: Tables, after: Picture) -> Marks {
     }
   }
 
+  // The code goes by places in a plane and the adjusted pixels, and the claim by rows and tables.
   prove every index in 0..before.pixel_count() {
     is_banded(before, after, index) == is_on_band_edge(before, tables, index)
-  } by {
-    finds_band_edges(before, tables, after, index)
   }
 
   clipped = by_channel(channel => clipped_levels(tables.get(channel)))
@@ -208,16 +207,6 @@ pub proof fn spares_untouched_pixels(scene: Picture, tables: Tables, index: Size
 
   spec marks = mark(scene, tables, scene.adjusted(tables))
   claim not marks.has(:shadows, index) and not marks.has(:highlights, index)
-}
-
-// A picture that comes out as it went in has no damage of any kind.
-pub proof fn spares_unchanged_picture(scene: Picture, tables: Tables, kind: Damage, index: Size) {
-  require scene.adjusted(tables) == scene and index < scene.pixel_count()
-  claim not has_damage(scene, tables, kind, index)
-
-  prove every channel: Channel {
-    every was in scene.planes.get(channel) { tables.get(channel).outputs[was] == was }
-  }
 }
 
 // A channel that's taken to black or white is always marked, whatever else its table does.

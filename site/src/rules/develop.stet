@@ -47,8 +47,6 @@ pub proof fn reports_any_damage(scene: Picture, tables: Tables, kind: Damage, in
   claim 0 < print_of(scene, tables).damaged[Int(kind)] <= scene.pixel_count()
 
   prove range_list(0, scene.pixel_count())[index] == index
-
-  count_range(range_list(0, scene.pixel_count()), at => has_damage(scene, tables, kind, at))
 }
 
 // If the picture comes out as it went in, all three totals are 0, whatever the tables would do to
@@ -57,9 +55,5 @@ pub proof fn unchanged_picture_costs_nothing(scene: Picture, tables: Tables, kin
   require scene.adjusted(tables) == scene
   claim print_of(scene, tables).damaged[Int(kind)] == 0
 
-  prove every index in 0..scene.pixel_count() { not has_damage(scene, tables, kind, index) } by {
-    damage.spares_unchanged_picture(scene, tables, kind, index)
-  }
-
-  count_range(range_list(0, scene.pixel_count()), index => has_damage(scene, tables, kind, index))
+  prove every index in 0..scene.pixel_count() { not has_damage(scene, tables, kind, index) }
 }

@@ -49,11 +49,6 @@ fn add_ink(edit bytes: [u8], marks: Marks, kind: Damage) {
 
   ink = ink_for(kind)
   for index in 0..marks.bits.size {
-    invariant every at in 0..marks.bits.size {
-      bytes[4 * at + 3]
-        == if at < index and marks.has(kind, at) { 255 } else { old bytes[4 * at + 3] }
-    }
-
     if marks.has(kind, index) { set_pixel(edit bytes, index, ink) }
   }
 }

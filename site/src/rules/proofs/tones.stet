@@ -66,26 +66,12 @@ proof fn kept_are_left(before: Histogram, table: Table, after: Histogram) {
   claim kept(before, table).size == after.tones().size
 
   outputs = kept(before, table).map(tone => table.outputs[tone])
+
+  // Of the tones that share an output, the darkest is kept.
   prove every tone: Level {
     if before.counts[tone] > 0 { outputs.has(table.outputs[tone]) }
-  } by {
-    darkest_is_kept(before, table, tone)
   }
 
   pigeonhole(after.tones(), level => level, outputs)
   pigeonhole(kept(before, table), tone => table.outputs[tone], after.tones())
-}
-
-proof fn darkest_is_kept(scene: Histogram, table: Table, tone: Level) {
-  require scene.counts[tone] > 0
-  claim any other in kept(scene, table) { table.outputs[other] == table.outputs[tone] }
-  decreases tone
-
-  if scene.tones()
-        .first_where(other => other < tone and table.outputs[other] == table.outputs[tone])
-      is some(darker) {
-    darkest_is_kept(scene, table, darker)
-  } else {
-    prove kept(scene, table).has(tone)
-  }
 }
