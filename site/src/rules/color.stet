@@ -17,6 +17,11 @@ pub table Channel | label: Str {
 pub data ByChannel<T> { red: T, green: T, blue: T }
 
 pub fn ByChannel.get(self, channel: Channel) -> read T {
+  // Most of the other claims go through this, and would share a mix-up in it.
+  claim if channel == :red { identical(result, @red) }
+  claim if channel == :green { identical(result, @green) }
+  claim if channel == :blue { identical(result, @blue) }
+
   match channel {
     :red => @red
     :green => @green

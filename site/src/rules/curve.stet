@@ -174,6 +174,8 @@ pub fn Curve.add(edit self, point: Point) -> Size? {
     none => identical(self, old self)
   }
 
+  claim never panics
+
   if @points.size == max_points or @points.any(other => other.input == point.input) { return none }
   at = @points.find_where(other => other.input > point.input) else @points.size
   @points.insert(at, point)
@@ -215,6 +217,7 @@ pub fn Curve.can_remove(self) -> Bool { @points.size > 2 }
 pub fn Curve.remove(edit self, index: Size) {
   require index < @points.size and @can_remove()
   claim @points == old @points[..index] + old @points[index + 1..]
+  claim never panics
 
   _ = @points.remove(index)
 }

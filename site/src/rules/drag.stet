@@ -44,6 +44,12 @@ pub fn Drag.follow(edit self, spot: Spot) {
     at == @index or @curve.points[at] == old @curve.points[at]
   }
 
+  // It goes where it's pulled, unless a neighbor is in the way.
+  spec wanted = nearest_level(spot.input + old @offset.input)
+  claim @curve.points[@index].input == wanted
+    or (@index > 0 and wanted <= @curve.points[@index - 1].input)
+    or (@index + 1 < @curve.points.size and wanted >= @curve.points[@index + 1].input)
+  claim @curve.points[@index].output == nearest_level(spot.output + old @offset.output)
   claim never panics
 
   input = nearest_level(spot.input + @offset.input)

@@ -16,6 +16,8 @@ pub fn rows(tables: Tables) -> List<Row> {
       and result[level].blue == tables.blue.outputs[level]
   }
 
+  claim never panics
+
   List.filled_by(level_count, input => Row {
     input,
     red: tables.red.outputs[input],
