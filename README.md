@@ -27,29 +27,41 @@ Ctrl+Z undoes a step. Each scene's curves are saved in the browser.
 | Lost shadows | One of a pixel's channels began from 1 to 254, and either is now 0, or was flattened to the lowest output in that channel's lookup table. |
 | Blown highlights | The same, with 255 and the highest output. |
 | Flattened | The channel's level has changed, and is now an output that two or more of the table's 256 inputs give, whether or not the scene uses them. If all 256 give it, that counts only as lost shadows when it's 127 or less, and otherwise only as blown highlights. |
-| Banding | Two flat runs of pixels were one level apart, and are now three or more. The pixels along that edge are counted. |
+| Banding | Two flat runs of pixels were one level apart, and are now three or more. Each run is at least two pixels of one color, in the same row or column, and how far apart they are goes by the channel that differs most. The pixel to the left of that edge, or above it, is counted. |
+| Matching gray | The level from 1 to 254 that's nearest to a picked color's brightness (0.299 red, 0.587 green and 0.114 blue), after a straight line between each color curve's ends. An end is in the way if the curve couldn't rise through both it and the new point, and then goes back to its corner. |
 | Restored | The share of the original's total error, in levels, that has gone. |
 
-A histogram's bars go by the square root of their counts, and are cut off a little above the original's tallest.
+A histogram's bars go by the square root of their counts, and are cut off a little above the original's tallest. The one behind the graph shows what goes into that curve, and is scaled to its own tallest. The master takes in all three channels, so its histogram counts each pixel three times.
 
 ## The rules
 
-These are **proved**, for every curve and picture. The code is in site/src/rules.
+These are **proved**, for every curve and picture. The code is in site/src/rules, and site/src/views/rgba.stet.
 
-- **Each table has exactly one whole-number output for every input level,** and it's the one that the curves give. The adjusted picture and the rows to export have exactly those outputs.
-- **Histogram counts always add up to the number of pixels,** before and after an adjustment. Each count is the number of pixels at that level.
-- **Between rising points the curve never dips.** It passes through every point, and never climbs between falling ones. If all the points of a color's curve and of the master rise, that table never dips.
+- **Each table has exactly one whole-number output for every input level,** and it's the one that its own color's curve and the master give. The adjusted picture, the bytes for its canvas and the rows to export have exactly those outputs. Untouched curves change nothing.
+- **Histogram counts always add up to the number of pixels,** in each channel, before and after an adjustment. Each count is the number of pixels at that level. A color's graph has that channel's histogram from before. The master's has all three, each level moved to where its color's curve takes it, and adds up to three times the number of pixels.
+- **Between rising points the curve never dips.** It passes through every point, never climbs between falling ones, and is level beyond its ends. With just two points it's a straight line, to the nearest level. If all the points of a color's curve and of the master rise, that table never dips.
 - **A pixel is marked newly clipped only if the adjustment clipped it,** and every pixel that it clipped is marked, by the meaning above. A pixel that didn't change is never marked as clipped, and one with a channel that began from 1 to 254 and is now 0 or 255 always is. If two pixels had different levels from 1 to 254 in a channel, and both are now at its table's lowest output, or both at its highest, at least one is marked.
-- **A picked color comes out exactly gray.** A pick leaves the master alone and the color curves rising, and is refused only if a channel of that color is 0 or 255.
-- A table that changes nothing crushes and skips nothing.
+- **A pixel is marked as banded exactly when it fits the meaning above.** Tables that never step by more than two levels band nothing.
+- **Each of the three totals is the number of pixels with that damage.** All are 0 if the picture didn't change. The overlay's bytes are opaque where a pixel has damage that's switched on, and clear everywhere else.
+- **The crushed and skipped levels are exactly those of the meanings above,** each counted once. The tones that are crushed and those that are left add up to those that the scene had, and no adjusted pixel has a skipped level in that channel. A table that changes nothing crushes and skips nothing.
+- **A picked color comes out exactly gray.** Each color curve takes it to the matching gray by one point, and keeps the ends that aren't in the way. While those ends are in their corners, that gray is between the color's darkest and brightest channels. A pick leaves the master alone and the color curves rising, and is refused exactly when a channel of that color is 0 or 255.
+- **A moved point gets the output that was asked for, and the nearest input that's between its neighbors.** Adding, moving, dragging or removing a point disturbs no other. A curve always has 2 to 16, in order of input.
+- None of these can panic: working out the tables, the histograms, the marks, the totals and the crushed and skipped levels, picking a gray, and changing a point that a curve has.
 
-These are **only tested**:
+The proofs assume that memory and time don't run out. They stop at those functions' answers, so these are **only tested**, against answers worked by hand or plain models:
 
-- The crushed, skipped and banding counts, the totals of clipped pixels, and the restored meter, against answers worked by hand or plain models.
-- That a curve is smooth between its points, and level beyond them.
+- That the page gives each function the right scene, curves and channel, and shows its answer.
+- The percentages beside the totals, and the restored meter.
+- That a curve of three or more points is smooth between them.
 - The text of the two files, which is read back. No photo editor has been given the `.cube` file.
-- All that's drawn, finding the pixel under a click, dragging, touch, the keys, undo and saving.
+- All that's drawn, including the overlay's colors.
+- Finding the pixel under a click, the level under the pointer and the point that a press takes; touch, the keys, undo and saving.
 - That the scenes have their flaws. How they look was judged by eye.
+
+These are **checked as the page runs**:
+
+- A picture has width times height levels in each channel. Code that tries to make any other panics there.
+- A saved curve has 2 to 16 points, in order. If one doesn't, the saved curves aren't used.
 
 ## The code
 
