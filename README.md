@@ -46,7 +46,7 @@ These are **proved**, for every curve and picture. The code is in site/src/rules
 - **The crushed and skipped levels are exactly those of the meanings above,** each counted once. The tones that are crushed and those that are left add up to those that the scene had, and no adjusted pixel has a skipped level in that channel. A table that changes nothing crushes and skips nothing.
 - **A picked color comes out exactly gray.** Each color curve takes it to the matching gray by one point, and keeps the ends that aren't in the way. While those ends are in their corners, that gray is between the color's darkest and brightest channels. A pick leaves the master alone and the color curves rising, and is refused exactly when a channel of that color is 0 or 255.
 - **A moved point gets the output that was asked for, and the nearest input that's between its neighbors.** Adding, moving, dragging or removing a point disturbs no other. A curve always has 2 to 16, in order of input.
-- None of these can panic: working out the tables, the histograms, the marks, the totals and the crushed and skipped levels, picking a gray, and changing a point that a curve has.
+- None of these can panic: working out the tables, the histograms, the marks, the totals and the crushed and skipped levels, picking a gray, and adding a point or moving one that a curve has.
 
 The proofs assume that memory and time don't run out. They stop at those functions' answers, so these are **only tested**, against answers worked by hand or plain models:
 
