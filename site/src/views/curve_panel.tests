@@ -84,8 +84,26 @@ test "a half-typed number never lands on the next point that's touched" {
   tab.type("Output", "40")
   tab.finger_down(graph(), 100.0, 55.0)
   tab.finger_up()
-  expect points(tab)[1..] == [(100, 200), (255, 255)]
+  expect points(tab) == [(0, 40), (100, 200), (255, 255)]
   expect tab.value("Output") == "200"
+}
+
+test "a half-typed number doesn't land on a touched point that has the same output" {
+  tab = open_page()
+  pull(tab, (100, 100), (100, 0))
+  tab.focus("Point 1")
+  tab.type("Output", "40")
+  tab.tap("Point 2")
+  expect points(tab) == [(0, 40), (100, 0), (255, 255)]
+}
+
+test "an arrow key nudges the point under a finger, though another has the focus" {
+  tab = open_page()
+  tab.focus("Point 1")
+  tab.finger_down(graph(), 100.0, 55.0)
+  tab.press("up")
+  tab.finger_up()
+  expect points(tab) == [(0, 0), (100, 201), (255, 255)]
 }
 
 test "pressing on a point keeps it where it is, and hands it the keys" {
