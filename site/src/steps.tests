@@ -33,6 +33,22 @@ pub fn pull(tab: BrowserTab, from: (Int, Int), to: (Int, Int)) {
   tab.pointer_up()
 }
 
+pub type Pointer = mouse | finger
+
+pub fn Pointer.press(self, tab: BrowserTab, at: (Int, Int)) {
+  match self {
+    :mouse => hold(tab, at, at)
+    :finger => tab.finger_down(graph(), F64(at.0), F64(255 - at.1))
+  }
+}
+
+pub fn Pointer.release(self, tab: BrowserTab) {
+  match self {
+    :mouse => tab.pointer_up()
+    :finger => tab.finger_up()
+  }
+}
+
 // The points of the curve that's showing, read from where they're drawn.
 pub fn points(tab: BrowserTab) -> List<(Int, Int)> {
   List.filled_by(tab.count(css(".handle")), index => {

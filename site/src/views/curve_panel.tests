@@ -1,5 +1,5 @@
 import test_tabs { css, role }
-import ../steps { graph, hold, open_page, pixel, point_to, points, pull }
+import ../steps { Pointer, graph, hold, open_page, pixel, point_to, points, pull }
 
 with test_tabs
 
@@ -137,4 +137,42 @@ test "a press on a full curve's graph says why it adds no point" {
   pull(tab, (40, 220), (40, 230))
   expect points(tab) == full
   expect tab.is_visible("A curve holds 16 points. Remove one to make room.")
+}
+
+test "a number goes to the point it was typed for, whatever is pressed next and with what" {
+  set_time_limit(120s)
+  pointer = each(Pointer.all)
+  (field, typed) = each(("Input", (40, 0)), ("Output", (0, 40)))
+  tab = open_page()
+  for pressed in [typed, (100, 0), (180, 90), (255, 255), (128, -14)] {
+    tab.click("Straight")
+    pull(tab, (100, 100), (100, 0))
+    tab.focus("Point 1")
+    tab.type(field, "40")
+    pointer.press(tab, pressed)
+    pointer.release(tab)
+
+    var expected: List<(Int, Int)> = [typed, (100, 0), (255, 255)]
+    if pressed == (180, 90) { expected.insert(2, pressed) }
+    expect points(tab) == expected
+  }
+}
+
+test "an arrow key moves only the point that's held, by one level, wherever the focus is" {
+  set_time_limit(120s)
+  pointer = each(Pointer.all)
+  tab = open_page()
+  matte: List<(Int, Int)> = [(0, 40), (64, 62), (186, 198), (255, 232)]
+  for held in 0..matte.size {
+    for focused in 0..matte.size {
+      tab.click("Matte")
+      pointer.press(tab, matte[held])
+      tab.press_in("Point {focused + 1}", "up")
+      pointer.release(tab)
+
+      var expected = copy matte
+      expected[held].1 += 1
+      expect points(tab) == expected
+    }
+  }
 }
