@@ -3,6 +3,7 @@ import storage
 import extra/undo { History }
 import widgets/toasts
 import ../rules/adjustment { Adjustment, CurveName }
+import ../rules/color { Level, nearest_level }
 import ../rules/curve { Curve, Point, max_points }
 import ../rules/drag { Drag, Spot }
 import ../scenes/scene { Scene }
@@ -27,6 +28,7 @@ var hold: Hold? = none
 pub live shown_curve: Curve = @hold?.drag.curve else @settled.curve(@curve_name)
 pub live shown = @settled.with_curve(@curve_name, @shown_curve)
 pub live selected: Size = @hold?.drag.index else min(@selection, @shown_curve.points.size - 1)
+pub live selected_point: Point = @shown_curve.points[@selected]
 
 // Makes a change as one step that can be undone, unless it `continues` the last one.
 pub fn settle(next: Adjustment, continues: Bool = false) {
@@ -100,7 +102,16 @@ pub fn cancel_drag() { @hold = none }
 
 pub fn replace_curve(next: Curve) { settle_curve(next, 0) }
 
-pub fn move_selected(to: Point, continues: Bool = false) {
+pub fn set_input(input: Level) { move_selected(Point(input, @selected_point.output)) }
+pub fn set_output(output: Level) { move_selected(Point(@selected_point.input, output)) }
+
+pub fn nudge(across: Int, up: Int, is_repeat: Bool) {
+  input = nearest_level(F64(@selected_point.input + across))
+  output = nearest_level(F64(@selected_point.output + up))
+  move_selected(Point(input, output), continues: is_repeat)
+}
+
+fn move_selected(to: Point, continues: Bool = false) {
   var next = copy @shown_curve
   next.move(@selected, to)
   settle_curve(next, @selected, continues: continues)

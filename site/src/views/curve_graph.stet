@@ -1,7 +1,8 @@
 // The graph whose points are pulled. Its coordinates are levels, with the output turned upside
 // down.
+import browser
 import ../rules/adjustment { CurveName, curve_of }
-import ../rules/color { Channel, Color, all_levels, nearest_level, white }
+import ../rules/color { Channel, Color, all_levels, white }
 import ../rules/curve { Curve, Point }
 import ../rules/drag { Spot }
 import ../rules/histogram
@@ -27,7 +28,7 @@ pub view CurveGraph() {
     viewBox="{left} {top} {side} {side}"
     role="group"
     aria-label="{editing.curve_name.label} curve"
-    on.pointerdown={press(event)}
+    on.pointerdown={await press(event)}
     on.pointermove={editing.pull(event.id, spot_of(event))}
     on.pointerup={release(event)}
     on.pointercancel={editing.cancel_drag()}
@@ -102,7 +103,7 @@ view Handle(index: Size, point: Point) {
     aria-valuenow={point.output}
     aria-valuetext="{point.input} to {point.output}"
     on.focus={editing.select(index)}
-    on.keydown={steer(event, index, point)}
+    on.keydown={steer(event, index)}
   />
 }
 
@@ -117,6 +118,14 @@ fn spot_of(event: PointerEvent) -> Spot {
 
 fn press(event: PointerEvent) {
   if event.button != 0 { return }
+
+  // A finger leaves the focus in a field, whose number has to reach its point before another is
+  // taken. The browser takes no input during this wait, so the finger can't be lifted first.
+  if document.active_element?.as<HTMLInputElement>() is some(field) {
+    field.blur()
+    await next_draw()
+  }
+
   reach = if event.touch { finger_reach } else { mouse_reach }
   editing.grab(event.id, spot_of(event), reach * side / event.width)
 }
@@ -128,27 +137,19 @@ fn release(event: PointerEvent) {
 
 pub fn focus_selected() { Window.focus("point-{editing.selected}") }
 
-fn steer(event: KeyEvent, index: Size, point: Point) {
+fn steer(event: KeyEvent, index: Size) {
   if event.ctrl or event.meta or event.alt { return }
   editing.select(index)
   step = if event.shift { 10 } else { 1 }
   match event.key {
-    "ArrowLeft" => nudge(event, point, -step, 0)
-    "ArrowRight" => nudge(event, point, step, 0)
-    "ArrowDown" => nudge(event, point, 0, -step)
-    "ArrowUp" => nudge(event, point, 0, step)
+    "ArrowLeft" => editing.nudge(-step, 0, event.repeat)
+    "ArrowRight" => editing.nudge(step, 0, event.repeat)
+    "ArrowDown" => editing.nudge(0, -step, event.repeat)
+    "ArrowUp" => editing.nudge(0, step, event.repeat)
     "Delete" | "Backspace" => if not event.repeat { editing.remove_selected() }
     else => return
   }
 
   event.prevent_default()
   focus_selected()
-}
-
-fn nudge(event: KeyEvent, point: Point, across: Int, up: Int) {
-  input = nearest_level(F64(point.input + across))
-  editing.move_selected(
-    Point(input, nearest_level(F64(point.output + up))),
-    continues: event.repeat,
-  )
 }

@@ -23,7 +23,7 @@ pub view CurvePanel() {
     </tabs.Tabs>
     <tabs.Panel id="curves" class="editor">
       <CurveGraph/>
-      <PointControls point={editing.shown_curve.points[editing.selected]}/>
+      <PointControls point={editing.selected_point}/>
       <div class="presets" role="group" aria-label="Shapes for this curve">
         for preset in Preset.all {
           <button
@@ -48,19 +48,11 @@ view PointControls(point: Point) {
   <div class="point-controls">
     <label>
       "Input"
-      <input
-        inputmode="numeric"
-        value={point.input}
-        on.change={editing.move_selected(Point(value, point.output))}
-      />
+      <input inputmode="numeric" value={point.input} on.change={editing.set_input(value)}/>
     </label>
     <label>
       "Output"
-      <input
-        inputmode="numeric"
-        value={point.output}
-        on.change={editing.move_selected(Point(point.input, value))}
-      />
+      <input inputmode="numeric" value={point.output} on.change={editing.set_output(value)}/>
     </label>
     <button
       class="ghost icon small end"
