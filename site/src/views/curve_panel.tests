@@ -49,6 +49,15 @@ test "a second finger is ignored, and an interrupted touch changes nothing" {
   expect points(tab) == diagonal
 }
 
+test "a stray touch that's interrupted doesn't call off the mouse's drag" {
+  tab = open_page()
+  hold(tab, (100, 100), (100, 140))
+  tab.finger_down(graph(), 200.0, 200.0)
+  tab.cancel_touch()
+  tab.pointer_up()
+  expect points(tab) == [(0, 0), (100, 140), (255, 255)]
+}
+
 test "the keys move and remove points, but never the last two" {
   tab = open_page()
   tab.click("Add a point")
