@@ -185,3 +185,25 @@ test "an arrow key moves only the point that's held, by one level, wherever the 
     }
   }
 }
+
+type TouchEnd = lifted | interrupted | still_down
+
+test "nothing that a stray finger does makes a difference to a drag" {
+  set_time_limit(120s)
+  ending = each(TouchEnd.all)
+  tab = open_page()
+  for touched in [(0, 0), (100, 140), (200, 50), (128, -14)] {
+    tab.click("Straight")
+    hold(tab, (100, 100), (100, 140))
+    Pointer.finger.press(tab, touched)
+    tab.finger_move(graph(), 30.0, 30.0)
+    if ending == :lifted { tab.finger_up() }
+    if ending == :interrupted { tab.cancel_touch() }
+    expect points(tab) == [(0, 0), (100, 140), (255, 255)]
+
+    point_to(tab, 110, 170)
+    tab.pointer_up()
+    if ending == :still_down { tab.finger_up() }
+    expect points(tab) == [(0, 0), (110, 170), (255, 255)]
+  }
+}
