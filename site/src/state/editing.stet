@@ -98,6 +98,10 @@ pub fn let_go(pointer: Int) {
   if held.pointer == pointer { settle_curve(held.drag.curve, held.drag.index) }
 }
 
+pub fn lose_pointer(pointer: Int) {
+  if @hold?.pointer == pointer { cancel_drag() }
+}
+
 pub fn cancel_drag() { @hold = none }
 
 pub fn replace_curve(next: Curve) { settle_curve(next, 0) }

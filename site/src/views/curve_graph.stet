@@ -31,7 +31,7 @@ pub view CurveGraph() {
     on.pointerdown={await press(event)}
     on.pointermove={editing.pull(event.id, spot_of(event))}
     on.pointerup={release(event)}
-    on.pointercancel={editing.cancel_drag()}
+    on.pointercancel={editing.lose_pointer(event.id)}
   >
     <Paper/>
     <path
