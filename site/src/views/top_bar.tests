@@ -1,4 +1,4 @@
-import test_tabs { role }
+import test_tabs { BrowserTab, role }
 import ../steps { hold, open_page, points, pull }
 
 with test_tabs
@@ -26,6 +26,27 @@ test "a held arrow key is one step" {
   expect points(tab)[1] == (100, 144)
   tab.click("Undo")
   expect points(tab) == lifted
+}
+
+test "an arrow key that went down before Ctrl was let go is a step too" {
+  tab = open_page()
+  pull(tab, (100, 100), (100, 140))
+  pull(tab, (100, 140), (100, 180))
+  tab.press("ctrl+z")
+  hold_up_after_ctrl(tab)
+  expect points(tab)[1] == (100, 142)
+  expect tab.is_disabled("Redo")
+  tab.click("Undo")
+  expect points(tab) == lifted
+}
+
+// The key's first press does nothing, and then it repeats twice.
+fn hold_up_after_ctrl(tab: BrowserTab) {
+  tab.key_down("ctrl")
+  tab.key_down("up")
+  tab.key_up("ctrl")
+  for _ in 0..2 { tab.key_repeat("up") }
+  tab.key_up("up")
 }
 
 test "Undo in the middle of a drag only calls off the drag" {
