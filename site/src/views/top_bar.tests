@@ -49,6 +49,44 @@ fn hold_up_after_ctrl(tab: BrowserTab) {
   tab.key_up("up")
 }
 
+type Move = type_number | hold_key | hold_key_after_ctrl | undo | redo
+
+test "Undo and Redo agree with a plain list of versions, after each move and pair of moves" {
+  set_time_limit(120s)
+  tab = open_page()
+  var versions: List<Int> = [0], at = 0
+  for move in Move.all.flat_map(first => Move.all.flat_map(second => [first, second])) {
+    raised = versions[at] + 2
+    tab.focus("Point 1")
+    match move {
+      :type_number => {
+        tab.type("Output", "{raised}")
+        tab.press("enter")
+      }
+      :hold_key => {
+        tab.key_down("up")
+        tab.key_repeat("up")
+        tab.key_up("up")
+      }
+      :hold_key_after_ctrl => hold_up_after_ctrl(tab)
+      :undo => tab.press("ctrl+z")
+      :redo => tab.press("ctrl+shift+z")
+    }
+
+    if move is not (:undo | :redo) { versions = versions[..at + 1] + [raised] }
+    at = if move == :undo { max(at - 1, 0) } else { min(at + 1, versions.size - 1) }
+    expect tab.value("Output") == "{versions[at]}"
+    expect tab.is_enabled("Redo") == (at + 1 < versions.size)
+  }
+
+  for earlier in reverse versions[..at] {
+    tab.click("Undo")
+    expect tab.value("Output") == "{earlier}"
+  }
+
+  expect tab.is_disabled("Undo")
+}
+
 test "Undo in the middle of a drag only calls off the drag" {
   tab = open_page()
   pull(tab, (100, 100), (100, 140))
