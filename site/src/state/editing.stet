@@ -21,6 +21,9 @@ var histories = Scene.all.map(_ => History<Adjustment>.new())
 pub live can_undo = @histories[Int(@chosen_scene)].can_undo()
 pub live can_redo = @histories[Int(@chosen_scene)].can_redo()
 
+// Whether the latest step is that of an arrow key that's still down.
+var is_step_open = false
+
 // A drag changes nothing until it's let go, so to call one off is just to forget it.
 data Hold { pointer: Int, drag: Drag }
 var hold: Hold? = none
@@ -30,15 +33,19 @@ pub live shown = @settled.with_curve(@curve_name, @shown_curve)
 pub live selected: Size = @hold?.drag.index else min(@selection, @shown_curve.points.size - 1)
 pub live selected_point: Point = @shown_curve.points[@selected]
 
-// Makes a change as one step that can be undone, unless it `continues` the last one.
-pub fn settle(next: Adjustment, continues: Bool = false) {
+// Makes a change as one step that can be undone. All the nudges of a held key share a step.
+pub fn settle(next: Adjustment, is_nudge: Bool = false) {
   @hold = none
   if next == @settled { return }
-  if not continues { @histories[Int(@chosen_scene)].record(@settled) }
+  if not (is_nudge and @is_step_open) { @histories[Int(@chosen_scene)].record(@settled) }
   save(next)
+  @is_step_open = is_nudge
 }
 
+pub fn end_step() { @is_step_open = false }
+
 fn save(next: Adjustment) {
+  end_step()
   name = @chosen_scene.name
   @saved.change(it => it[name] = next)
 }
@@ -58,11 +65,12 @@ pub fn redo_step() {
 // Going on with a drag, or undoing a step, would erase what the other tab did.
 fn follow_other_tab() {
   @hold = none
+  end_step()
   for edit history in @histories { history.clear() }
 }
 
-fn settle_curve(next: Curve, index: Size, continues: Bool = false) {
-  settle(@settled.with_curve(@curve_name, next), continues: continues)
+fn settle_curve(next: Curve, index: Size, is_nudge: Bool = false) {
+  settle(@settled.with_curve(@curve_name, next), is_nudge: is_nudge)
   @selection = index
 }
 
@@ -73,6 +81,7 @@ pub fn choose_scene(next: Scene) {
 
 pub fn choose_curve(name: CurveName) {
   @hold = none
+  end_step()
   @curve_name = name
   @selection = 0
 }
@@ -110,15 +119,16 @@ pub fn set_input(input: Level) { move_selected(Point(input, @selected_point.outp
 pub fn set_output(output: Level) { move_selected(Point(@selected_point.input, output)) }
 
 pub fn nudge(across: Int, up: Int, is_repeat: Bool) {
+  if not is_repeat { end_step() }
   input = nearest_level(F64(@selected_point.input + across))
   output = nearest_level(F64(@selected_point.output + up))
-  move_selected(Point(input, output), continues: is_repeat)
+  move_selected(Point(input, output), is_nudge: true)
 }
 
-fn move_selected(to: Point, continues: Bool = false) {
+fn move_selected(to: Point, is_nudge: Bool = false) {
   var next = copy @shown_curve
   next.move(@selected, to)
-  settle_curve(next, @selected, continues: continues)
+  settle_curve(next, @selected, is_nudge: is_nudge)
 }
 
 pub fn add_point() {

@@ -104,6 +104,7 @@ view Handle(index: Size, point: Point) {
     aria-valuetext="{point.input} to {point.output}"
     on.focus={editing.select(index)}
     on.keydown={steer(event, index)}
+    on.keyup={if event.key.starts_with("Arrow") { editing.end_step() }}
   />
 }
 
