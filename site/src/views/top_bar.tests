@@ -1,5 +1,5 @@
 import test_tabs { BrowserTab, role }
-import ../steps { hold, open_page, points, pull }
+import ../steps { hold, open_page, open_scene, points, pull }
 
 with test_tabs
 
@@ -147,6 +147,17 @@ test "another tab's change ends a drag here, and can't be undone from here" {
   other.click("Invert")
   tab.pointer_up()
   expect points(tab) == [(0, 255), (255, 0)] and tab.is_disabled("Undo")
+}
+
+test "work on another scene in another tab doesn't take Undo away here" {
+  set_time_limit(120s)
+  (tab, other) = (open_page(), open_scene("Test chart"))
+  pull(tab, (100, 100), (100, 140))
+  tab.click("Show me a fix")
+  other.click("Invert")
+  expect tab.is_enabled("Undo")
+  tab.click("Undo")
+  expect points(tab) == lifted
 }
 
 test "the curves can still be edited if they can't be read or saved" {
