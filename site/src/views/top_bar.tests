@@ -160,6 +160,31 @@ test "work on another scene in another tab doesn't take Undo away here" {
   expect points(tab) == lifted
 }
 
+test "another tab's edit ends the drag and the steps of just its own scene, and is never undone" {
+  set_time_limit(120s)
+  edited = each("Misty lake", "Test chart", "Lighthouse")
+  other = open_page()
+  pull(other, (100, 100), (100, 140))
+  other.click(edited)
+
+  tab = open_scene("Test chart")
+  tab.click("Matte")
+  tab.click("Misty lake")
+  hold(tab, (200, 50), (200, 20))
+  other.click("Invert")
+  tab.pointer_up()
+
+  for (title, at_first) in [("Misty lake", lifted), ("Test chart", diagonal)] {
+    tab.click(title)
+    expect tab.is_disabled("Undo") == (title == edited)
+    tab.press("ctrl+z")
+    if title != edited { expect points(tab) == at_first }
+  }
+
+  tab.click(edited)
+  expect points(tab) == [(0, 255), (255, 0)] and points(other) == points(tab)
+}
+
 test "the curves can still be edited if they can't be read or saved" {
   tab = open_page()
   tab.store(:local, "curves", `{"lake":{"master":{"points":[]}}}`)
