@@ -17,6 +17,9 @@ var selection: Size = 0
 live saved = storage.slot("curves", Map<Text, Adjustment>(), on.outside_change: follow_other_tab())
 live settled: Adjustment = @saved.value.get(@chosen_scene.name) else Adjustment {}
 
+// This is kept to tell which scenes another tab has changed.
+var last_seen: Map<Text, Adjustment> = @saved.value
+
 var histories = Scene.all.map(_ => History<Adjustment>.new())
 pub live can_undo = @histories[Int(@chosen_scene)].can_undo()
 pub live can_redo = @histories[Int(@chosen_scene)].can_redo()
@@ -47,6 +50,7 @@ pub fn end_step() { @is_step_open = false }
 fn save(next: Adjustment) {
   end_step()
   name = @chosen_scene.name
+  @last_seen[name] = next
   @saved.change(it => it[name] = next)
 }
 
@@ -62,11 +66,17 @@ pub fn redo_step() {
   if @histories[Int(@chosen_scene)].redo(edit later) { save(later) }
 }
 
-// Going on with a drag, or undoing a step, would erase what the other tab did.
+// Going on with a drag, or undoing a step, would erase what the other tab did to that scene.
 fn follow_other_tab() {
-  @hold = none
-  end_step()
-  for edit history in @histories { history.clear() }
+  for changed in Scene.all.filter(it => @saved.value.get(it.name) != @last_seen.get(it.name)) {
+    @histories[Int(changed)].clear()
+    if changed == @chosen_scene {
+      cancel_drag()
+      end_step()
+    }
+  }
+
+  @last_seen = @saved.value
 }
 
 fn settle_curve(next: Curve, index: Size, is_nudge: Bool = false) {

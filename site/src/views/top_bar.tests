@@ -149,6 +149,15 @@ test "another tab's change ends a drag here, and can't be undone from here" {
   expect points(tab) == [(0, 255), (255, 0)] and tab.is_disabled("Undo")
 }
 
+test "another tab's change ends a drag here even before this tab has saved anything" {
+  tab = open_page()
+  hold(tab, (128, 30), (128, 20))
+  inverted = `[{"input":0,"output":255},{"input":255,"output":0}]`
+  tab.store(:local, "curves", `{"lake":{"master":{"points":` + inverted + `}}}`)
+  tab.pointer_up()
+  expect points(tab) == [(0, 255), (255, 0)]
+}
+
 test "work on another scene in another tab doesn't take Undo away here" {
   set_time_limit(120s)
   (tab, other) = (open_page(), open_scene("Test chart"))
