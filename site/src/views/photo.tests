@@ -1,5 +1,5 @@
 import test_tabs { BrowserTab, css, role, wait }
-import ../steps { open_scene, pixel, points, pull }
+import ../steps { open_page, open_scene, pixel, points, pull }
 
 with test_tabs
 
@@ -69,6 +69,23 @@ test "the suggested gray can be picked from the keyboard" {
   expect tab.is_focused("Pick the snow")
   tab.press("enter")
   expect is_gray(pixel(tab, "adjusted", 504, 510))
+}
+
+test "a click inside the ring makes that spot gray, and not the ring's middle" {
+  tab = open_scene("Pool hall")
+  tab.click("Pick a gray")
+  click_pixel(tab, 279, 423)
+  expect pixel(tab, "adjusted", 279, 423) == (97, 97, 97)
+}
+
+test "a spot that's picked while the scene is still being painted comes out gray" {
+  tab = open_page()
+  tab.click("Pick a gray")
+  tab.click("Snowy cabin")
+  click_pixel(tab, 600, 500)
+  expect tab.attribute(css("#adjusted"), "width") == "180"
+  wait(50ms)
+  expect is_gray(pixel(tab, "adjusted", 600, 500))
 }
 
 test "when zoomed in, a pan doesn't pick, and a click picks what's under it" {
