@@ -1,5 +1,6 @@
 import test_tabs { BrowserTab, css, role, wait }
-import ../steps { open_page, open_scene, pixel, points, pull }
+import ../scenes/scene { Scene }
+import ../steps { Pointer, open_page, open_scene, pixel, points, pull }
 
 with test_tabs
 
@@ -13,6 +14,12 @@ fn click_pixel(tab: BrowserTab, x: Int, y: Int) {
   point_at_pixel(tab, x, y)
   tab.pointer_down()
   tab.pointer_up()
+}
+
+fn tap_pixel(tab: BrowserTab, x: Int, y: Int) {
+  scale = tab.bounding_box(css(".layers")).width / 900.0
+  tab.finger_down(css(".layers"), (F64(x) + 0.5) * scale, (F64(y) + 0.5) * scale)
+  tab.finger_up()
 }
 
 fn is_gray(found: (Int, Int, Int)) -> Bool { found.0 == found.1 == found.2 }
@@ -86,6 +93,30 @@ test "a spot that's picked while the scene is still being painted comes out gray
   expect tab.attribute(css("#adjusted"), "width") == "180"
   wait(50ms)
   expect is_gray(pixel(tab, "adjusted", 600, 500))
+}
+
+test "a pick takes the very pixel that's pressed, wherever it is and however soon" {
+  set_time_limit(120s)
+  subject = each(Scene.pool, Scene.cabin)
+  pointer = each(Pointer.all)
+  ring = lesson.gray_thing(subject).place
+  tab = open_page()
+  tab.click(subject.title)
+
+  // The first is pressed while the preview is showing, and the middle two are inside the ring.
+  for (across, down) in [(60, -15), (-8, 8), (9, -7), (0, 18)] {
+    x = (ring.across * 900.0).to_int_clamped(0, 899) + across
+    y = (ring.down * 600.0).to_int_clamped(0, 599) + down
+    tab.click("Pick a gray")
+    if pointer == :mouse { click_pixel(tab, x, y) } else { tap_pixel(tab, x, y) }
+    wait(1s)
+    picked = pixel(tab, "adjusted", x, y)
+    tab.click("Undo")
+
+    (red, green, blue) = pixel(tab, "adjusted", x, y)
+    gray = (299 * red + 587 * green + 114 * blue + 500) / 1000
+    expect picked == (gray, gray, gray)
+  }
 }
 
 test "when zoomed in, a pan doesn't pick, and a click picks what's under it" {
