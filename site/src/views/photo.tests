@@ -155,6 +155,26 @@ test "pointing at the photo gives its levels before and after, and their place o
   expect probe(tab, "red") == ["51", "238"] and probe(tab, "blue") == ["204", "187"]
 }
 
+test "a tap traces or picks its own spot, and not one that was pointed at before" {
+  set_time_limit(120s)
+  tab = open_scene("Test chart")
+  tab.click("Pick a gray")
+  match each(Pointer.all) {
+    :mouse => point_at_pixel(tab, 200, 200)
+    :finger => {
+      tab.finger_down(css(".layers"), 150.0, 165.0)
+      tab.finger_move(css(".layers"), 190.0, 165.0)
+      tab.finger_up()
+    }
+  }
+
+  wait(1s)
+  tap_pixel(tab, 370, 220)
+  expect tab.texts(css("#readout")) == ["102 102 102 → 102 102 102"]
+  tab.click(role(:tab, "Red"))
+  expect points(tab) == [(0, 0), (102, 102), (255, 255)]
+}
+
 test "the original can be shown beside the result or alone, until the next edit" {
   tab = open_scene("Test chart")
   tab.click("Invert")
