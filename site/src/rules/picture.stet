@@ -57,11 +57,18 @@ fn passed_through(plane: [Level], table: Table) -> List<Level> {
 pub data Place { across: F64, down: F64 }
 
 // A place that's off the picture gets the nearest pixel.
+pub fn Place.pixel_in(self, width: Size, height: Size) -> (Int, Int) {
+  require width > 0 and height > 0
+  claim 0 <= result.0 < width and 0 <= result.1 < height
+
+  x = (@across * F64(width)).floor().to_int_clamped(0, width - 1)
+  (x, (@down * F64(height)).floor().to_int_clamped(0, height - 1))
+}
+
 pub fn Picture.color_at(self, place: Place) -> Color {
   require @width > 0 and @height > 0
   claim never panics
 
-  x = (place.across * F64(@width)).floor().to_int_clamped(0, @width - 1)
-  y = (place.down * F64(@height)).floor().to_int_clamped(0, @height - 1)
+  (x, y) = place.pixel_in(@width, @height)
   @pixel(y * @width + x)
 }

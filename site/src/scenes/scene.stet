@@ -1,8 +1,8 @@
 // The practice scenes.
 import json { Json }
 import shading { Rgb, Vec2, vec2 }
-import ../rules/color { ByChannel }
-import ../rules/picture { Picture }
+import ../rules/color { ByChannel, Color }
+import ../rules/picture { Picture, Place }
 import ./balloons
 import ./cabin
 import ./chart
@@ -10,6 +10,9 @@ import ./flaw { Flaw, Response, in_all_channels, spoil }
 import ./lake
 import ./lighthouse
 import ./pool
+
+pub const full_height = 600
+pub const full_width = full_height * 3 / 2
 
 pub table Scene | title: Str     | problem: Str {
   lake          | "Misty lake"   | "Dull contrast"
@@ -58,8 +61,15 @@ fn Scene.real_color(self, at: Vec2) -> Rgb {
 
 // The picture is half as wide again as it's high.
 export fn photograph(scene: Scene, height: Size) -> Picture {
-  camera = scene.flaw()
-  Picture.painted(height * 3 / 2, height, (x, y) => {
-    spoil(camera, scene.real_color((vec2(F32(x), F32(y)) + 0.5) / F32(height)))
-  })
+  Picture.painted(height * 3 / 2, height, (x, y) => scene.recorded(x, y, height))
+}
+
+// One pixel of the full-size picture, which needn't have been painted yet.
+export fn color_at(scene: Scene, place: Place) -> Color {
+  (x, y) = place.pixel_in(full_width, full_height)
+  scene.recorded(x, y, full_height)
+}
+
+fn Scene.recorded(self, x: Int, y: Int, height: Size) -> Color {
+  spoil(@flaw(), @real_color((vec2(F32(x), F32(y)) + 0.5) / F32(height)))
 }

@@ -13,3 +13,12 @@ test "a dull scene has no black and no white" {
 test "the lighthouse is underexposed" { expect mean(:lighthouse, each(Channel.all)) < 50 }
 
 test "the snow is blue" { expect mean(:cabin, :blue) > mean(:cabin, :red) + 40 }
+
+test "a pixel that's painted alone is the full picture's" {
+  painted = photograph(:chart, full_height)
+  for across in [-1.0, 0.0, 0.3, 0.777, 1.0] {
+    for down in [0.0, 0.45, 0.7, 1.0, 2.0] {
+      expect color_at(:chart, Place { across, down }) == painted.color_at(Place { across, down })
+    }
+  }
+}

@@ -3,10 +3,9 @@ import worker
 import ../rules/develop { print_of }
 import ../rules/histogram
 import ../rules/picture { Picture }
-import ../scenes/scene { Scene, photograph }
+import ../scenes/scene { Scene, full_height, photograph }
 import ./editing
 
-const full_height = 600
 const preview_height = 120
 
 pub live previews = Scene.all.map(each_scene => photograph(each_scene, preview_height))

@@ -4,6 +4,7 @@ import ../rules/color { Color }
 import ../rules/damage { Damage }
 import ../rules/gray
 import ../rules/picture { Place }
+import ../scenes/scene
 import ./darkroom
 import ./editing
 
@@ -41,7 +42,9 @@ pub fn set_picking(is_on: Bool) { @is_picking = is_on }
 
 pub fn pick_gray(place: Place) {
   if not @is_picking { return }
-  sample = darkroom.original.color_at(place)
+
+  // The picture that's showing may still be the preview, whose pixels differ.
+  sample = scene.color_at(editing.chosen_scene, place)
   fixed = gray.corrected(editing.shown, sample) else return toasts.show(
     "That spot was already clipped, so its real color is unknown. Try a midtone."
   )

@@ -2,8 +2,10 @@
 .layers { position: relative; width: 100cqw; aspect-ratio: 3 / 2 }
 .layers :global(canvas) { position: absolute; inset: 0; width: 100cqw; max-width: none; height: 100%; pointer-events: none }
 
-.picking, .picking button { cursor: crosshair }
-.suggestion { position: absolute; width: 1.5rem; height: 1.5rem; min-height: 0; margin: -.75rem; padding: 0; border: 2px solid white; border-radius: 50%; background: none; box-shadow: 0 0 0 2px #0009 }
+.picking { cursor: crosshair }
+
+/* A click goes through the ring, to the pixel that's under it. */
+.suggestion { position: absolute; width: 1.5rem; height: 1.5rem; min-height: 0; margin: -.75rem; padding: 0; border: 2px solid white; border-radius: 50%; background: none; box-shadow: 0 0 0 2px #0009; pointer-events: none }
 
 .frame { position: relative }
 .before { position: absolute; inset: 0; overflow: hidden; box-shadow: 1px 0 white }

@@ -17,7 +17,10 @@ pub view Photo() {
 
   <div class="frame">
     <Zoomable label="Photo" class="photo" key={editing.chosen_scene}>
-      <Layers uncovered={@uncovered}/>
+      // This is for a tap. If Layers heard presses as well as moves, it would capture the pointer.
+      <div role="presentation" on.pointerdown={viewer.point_at(place_of(event))}>
+        <Layers uncovered={@uncovered}/>
+      </div>
     </Zoomable>
     if viewer.comparison == :split {
       <div class="splitter">
@@ -36,7 +39,6 @@ view Layers(uncovered: Int) {
     class.picking={viewer.is_picking}
     role="presentation"
     on.pointermove={viewer.point_at(place_of(event))}
-    on.pointerup={viewer.point_at(place_of(event))}
     on.pointerleave={if not event.touch { viewer.point_at(none) }}
     on.click={pick(event)}
   >
