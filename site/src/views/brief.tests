@@ -1,4 +1,4 @@
-import test_tabs { css }
+import test_tabs { css, wait }
 import ../steps { open_page, open_scene, points, pull }
 
 with test_tabs
@@ -28,4 +28,11 @@ test "the chart has nothing to restore, and its black and white aren't counted a
   tab = open_scene("Test chart")
   expect tab.count(css("#restored")) == 0
   expect tab.texts(css(".costs .figure")) == ["0% 0 pixels", "0% 0 pixels", "0% 0 pixels"]
+}
+
+test "the meter explains itself to the keyboard too" {
+  tab = open_page()
+  tab.press_in("Show me a fix", "shift+tab")
+  wait(1s)
+  expect tab.is_visible("How much closer this is to the scene as it really looked")
 }

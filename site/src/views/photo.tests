@@ -78,6 +78,16 @@ test "the suggested gray can be picked from the keyboard" {
   expect is_gray(pixel(tab, "adjusted", 504, 510))
 }
 
+test "a gray of one's own choosing can be traced and picked from the keyboard" {
+  tab = open_scene("Test chart")
+  tab.press_in("Pick a gray", "enter")
+  for _ in 0..8 { tab.press("shift+left") }
+  expect tab.texts(css("#readout")) == ["102 102 102 → 102 102 102"]
+  tab.press("enter")
+  tab.click(role(:tab, "Red"))
+  expect points(tab) == [(0, 0), (102, 102), (255, 255)]
+}
+
 test "a click inside the ring makes that spot gray, and not the ring's middle" {
   tab = open_scene("Pool hall")
   tab.click("Pick a gray")
