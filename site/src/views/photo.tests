@@ -165,6 +165,45 @@ test "pointing at the photo gives its levels before and after, and their place o
   expect probe(tab, "red") == ["51", "238"] and probe(tab, "blue") == ["204", "187"]
 }
 
+// What the page says of the pixel that's pointed at, and of the last pick.
+fn findings(tab: BrowserTab) -> (List<Text>, List<Text?>, Text?) {
+  (tab.texts(css("#readout")), probe(tab, "red"), tab.texts(css(".toast")).last())
+}
+
+test "the keys reach, trace and pick the same pixel as the mouse, and keep it in sight" {
+  set_time_limit(120s)
+
+  // The ring starts at 504, 510. The last two paths run into an edge.
+  (path, x, y) = each(
+    ([("left", 3), ("shift+right", 2), ("up", 4), ("down", 1)], 521, 507),
+    ([("shift+down", 10), ("down", 1), ("up", 2), ("shift+left", 3)], 474, 597),
+    ([("shift+up", 52), ("up", 1), ("right", 1), ("down", 1)], 505, 1),
+  )
+  tab = open_scene("Snowy cabin")
+  tab.click("Pick a gray")
+  point_at_pixel(tab, x, y)
+  aimed = findings(tab)
+  click_pixel(tab, x, y)
+  picked = findings(tab)
+  tab.press("ctrl+z")
+
+  tab.reload()
+  for _ in 0..2 { tab.press_in("Zoom in", "enter") }
+  tab.press_in("Pick a gray", "enter")
+  for (key, times) in path {
+    for _ in 0..times { tab.press(key) }
+  }
+
+  wait(1s)
+  expect tab.count(css(".probe")) == 3
+  expect findings(tab) == aimed
+  (ring, frame) = (tab.bounding_box(css(".suggestion")), tab.bounding_box(css(".photo")))
+  expect 0.0 <= ring.x + ring.width / 2.0 - frame.x <= frame.width
+  expect 0.0 <= ring.y + ring.height / 2.0 - frame.y <= frame.height
+  tab.press("enter")
+  expect findings(tab) == picked
+}
+
 test "a tap traces or picks its own spot, and not one that was pointed at before" {
   set_time_limit(120s)
   tab = open_scene("Test chart")
