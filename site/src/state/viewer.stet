@@ -38,7 +38,12 @@ pub fn show_overlay(kind: Damage, is_on: Bool) {
   if is_on { @overlays.push(kind) }
 }
 
-pub fn set_picking(is_on: Bool) { @is_picking = is_on }
+pub fn set_picking(is_on: Bool) {
+  @is_picking = is_on
+
+  // A spot that a finger or the keys left would hide the picker's instructions.
+  if is_on { @pointed = none }
+}
 
 pub fn pick_gray(place: Place) {
   if not @is_picking { return }

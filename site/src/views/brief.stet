@@ -12,7 +12,7 @@ pub view Brief() {
     <p><strong>"{editing.chosen_scene.title}. "</strong>{lesson.advice(editing.chosen_scene)}</p>
     if repair.percent_restored(@camera, darkroom.before, darkroom.tables) is some(percent) {
       <div class="goal">
-        <label data-tip="How much closer this is to the scene as it really looked">
+        <label tabindex="0" data-tip="How much closer this is to the scene as it really looked">
           <span id="restored">
             if percent < 0 { "Worse than before" } else { "{percent}% restored" }
           </span>

@@ -1,7 +1,8 @@
 // The photo, with its overlays.
-import extra/zoomable { Zoomable }
+import extra/zoomable { Zoom, Zoomable }
 import ../rules/picture { Place }
 import ../scenes/lesson
+import ../scenes/scene { full_height, full_width }
 import ../state/darkroom
 import ../state/editing
 import ../state/viewer
@@ -16,12 +17,7 @@ pub view Photo() {
   }
 
   <div class="frame">
-    <Zoomable label="Photo" class="photo" key={editing.chosen_scene}>
-      // This is for a tap. If Layers heard presses as well as moves, it would capture the pointer.
-      <div role="presentation" on.pointerdown={viewer.point_at(place_of(event))}>
-        <Layers uncovered={@uncovered}/>
-      </div>
-    </Zoomable>
+    <ZoomedPhoto uncovered={@uncovered} key={editing.chosen_scene}/>
     if viewer.comparison == :split {
       <div class="splitter">
         "Before"
@@ -32,8 +28,25 @@ pub view Photo() {
   </div>
 }
 
+view ZoomedPhoto(uncovered: Int) {
+  var zoom = Zoom.new()
+
+  <Zoomable label="Photo" class="photo" zoom={edit @zoom}>
+    // This is for a tap. If Layers heard presses as well as moves, it would capture the pointer.
+    <div role="presentation" on.pointerdown={viewer.point_at(place_of(event))}>
+      <Layers uncovered={uncovered} on.aim={@zoom = centered_on(value, @zoom.scale)}/>
+    </div>
+  </Zoomable>
+}
+
+// Near an edge it stops short, so that the photo still fills its frame.
+fn centered_on(place: Place, scale: F64) -> Zoom {
+  (low, high) = (0.5 / scale, 1.0 - 0.5 / scale)
+  Zoom.new(scale: scale, x: place.across.clamp(low, high), y: place.down.clamp(low, high))
+}
+
 // The original shows in the left `uncovered` percent of the photo.
-view Layers(uncovered: Int) {
+view Layers(uncovered: Int, on.aim: Place) {
   <div
     class="layers"
     class.picking={viewer.is_picking}
@@ -52,21 +65,48 @@ view Layers(uncovered: Int) {
         <Bitmap id="original" shown={darkroom.original} role="img" aria-label="The original"/>
       </div>
     }
-    if viewer.is_picking { <Suggestion/> }
+    if viewer.is_picking { <Suggestion on.aim={on.aim(value)}/> }
   </div>
 }
 
-// A ring round something gray. It's also how a gray is picked from the keyboard.
-view Suggestion() {
-  live place = lesson.gray_thing(editing.chosen_scene).place
+// A ring round something gray. It's also the keyboard's pointer, which the arrow keys move.
+view Suggestion(on.aim: Place) {
+  live suggested = lesson.gray_thing(editing.chosen_scene)
+  var moved_to: Place? = none
+  live place: Place = @moved_to else @suggested.place
+
+  fn steer(event: KeyEvent) {
+    if event.ctrl or event.meta or event.alt { return }
+    pixels = if event.shift { 10 } else { 1 }
+    step = match event.key {
+      "ArrowLeft" => (-pixels, 0)
+      "ArrowRight" => (pixels, 0)
+      "ArrowUp" => (0, -pixels)
+      "ArrowDown" => (0, pixels)
+      else => return
+    }
+
+    event.prevent_default()
+    event.stop_propagation()
+    @moved_to = @place.moved(step, full_width, full_height)
+    viewer.point_at(@place)
+    on.aim(@place)
+  }
+
+  fn pick_middle(click: PointerEvent) {
+    // If this spot is refused, the photo mustn't go on to pick the one under the mouse.
+    click.stop_propagation()
+    viewer.pick_gray(@place)
+  }
 
   <button
     class="suggestion plain"
-    aria-label="Pick {lesson.gray_thing(editing.chosen_scene).name}"
+    aria-label="Pick {if @moved_to is none { @suggested.name } else { "this spot" }}"
     autofocus
     style.left="{@place.across * 100.0}%"
     style.top="{@place.down * 100.0}%"
-    on.click={viewer.pick_gray(@place)}
+    on.keydown={steer(event)}
+    on.click={pick_middle(event)}
   ></button>
 }
 

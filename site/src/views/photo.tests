@@ -204,6 +204,18 @@ test "the keys reach, trace and pick the same pixel as the mouse, and keep it in
   expect findings(tab) == picked
 }
 
+test "the ring doesn't move a photo that all shows, and a clipped spot under it picks nothing" {
+  tab = open_scene("Test chart")
+  point_at_pixel(tab, 200, 200)
+  tab.press_in("Pick a gray", "enter")
+  for _ in 0..6 { tab.press("shift+down") }
+  wait(1s)
+  expect tab.bounding_box(css(".layers")) == tab.bounding_box(css(".photo"))
+  point_at_pixel(tab, 210, 200)
+  tab.press("enter")
+  expect tab.has_text(css(".toast"), "already clipped") and tab.is_disabled("Undo")
+}
+
 test "a tap traces or picks its own spot, and not one that was pointed at before" {
   set_time_limit(120s)
   tab = open_scene("Test chart")

@@ -19,12 +19,13 @@ pub view PhotoBar() {
       "Pick a gray"
     </button>
     <p id="readout">
-      if viewer.is_picking {
-        "Click something that should be gray, like {lesson.gray_thing(editing.chosen_scene).name}."
-      } else if viewer.pointed_color is some(original) {
+      if viewer.pointed_color is some(original) {
         <Swatch shown={original}/>
         " → "
         <Swatch shown={look_up(darkroom.tables, original)}/>
+      } else if viewer.is_picking {
+        "Click something that should be gray, like {lesson.gray_thing(editing.chosen_scene).name}. "
+        "The arrow keys move the ring."
       } else {
         "Point at the photo to find that tone on the curve."
       }
