@@ -1,5 +1,5 @@
 import test_tabs { css }
-import ./steps { open_page, points }
+import ./steps { graph, open_page, points }
 
 with test_tabs
 
@@ -10,6 +10,12 @@ test "the page fits a phone, a tablet and a laptop" {
     expect not tab.overflows_horizontally(css("html"))
     expect not tab.overflows_horizontally(css("figcaption"))
   }
+}
+
+test "the whole graph shows on a phone that's held sideways" {
+  tab = open_page()
+  tab.resize(740, 360)
+  expect tab.bounding_box(graph()).height <= 360.0
 }
 
 test "a number that's left half typed goes to the point that it was typed for" {
