@@ -18,6 +18,20 @@ test "the whole graph shows on a phone that's held sideways" {
   expect tab.bounding_box(graph()).height <= 360.0
 }
 
+test "in a window of any shape, the graph is square and fits the room that the photo leaves" {
+  tab = open_page()
+  for width in [360, 568, 740, 844, 1366] {
+    for height in [320, 390, 667, 900, 1100] {
+      tab.resize(width, height)
+      is_photo_pinned = width < 760 and width <= height
+      covered = if is_photo_pinned { tab.bounding_box(css(".photo")).height } else { 0.0 }
+      drawn = tab.bounding_box(graph())
+      expect drawn.height + covered < F64(height)
+      expect drawn.width.is_near(drawn.height, 0.1) and drawn.width > F64(min(width, height)) / 3.0
+    }
+  }
+}
+
 test "a number that's left half typed goes to the point that it was typed for" {
   tab = open_page()
   tab.type("Output", "40")
