@@ -1,4 +1,5 @@
-.graph { display: block; width: 100%; color: var(--ink); cursor: crosshair; touch-action: none; user-select: none }
+/* A finger can't scroll the page by the graph, so that must never fill the window. */
+.graph { display: block; width: 100%; max-width: 80svh; margin-inline: auto; color: var(--ink); cursor: crosshair; touch-action: none; user-select: none }
 .paper { fill: var(--well); stroke: var(--border) }
 .grid { fill: none; stroke: #fff2; stroke-width: .6 }
 .arriving { fill: var(--ink); opacity: .2 }
@@ -13,3 +14,8 @@ polyline { fill: none; stroke: var(--ink); stroke-linejoin: round }
 .handle:focus-visible { stroke: var(--primary); stroke-width: 3 }
 
 .probe { fill: var(--ink); stroke: var(--ink); stroke-width: .6 }
+
+/* Here the photo is pinned above it. */
+@media (width < 760px) and (orientation: portrait) {
+  .graph { max-width: calc(100svh - 100vw * 2 / 3) }
+}
