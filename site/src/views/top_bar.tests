@@ -204,3 +204,24 @@ test "the curves can still be edited if they can't be read or saved" {
   tab.click("Undo")
   expect points(tab) == diagonal
 }
+
+test "a saved curve is used only if it has 2 to 16 points, in order" {
+  set_time_limit(120s)
+  tab = open_page()
+  cases: List<(List<Int>, Bool)> = [
+    ([5, 9], true),
+    (List.filled_by(16, input => Int(input)), true),
+    (List.filled_by(17, input => Int(input)), false),
+    ([5], false),
+    ([5, 5], false),
+    ([9, 5], false),
+    ([5, 256], false),
+  ]
+
+  for (inputs, is_used) in cases {
+    written = inputs.map(input => `{"output":7,"input":` + "{input}" + `}`).join(",")
+    tab.store(:local, "curves", `{"lake":{"master":{"points":[` + written + `]}}}`)
+    tab.reload()
+    expect points(tab) == if is_used { inputs.map(input => (input, 7)) } else { diagonal }
+  }
+}
