@@ -7,15 +7,23 @@ A page for learning what a curves adjustment costs. It paints five practice scen
     stet prove
     stet release        # writes the site to site/dist
 
+## Questions for the owner
+
+1. **Should a stretch that's nearly flat count as clipped?** By the meaning below, only a table's very lowest or highest output counts. On Misty lake, adding the point (140, 3) to the master takes a channel of at least 58% of the pixels to 3 or less, and Lost shadows reads 0 pixels. Adding (170, 253) does the same for Blown highlights. A master that dips by one level, as (0, 41), (10, 40) does, also hides most of what a color's curve clipped. Only the crushed count shows these. The alternative is to count merged levels that end within a few levels of that output.
+2. **Should two levels that merge by rounding count as clipped?** They do, so Matte shows 21,118 pixels of lost shadows on Snowy cabin. The alternative is to ask for three or more.
+3. **Should banding need longer runs?** Two pixels are enough, so Misty lake's fix speckles the trees and rocks as well as the sky. Longer runs would mark less texture, and miss narrow bands.
+4. **Should Undo outlast a reload?** It doesn't, so curves that *Show me a fix* or *Start over* replaced are then gone. The alternative is to save the steps too.
+5. **Should one unreadable saved curve set all the scenes' curves aside?** It does, with no notice, and the next edit copies the old text to `curves.unread` in the browser's storage. This version never saves such a curve. The alternative is to save each scene separately.
+
 ## Using it
 
 - **Choose a scene.** The line above it says what to try, and a meter says how much closer you are to the scene as it really looked. *Show me a fix* puts in a worked answer.
 - **Bend a curve.** Press on the graph to add a point, and drag it, type its numbers or use the arrow keys (Shift for tens). Delete removes it, and Escape calls off a drag. A curve has 2 to 16 points.
-- **Pick a gray,** and click something that should be one. Each color curve keeps its ends, unless they're in the way, and gets one corrective point in place of its others. A spot that was already clipped is refused.
-- **See the cost,** in the histograms and on the photo. Zoom in, compare with the original, or point at a pixel to follow it through the curve.
+- **Pick a gray,** and click something that should be one, or move the ring with the arrow keys (Shift for tens) and press Enter. Each color curve keeps its ends, unless they're in the way, and gets one corrective point in place of its others. A spot that was already clipped is refused.
+- **See the cost,** in the histograms and on the photo. Zoom in, compare with the original, or follow a pixel through the curve, by pointing at it, tapping it or moving the picker's ring to it.
 - **Take the lookup tables,** as CSV or as a one-dimensional `.cube` file. That format writes each level as a fraction of 255.
 
-Ctrl+Z undoes a step. Each scene's curves are saved in the browser.
+Ctrl+Z undoes a step, and a whole drag or a held arrow key is one. Each scene's curves are saved in the browser. If another tab changes a scene, this one follows it, and forgets its own steps for that scene alone.
 
 ## What the words mean
 
@@ -55,7 +63,8 @@ The proofs assume that memory and time don't run out. They stop at those functio
 - That a curve of three or more points is smooth between them.
 - The text of the two files, which is read back. No photo editor has been given the `.cube` file.
 - All that's drawn, including the overlay's colors.
-- Finding the pixel under a click, the level under the pointer and the point that a press takes; touch, the keys, undo and saving.
+- Finding the pixel under a click or the ring, and so which color is picked. Finding the level under the pointer, the point that a press takes or a number is typed for, and the place for *Add a point*.
+- Touch, the keys, undo and saving.
 - That the scenes have their flaws. How they look was judged by eye.
 
 These are **checked as the page runs**:

@@ -1,6 +1,6 @@
 .costs { display: flex; flex-wrap: wrap; gap: .5rem }
 
-/* These match the inks in bitmap.stet. */
+/* These match the inks in rgba.stet. */
 #cost-shadows { --swatch: rgb(45 110 255) }
 #cost-highlights { --swatch: rgb(255 50 50) }
 #cost-banding { --swatch: rgb(70 255 150) }
