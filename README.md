@@ -9,7 +9,7 @@ A page for learning what a curves adjustment costs. It paints five practice scen
 
 ## Questions for the owner
 
-1. **Should a stretch that's nearly flat count as clipped?** By the meaning below, only a table's very lowest or highest output counts. On Misty lake, adding the point (140, 3) to the master takes a channel of at least 58% of the pixels to 3 or less, and Lost shadows reads 0 pixels. Adding (170, 253) does the same for Blown highlights. A master that dips by one level, as (0, 41), (10, 40) does, also hides most of what a color's curve clipped. Only the crushed count shows these. The alternative is to count merged levels that end within a few levels of that output.
+1. **Should a stretch that's nearly flat count as clipped?** By the meaning below, only a table's very lowest or highest output counts. On Misty lake, adding the point (140, 3) to the master takes a channel of at least 58% of the pixels to 3 or less, and Lost shadows reads 0 pixels. Adding (170, 253) does the same for Blown highlights. A master that dips by one level, as (0, 41), (10, 40) does, also hides most of what a color's curve clipped. The histograms and the crushed counts still show these. The alternative is to count merged levels that end within a few levels of that output.
 2. **Should two levels that merge by rounding count as clipped?** They do, so Matte shows 21,118 pixels of lost shadows on Snowy cabin. The alternative is to ask for three or more.
 3. **Should banding need longer runs?** Two pixels are enough, so Misty lake's fix speckles the trees and rocks as well as the sky. Longer runs would mark less texture, and miss narrow bands.
 4. **Should Undo outlast a reload?** It doesn't, so curves that *Show me a fix* or *Start over* replaced are then gone. The alternative is to save the steps too.
