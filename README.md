@@ -7,14 +7,6 @@ A page for learning what a curves adjustment costs. It paints five practice scen
     stet prove
     stet release        # writes the site to site/dist
 
-## Questions for the owner
-
-1. **Should a stretch that's nearly flat count as clipped?** By the meaning below, only a table's very lowest or highest output counts. On Misty lake, adding the point (140, 3) to the master takes a channel of at least 58% of the pixels to 3 or less, and Lost shadows reads 0 pixels. Adding (170, 253) does the same for Blown highlights. A master that dips by one level, as (0, 41), (10, 40) does, also hides most of what a color's curve clipped. The histograms and the crushed counts still show these. The alternative is to count merged levels that end within a few levels of that output.
-2. **Should two levels that merge by rounding count as clipped?** They do, so Matte shows 21,118 pixels of lost shadows on Snowy cabin. The alternative is to ask for three or more.
-3. **Should banding need longer runs?** Two pixels are enough, so Misty lake's fix speckles the trees and rocks as well as the sky. Longer runs would mark less texture, and miss narrow bands.
-4. **Should Undo outlast a reload?** It doesn't, so curves that *Show me a fix* or *Start over* replaced are then gone. The alternative is to save the steps too.
-5. **Should one unreadable saved curve set all the scenes' curves aside?** It does, with no notice, and the next edit copies the old text to `curves.unread` in the browser's storage. This version never saves such a curve. The alternative is to save each scene separately.
-
 ## Using it
 
 - **Choose a scene.** The line above it says what to try, and a meter says how much closer you are to the scene as it really looked. *Show me a fix* puts in a worked answer.
@@ -36,10 +28,19 @@ Ctrl+Z undoes a step, and a whole drag or a held arrow key is one. Each scene's 
 | Blown highlights | The same, with 255 and the highest output. |
 | Flattened | The channel's level has changed, and is now an output that two or more of the table's 256 inputs give, whether or not the scene uses them. If all 256 give it, that counts only as lost shadows when it's 127 or less, and otherwise only as blown highlights. |
 | Banding | Two flat runs of pixels were one level apart, and are now three or more. Each run is at least two pixels of one color, in the same row or column, and how far apart they are goes by the channel that differs most. The pixel to the left of that edge, or above it, is counted. |
+| Crushed detail | One of a pixel's channels began from 1 to 254, and five or more of the levels that the scene uses in that channel, its own included, now share its output. Levels 0 and 255 can be among them, they needn't be adjacent, and its own needn't have changed. A pixel with lost shadows or blown highlights doesn't count, whether or not their overlays are on. One that's also banded counts as both, and crushed detail shows on top. |
 | Matching gray | The level from 1 to 254 that's nearest to a picked color's brightness (0.299 red, 0.587 green and 0.114 blue), after a straight line between each color curve's ends. An end is in the way if the curve couldn't rise through both it and the new point, and then goes back to its corner. |
 | Restored | The share of the original's total error, in levels, that has gone. |
 
 A histogram's bars go by the square root of their counts, and are cut off a little above the original's tallest. The one behind the graph shows what goes into that curve, and is scaled to its own tallest. The master takes in all three channels, so its histogram counts each pixel three times.
+
+## Limits
+
+- Rounding can count as clipping, so Matte shows 21,118 pixels of lost shadows on Snowy cabin.
+- Runs of two pixels are enough for banding, so it marks some texture too.
+- Where fewer than five levels merge and aren't clipped, that shows only in the histograms and their counts.
+- Undo doesn't outlast a reload.
+- One unreadable saved curve sets all the scenes' curves aside, with no notice. The next edit copies the old text to `curves.unread` in the browser's storage.
 
 ## The rules
 
