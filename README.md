@@ -51,7 +51,8 @@ These are **proved**, for every curve and picture. The code is in site/src/rules
 - **Between rising points the curve never dips.** It passes through every point, never climbs between falling ones, and is level beyond its ends. With just two points it's a straight line, to the nearest level. If all the points of a color's curve and of the master rise, that table never dips.
 - **A pixel is marked newly clipped only if the adjustment clipped it,** and every pixel that it clipped is marked, by the meaning above. A pixel that didn't change is never marked as clipped, and one with a channel that began from 1 to 254 and is now 0 or 255 always is. If two pixels had different levels from 1 to 254 in a channel, and both are now at its table's lowest output, or both at its highest, at least one is marked.
 - **A pixel is marked as banded exactly when it fits the meaning above.** Tables that never step by more than two levels band nothing.
-- **Each of the three totals is the number of pixels with that damage.** All are 0 if the picture didn't change. The overlay's bytes are opaque where a pixel has damage that's switched on, and clear everywhere else.
+- **A pixel is marked as crushed detail exactly when it fits the meaning above,** and no pixel is both newly clipped and crushed. If five pixels had different levels in a channel and now have the same one, each that began from 1 to 254 there is marked as clipped or crushed. Tables that keep all of a scene's levels apart crush nothing.
+- **Each of the four totals is the number of pixels with that damage.** All are 0 if the picture didn't change. The overlay's bytes are opaque where a pixel has damage that's switched on, and clear everywhere else.
 - **The crushed and skipped levels are exactly those of the meanings above,** each counted once. The tones that are crushed and those that are left add up to those that the scene had, and no adjusted pixel has a skipped level in that channel. A table that changes nothing crushes and skips nothing.
 - **A picked color comes out exactly gray.** Each color curve takes it to the matching gray by one point, and keeps the ends that aren't in the way. While those ends are in their corners, that gray is between the color's darkest and brightest channels. A pick leaves the master alone and the color curves rising, and is refused exactly when a channel of that color is 0 or 255.
 - **A moved point gets the output that was asked for, and the nearest input that's between its neighbors.** Adding, moving, dragging or removing a point disturbs no other. A curve always has 2 to 16, in order of input.

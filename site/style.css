@@ -3,7 +3,7 @@
 /* The page is always a neutral dark gray, since a tinted surround would hide a color cast. */
 @palette { color: #f2b84b; gray: neutral }
 
-:root { --well: #0b0b0b; --panel: #1c1c1c }
+:root { --well: #0b0b0b; --panel: #1c1c1c; --crushed: rgb(255 178 87) }
 
 .ink-master { --ink: #f0f0f0 }
 .ink-red { --ink: #ff6f66 }

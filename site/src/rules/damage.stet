@@ -1,6 +1,6 @@
 // Which pixels an adjustment has damaged, found from its tables and the picture before and after.
 import ./adjustment { Table, Tables }
-import ./color { ByChannel, Channel, Level, black, by_channel, level_count, white }
+import ./color { ByChannel, Channel, Level, all_levels, black, by_channel, level_count, white }
 import ./picture { Picture }
 
 part proofs/damage
@@ -11,10 +11,14 @@ const visible_step = 3
 // A table with just one output loses shadows if that's below this, and otherwise blows highlights.
 const middle_gray = 128
 
+// Detail is crushed where this many of a scene's tones share an output.
+const crushing_merge = 5
+
 pub table Damage | bit: u8 {
   shadows        | 1
   highlights     | 2
   banding        | 4
+  crushed        | 8
 }
 
 // For each pixel, or each input of a table, the bits of the damage that it has.
@@ -49,9 +53,9 @@ pub fn mark(before: Picture, tables: Tables, after: Picture) -> Marks {
     is_banded(before, after, index) == is_on_band_edge(before, tables, index)
   }
 
-  clipped = by_channel(channel => clipped_levels(tables.get(channel)))
+  levels = by_channel(channel => damaged_levels(before.planes.get(channel), tables.get(channel)))
   Marks {
-    bits: List.filled_by(before.pixel_count(), index => bits_at(clipped, before, after, index)),
+    bits: List.filled_by(before.pixel_count(), index => bits_at(levels, before, after, index)),
   }
 }
 
@@ -59,14 +63,22 @@ pub fn mark(before: Picture, tables: Tables, after: Picture) -> Marks {
 pub spec fn has_damage(scene: Picture, tables: Tables, kind: Damage, index: Int) -> Bool {
   require 0 <= index < scene.pixel_count()
 
+  is_lost = any channel: Channel {
+    loses_shadows(tables.get(channel), scene.planes.get(channel)[index])
+  }
+
+  is_blown = any channel: Channel {
+    blows_highlights(tables.get(channel), scene.planes.get(channel)[index])
+  }
+
   match kind {
-    :shadows => any channel: Channel {
-      loses_shadows(tables.get(channel), scene.planes.get(channel)[index])
-    }
-    :highlights => any channel: Channel {
-      blows_highlights(tables.get(channel), scene.planes.get(channel)[index])
-    }
+    :shadows => is_lost
+    :highlights => is_blown
     :banding => is_on_band_edge(scene, tables, index)
+    :crushed => not is_lost and not is_blown and any channel: Channel {
+      plane = scene.planes.get(channel)
+      crushes_detail(plane, tables.get(channel), plane[index])
+    }
   }
 }
 
@@ -92,6 +104,13 @@ spec fn is_moved_and_merged(table: Table, was: Level) -> Bool {
 
 spec fn has_one_output(table: Table) -> Bool {
   every input: Level { table.outputs[input] == table.outputs[black] }
+}
+
+// Black and white can be among the five levels, though they have no detail of their own to lose.
+spec fn crushes_detail(plane: [Level], table: Table, was: Level) -> Bool {
+  now = table.outputs[was]
+  black < was < white
+    and all_levels.count(level => plane.has(level) and table.outputs[level] == now) >= 5
 }
 
 // The pixel that counts is the one to the left of the edge, or above it. Both bands have to be in
@@ -123,12 +142,43 @@ spec fn are_two_bands(scene: Picture, tables: Tables, index: Int, stride: Int) -
   }
 }
 
-// Clipping is decided once for each level, and only looked up for each pixel.
-fn clipped_levels(table: Table) -> Marks {
+// Clipping and crushing are decided once for each level, and only looked up for each pixel.
+fn damaged_levels(plane: [Level], table: Table) -> Marks {
   claim result.bits.size == level_count
   claim every was: Level { result.has(:shadows, was) == loses_shadows(table, was) }
   claim every was: Level { result.has(:highlights, was) == blows_highlights(table, was) }
   claim every was: Level { not result.has(:banding, was) }
+  claim every was: Level {
+    result.has(:crushed, was) == crushes_detail(plane, table, was)
+  }
+
+  clipped = clipped_levels(table)
+  is_used = used_levels(plane)
+  bits = List.filled_by(level_count, was => {
+    now = table.outputs[was]
+    merged = all_levels.count(level => is_used[level] and table.outputs[level] == now)
+    clipped.bits[was] | bit_if(black < was < white and merged >= crushing_merge, :crushed)
+  })
+
+  Marks { bits }
+}
+
+// This runs on every frame of a drag, and is quicker than a histogram.
+fn used_levels(plane: [Level]) -> [Bool; level_count] {
+  claim every level: Level { result[level] == plane.has(level) }
+
+  var is_used = [false; level_count]
+  for level in plane { is_used[level] = true }
+  is_used
+}
+
+fn clipped_levels(table: Table) -> Marks {
+  claim result.bits.size == level_count
+  claim every was: Level { result.has(:shadows, was) == loses_shadows(table, was) }
+  claim every was: Level { result.has(:highlights, was) == blows_highlights(table, was) }
+  claim every was: Level {
+    not result.has(:banding, was) and not result.has(:crushed, was)
+  }
 
   lowest = table.outputs.min() else panic("a table has 256 outputs")
   highest = table.outputs.max() else panic("a table has 256 outputs")
@@ -151,11 +201,23 @@ fn is_shared(table: Table, output: Level) -> Bool {
   table.outputs.find(output) != table.outputs.find_last(output)
 }
 
-inline fn bits_at(clipped: ByChannel<Marks>, before: Picture, after: Picture, index: Size) -> u8 {
-  red = clipped.red.bits[before.planes.red[index]]
-  green = clipped.green.bits[before.planes.green[index]]
-  blue = clipped.blue.bits[before.planes.blue[index]]
-  joined(red, green, blue, is_banded(before, after, index))
+inline fn bits_at(levels: ByChannel<Marks>, before: Picture, after: Picture, index: Size) -> u8 {
+  red = levels.red.bits[before.planes.red[index]]
+  green = levels.green.bits[before.planes.green[index]]
+  blue = levels.blue.bits[before.planes.blue[index]]
+  uncrushed_if_clipped(joined(red, green, blue, is_banded(before, after, index)))
+}
+
+// A pixel that's clipped in any channel isn't also counted as crushed.
+inline fn uncrushed_if_clipped(bits: u8) -> u8 {
+  claim every kind: Damage {
+    was_clipped = (bits & Damage.shadows.bit) != 0 or (bits & Damage.highlights.bit) != 0
+    ((result & kind.bit) != 0)
+      == ((bits & kind.bit) != 0 and not (kind == :crushed and was_clipped))
+  }
+
+  is_clipped = (bits & (Damage.shadows.bit | Damage.highlights.bit)) != 0
+  bits & ~bit_if(is_clipped, :crushed)
 }
 
 inline fn joined(red: u8, green: u8, blue: u8, has_banding: Bool) -> u8 {
@@ -245,6 +307,56 @@ pub proof fn marks_flattened_detail(
 
   spec marks = mark(scene, tables, scene.adjusted(tables))
   claim any index in [one, other] { marks.has(:shadows, index) or marks.has(:highlights, index) }
+}
+
+pub proof fn never_both_clipped_and_crushed(scene: Picture, tables: Tables, index: Size) {
+  require index < scene.pixel_count()
+
+  spec marks = mark(scene, tables, scene.adjusted(tables))
+  claim if marks.has(:shadows, index) or marks.has(:highlights, index) {
+    not marks.has(:crushed, index)
+  }
+}
+
+// Detail never vanishes unmarked anywhere else, either. If five pixels could all be told apart in a
+// channel, and now none can, each that wasn't black or white there is marked as clipped or crushed.
+pub proof fn marks_merged_detail(
+  scene: Picture,
+  tables: Tables,
+  channel: Channel,
+  pixels: [Size],
+  index: Size,
+) {
+  require pixels.size == 5 and pixels.has(index)
+  require every other in pixels { other < scene.pixel_count() }
+
+  spec was = scene.planes.get(channel)
+  spec now = scene.adjusted(tables).planes.get(channel)
+
+  require black < was[index] < white and pixels.all_distinct(other => was[other])
+  require every other in pixels { now[other] == now[index] }
+
+  spec marks = mark(scene, tables, scene.adjusted(tables))
+  claim marks.has(:shadows, index) or marks.has(:highlights, index) or marks.has(:crushed, index)
+
+  counts_merged_pixels(was, tables.get(channel), pixels, was[index])
+}
+
+// Nothing is called crushed while all the levels that the scene uses can still be told apart.
+pub proof fn spares_distinct_tones(scene: Picture, tables: Tables, index: Size) {
+  require index < scene.pixel_count()
+  require every channel: Channel { keeps_apart(scene.planes.get(channel), tables.get(channel)) }
+  claim not mark(scene, tables, scene.adjusted(tables)).has(:crushed, index)
+
+  crushes_nothing_kept_apart(scene.planes.red, tables.red, index)
+  crushes_nothing_kept_apart(scene.planes.green, tables.green, index)
+  crushes_nothing_kept_apart(scene.planes.blue, tables.blue, index)
+}
+
+spec fn keeps_apart(plane: [Level], table: Table) -> Bool {
+  every one in plane {
+    every other in plane { one == other or table.outputs[one] != table.outputs[other] }
+  }
 }
 
 // Only a steep table is blamed for banding. So one that changes nothing, lowers the contrast or

@@ -91,3 +91,36 @@ test "a picture may have no columns, no rows or just one of either" {
     == []
   expect banded_by_tripling(each(1, 4), [20, 20, 21, 21]) == [1]
 }
+
+// The table that takes those `levels` to 100, and leaves the rest alone.
+fn merging(levels: [Level]) -> Table {
+  Table { outputs: all_levels.map(level => if levels.has(level) { 100 } else { level }) }
+}
+
+fn crushed_by(scene: Picture, tables: Tables) -> List<Bool> {
+  mark(scene, tables, scene.adjusted(tables)).listed(:crushed)
+}
+
+test "the five can be far apart, and include black, white and a level that didn't change" {
+  tables = by_channel(_ => merging([0, 30, 200, 255]))
+  expect crushed_by(grays([0, 30, 100, 101, 200, 255]), tables)
+    == [false, true, true, false, true, false]
+}
+
+test "only the levels that a scene uses in the same channel make up the five, each once" {
+  scene = each(
+    grays([96, 97, 98, 99, 99, 99]),
+    row_of([rgb(96, 97, 9), rgb(97, 98, 9), rgb(98, 99, 9), rgb(99, 100, 9)]),
+  )
+  expect not crushed_by(scene, by_channel(_ => merging([95, 96, 97, 98, 99]))).has(true)
+}
+
+test "a pixel that's clipped in one channel isn't crushed in another, but its level counts" {
+  scene = row_of([rgb(96, 5, 9), rgb(97, 99, 9), rgb(98, 0, 9), rgb(99, 50, 9), rgb(100, 50, 9)])
+  tables = ByChannel {
+    ..Adjustment { green: stretch(10, 95) }.tables(),
+    red: merging([96, 97, 98, 99]),
+  }
+
+  expect crushed_by(scene, tables) == [false, false, true, true, true]
+}

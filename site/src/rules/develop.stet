@@ -49,11 +49,13 @@ pub proof fn reports_any_damage(scene: Picture, tables: Tables, kind: Damage, in
   prove range_list(0, scene.pixel_count())[index] == index
 }
 
-// If the picture comes out as it went in, all three totals are 0, whatever the tables would do to
+// If the picture comes out as it went in, all four totals are 0, whatever the tables would do to
 // levels that it doesn't have.
 pub proof fn unchanged_picture_costs_nothing(scene: Picture, tables: Tables, kind: Damage) {
   require scene.adjusted(tables) == scene
   claim print_of(scene, tables).damaged[Int(kind)] == 0
 
-  prove every index in 0..scene.pixel_count() { not has_damage(scene, tables, kind, index) }
+  prove every index in 0..scene.pixel_count() { not has_damage(scene, tables, kind, index) } by {
+    damage.spares_distinct_tones(scene, tables, index)
+  }
 }

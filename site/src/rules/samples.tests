@@ -5,6 +5,10 @@ import ./picture { Picture }
 
 pub fn line(from: Point, to: Point) -> Curve { Curve.through([from, to]) }
 
+pub fn through(points: [(Level, Level)]) -> Curve {
+  Curve.through(points.map(((input, output)) => Point(input, output)))
+}
+
 // Takes `low` to black and `high` to white.
 pub fn stretch(low: Level, high: Level) -> Curve { line(Point(low, 0), Point(high, 255)) }
 

@@ -15,7 +15,7 @@ pub table Comparison | label: Str {
 }
 
 pub var comparison = Comparison.after
-pub var overlays: List<Damage> = [:shadows, :highlights]
+pub var overlays: List<Damage> = [:shadows, :highlights, :crushed]
 pub var is_picking = false
 pub var pointed: Place? = none
 

@@ -27,7 +27,7 @@ test "the lake's fix clips nothing, and can be undone" {
 test "the chart has nothing to restore, and its black and white aren't counted as clipped" {
   tab = open_scene("Test chart")
   expect tab.count(css("#restored")) == 0
-  expect tab.texts(css(".costs .figure")) == ["0% 0 pixels", "0% 0 pixels", "0% 0 pixels"]
+  expect tab.texts(css(".costs .figure")) == ["0% 0 pixels"; 4]
 }
 
 test "the meter explains itself to the keyboard too" {

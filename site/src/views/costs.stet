@@ -7,12 +7,14 @@ table title_of(kind: Damage) -> Str {
   :shadows    => "Lost shadows"
   :highlights => "Blown highlights"
   :banding    => "Banding"
+  :crushed    => "Crushed detail"
 }
 
 table meaning_of(kind: Damage) -> Str {
   :shadows    => "A channel hit 0, or went flat at its darkest."
   :highlights => "A channel hit 255, or went flat at its brightest."
   :banding    => "A smooth blend broke into steps."
+  :crushed    => "Five or more tones merged into one."
 }
 
 pub view Costs() {

@@ -1,6 +1,6 @@
 import test_tabs { BrowserTab, css }
 import ../scenes/scene { photograph }
-import ../steps { open_page, pixel, points, pull }
+import ../steps { hold, open_page, pixel, point_to, points, pull }
 
 with test_tabs
 
@@ -17,6 +17,7 @@ fn damaged_by_tripling(kind: Damage) -> List<Int> {
         and are_two_bands([-1, 0, 1, 2].map(step => pixels[at + step])))
       or (1 <= at / 900 <= 597
         and are_two_bands([-1, 0, 1, 2].map(step => pixels[at + 900 * step])))
+    :crushed => false  // The only levels that merge are those that are clipped.
   })
 }
 
@@ -31,15 +32,16 @@ fn are_two_bands(run: [[Int; 3]]) -> Bool {
 test "each kind of damage is counted, and marked while its switch is on" {
   set_time_limit(120s)
   tab = open_page()
-  expect figures(tab) == ["0% 0 pixels", "0% 0 pixels", "0% 0 pixels"]
+  expect figures(tab) == ["0% 0 pixels"; 4]
   pull(tab, (0, 0), (100, 0))
   pull(tab, (255, 255), (185, 255))
   tab.click("Mark lost shadows")
   tab.click("Mark blown highlights")
 
+  expect figures(tab)[3] == "0% 0 pixels"
   switches = ["Mark lost shadows", "Mark blown highlights", "Mark banding"]
   inks = [(45, 110, 255), (255, 50, 50), (70, 255, 150)]
-  for index, kind in Damage.all {
+  for index, kind in [Damage.shadows, :highlights, :banding] {
     damaged = damaged_by_tripling(kind)
     share = (F64(damaged.size) / 5400.0).to_fixed(1)
     expect figures(tab)[index] == "{share}% {damaged.size.with_commas()} pixels"
@@ -59,7 +61,8 @@ test "clipping is counted and marked when an end of the curve stops short of bla
   set_time_limit(120s)
   tab = open_page()
   pull(tab, (0, 0), (140, 1))
-  expect figures(tab) == ["58.0% 313,111 pixels", "0% 0 pixels", "3.0% 16,092 pixels"]
+  expect figures(tab)
+    == ["58.0% 313,111 pixels", "0% 0 pixels", "3.0% 16,092 pixels", "0% 0 pixels"]
   expect overlay_at_extremes(tab) == [(45, 110, 255), (0, 0, 0)]
 
   tab.click("Straight")
@@ -88,10 +91,39 @@ test "what the red curve clipped is still counted after the master is lifted" {
   expect figures(tab)[0] == "57.4% 310,199 pixels"
 }
 
+test "crushed detail is counted and marked as a drag goes, until its switch is turned off" {
+  set_time_limit(120s)
+  tab = open_page()
+  expect tab.texts(css(".costs .title"))[2..] == ["Banding", "Crushed detail"]
+  hold(tab, (170, 170), (170, 253))
+  expect figures(tab) == ["0% 0 pixels", "0% 0 pixels", "0% 0 pixels", "46.5% 251,318 pixels"]
+  expect overlay_at_extremes(tab) == [(0, 0, 0), (255, 178, 87)]
+
+  point_to(tab, 140, 3)
+  expect figures(tab) == ["0% 0 pixels", "0% 0 pixels", "0.1% 676 pixels", "61.7% 333,141 pixels"]
+  expect overlay_at_extremes(tab) == [(255, 178, 87), (0, 0, 0)]
+
+  tab.pointer_up()
+  tab.click("Mark crushed detail")
+  expect figures(tab)[3] == "61.7% 333,141 pixels"
+  expect overlay_at_extremes(tab) == [(0, 0, 0), (0, 0, 0)]
+}
+
+test "lost shadows don't become crushed detail when their overlay is off" {
+  set_time_limit(120s)
+  tab = open_page()
+  pull(tab, (0, 0), (140, 0))
+  expect figures(tab)[0] == "58.0% 313,111 pixels" and figures(tab)[3] == "0% 0 pixels"
+  tab.click("Mark lost shadows")
+  expect figures(tab)[0] == "58.0% 313,111 pixels" and figures(tab)[3] == "0% 0 pixels"
+  expect overlay_at_extremes(tab) == [(0, 0, 0), (0, 0, 0)]
+}
+
 test "each figure says what it counts" {
   expect open_page().texts(css(".costs small")) == [
     "A channel hit 0, or went flat at its darkest.",
     "A channel hit 255, or went flat at its brightest.",
     "A smooth blend broke into steps.",
+    "Five or more tones merged into one.",
   ]
 }

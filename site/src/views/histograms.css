@@ -7,5 +7,5 @@ svg { display: block; width: 100%; height: clamp(2.9rem, 6dvh, 5rem); border-rad
 path { fill: currentColor }
 .before { color: #484848 }
 .after { color: var(--ink); opacity: .85 }
-.crushed { color: #ffb257 }
+.crushed { color: var(--crushed) }
 .skipped { color: #c9a6ff }

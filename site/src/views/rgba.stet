@@ -8,6 +8,7 @@ table ink_for(kind: Damage) -> Color {
   :shadows    => ByChannel { red: 45, green: 110, blue: 255 }
   :highlights => ByChannel { red: 255, green: 50, blue: 50 }
   :banding    => ByChannel { red: 70, green: 255, blue: 150 }
+  :crushed    => ByChannel { red: 255, green: 178, blue: 87 }
 }
 
 export fn of_picture(shown: Picture) -> List<u8> {
@@ -34,8 +35,9 @@ export fn of_marks(marks: Marks, kinds: [Damage]) -> List<u8> {
 
   var bytes = List.filled(4 * marks.bits.size, u8(0))
 
-  // Banding goes on first, so that it doesn't hide clipping.
+  // Banding goes on first, so that it doesn't hide the others.
   if kinds.has(:banding) { add_ink(edit bytes, marks, :banding) }
+  if kinds.has(:crushed) { add_ink(edit bytes, marks, :crushed) }
   if kinds.has(:highlights) { add_ink(edit bytes, marks, :highlights) }
   if kinds.has(:shadows) { add_ink(edit bytes, marks, :shadows) }
   bytes
