@@ -15,8 +15,12 @@ main { display: grid; grid-template-columns: auto minmax(0, 1fr) clamp(23rem, 46
 .stage, .tools { display: grid; grid-template-columns: minmax(0, 1fr); gap: .6rem; align-content: start; padding: .75rem 1rem }
 .tools { padding-top: .25rem; background: var(--panel); border-left: 1px solid var(--border) }
 
-/* The photo is as large as it can be while all that's under it stays in the window. */
-.stage { width: 100%; max-width: max(42rem, (100dvh - 17rem) * 1.5); margin-inline: auto }
+/* The photo is as large as it can be while all that's under it stays in the window. The stage may be wider, to fit the costs in one row. */
+.stage { --photo-width: max(40rem, (100dvh - 17rem) * 1.5 - 2rem); width: 100%; max-width: max(49rem, var(--photo-width) + 2rem); margin-inline: auto }
+
+@media (width >= 760px) {
+  .stage > .frame { width: 100%; max-width: var(--photo-width); margin-inline: auto }
+}
 
 @media (width < 1080px) {
   main { grid-template: auto 1fr / minmax(0, 1fr) 23rem }

@@ -1,5 +1,6 @@
-import test_tabs { css }
-import ./steps { graph, open_page, points }
+import test_tabs { css, wait }
+import ./scenes/scene { Scene }
+import ./steps { graph, open_page, points, pull }
 
 with test_tabs
 
@@ -9,6 +10,37 @@ test "the page fits a phone, a tablet and a laptop" {
     tab.resize(width, height)
     expect not tab.overflows_horizontally(css("html"))
     expect not tab.overflows_horizontally(css("figcaption"))
+  }
+}
+
+test "at 1280 by 720, the whole photo and all four costs show without scrolling" {
+  set_time_limit(120s)
+  tab = open_page()
+  scroll_bar = each(0, 17)
+  tab.resize(1280 - scroll_bar, 720)
+  for subject in Scene.all {
+    // A click would scroll to the last scene's button.
+    tab.fire_event(subject.title, "click")
+    wait(50ms)
+    pull(tab, (140, 140), (140, 3))
+    boxes = tab.bounding_boxes(css(".layers, .costs label"))
+    expect boxes.size == 5 and boxes[0].width >= 640.0
+    expect boxes.all(box => box.y >= 0.0 and box.y + box.height <= 720.0)
+    expect not tab.overflows_horizontally(css("html"))
+  }
+}
+
+test "in a window of any width, the costs are all as wide as each other, and hold their text" {
+  set_time_limit(120s)
+  tab = open_page()
+  pull(tab, (140, 140), (140, 3))
+  for width in [320, 360, 390, 600, 740, 800, 1000, 1100, 1280, 1920] {
+    tab.resize(width, 800)
+    boxes = tab.bounding_boxes(css(".costs label"))
+    expect boxes.all(box => box.width.is_near(boxes[0].width, 0.1))
+    for kind in ["shadows", "highlights", "banding", "crushed"] {
+      expect not tab.overflows_horizontally(css("#cost-{kind}"))
+    }
   }
 }
 

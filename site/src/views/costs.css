@@ -1,4 +1,4 @@
-.costs { display: flex; flex-wrap: wrap; gap: .5rem }
+.costs { container-type: inline-size; display: flex; flex-wrap: wrap; gap: .5rem }
 
 /* These match the inks in rgba.stet. */
 #cost-shadows { --swatch: rgb(45 110 255) }
@@ -14,3 +14,8 @@ input { grid-area: 1 / 2; margin: 0 }
 .figure { font-variant-numeric: tabular-nums; white-space: nowrap }
 b { margin-right: .2rem; color: var(--foreground); font-size: 1.3rem; line-height: 1.4 }
 .is-free b { color: inherit }
+
+/* If all four don't fit in a row, they go two by two, and not three and one. */
+@container (width < 45.5rem) {
+  label { flex-basis: max(11rem, 40%) }
+}
