@@ -1,5 +1,5 @@
 import test_tabs { css, wait }
-import ../steps { open_page, open_scene, points, pull }
+import ../steps { number, open_page, open_scene, points, pull }
 
 with test_tabs
 
@@ -22,6 +22,13 @@ test "the lake's fix clips nothing, and can be undone" {
   expect tab.texts(css(".costs .figure"))[..2] == ["0% 0 pixels", "0% 0 pixels"]
   tab.click("Undo")
   expect tab.texts(css("#restored")) == ["0% restored"]
+}
+
+test "the cabin's fix blows no highlights, and restores 95% or more" {
+  tab = open_scene("Snowy cabin")
+  tab.click("Show me a fix")
+  expect tab.texts(css("#cost-highlights .figure")) == ["0% 0 pixels"]
+  expect number(tab.attribute(css("progress"), "value")) >= 95
 }
 
 test "the chart has nothing to restore, and its black and white aren't counted as clipped" {
