@@ -40,12 +40,19 @@ pub fn fix_for(camera: Flaw) -> Adjustment {
 // The ends stop a level outside the scene's tones, so as not to clip them.
 fn undoing(response: Response) -> Curve {
   start = Point(max(response.low, 1) - 1, black)
-  var mending = Curve.through([start, Point(min(response.high, 254) + 1, white)])
+  end = Point(min(response.high, 254) + 1, white)
+  var mending = Curve.through([start, end])
   if response.gamma == 1.0 { return mending }
 
   for light in [F32(0.2), 0.55] {
     recorded = response.record(light)
     _ = mending.add(Point(recorded, real_level(response, recorded)))
+  }
+
+  // A curve that arrives gently would round the level before its end up to white, so it stops
+  // short.
+  if mending.output(end.input - 1) == white {
+    mending.move(mending.points.size - 1, Point(end.input, white - 1))
   }
 
   mending
