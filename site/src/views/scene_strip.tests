@@ -1,5 +1,5 @@
 import test_tabs { css, wait }
-import ../steps { open_page, pixel, points, pull }
+import ../steps { open_page, open_scene, pixel, points, pull }
 
 with test_tabs
 
@@ -23,4 +23,25 @@ test "after several quick choices, the last scene is the one that's painted" {
 
 test "a scene's button shows that scene" {
   expect pixel(open_page(), "preview-chart", 200, 200) == (51, 51, 51)
+}
+
+test "the first figures for a scene with saved curves are those of its full-size picture" {
+  set_time_limit(120s)
+  earlier = open_scene("Lighthouse")
+  earlier.click("Show me a fix")
+  earlier.close()
+
+  tab = open_page()
+  tab.click("Lighthouse")
+  expect points(tab) == [(0, 0), (13, 52), (48, 141), (105, 255)]
+  expect tab.texts(css(".costs .figure")) == ["– pixels"; 4]
+  expect tab.texts(css("#histogram-blue span")) == ["– tones left", "– crushed", "– skipped"]
+  expect tab.texts(css("#restored")) == ["– restored"]
+
+  banding = css("#cost-banding .figure")
+  counted = "6.6% 35,495 pixels"
+  always(() => ["– pixels", counted].has(tab.texts(banding)[0]), () => wait(50ms))
+  expect tab.texts(banding) == [counted]
+  expect tab.texts(css("#histogram-blue span"))[0] == "92 of 92 tones left"
+  expect tab.texts(css("#restored")) == ["98% restored"]
 }
