@@ -1,4 +1,4 @@
-import test_tabs { css, wait }
+import test_tabs { BrowserTab, css, open_blank_tab, wait }
 import ../steps { open_page, open_scene, pixel, points, pull }
 
 with test_tabs
@@ -44,4 +44,34 @@ test "the first figures for a scene with saved curves are those of its full-size
   expect tab.texts(banding) == [counted]
   expect tab.texts(css("#histogram-blue span"))[0] == "92 of 92 tones left"
   expect tab.texts(css("#restored")) == ["98% restored"]
+}
+
+// Each piece of text with a digit in it, whether it's shown or only read out.
+fn numbers(tab: BrowserTab) -> List<Text> {
+  pieces = tab.screen().replace(" | ", "\n").lines()
+  pieces.filter(piece => piece.bytes.any(byte => byte.is_digit())).map(piece => copy piece)
+}
+
+test "no number on the page changes, and no part of it moves, when the painting is done" {
+  set_time_limit(180s)
+  (width, height) = each((1280, 720), (390, 800))
+  tab = open_blank_tab()
+  tab.resize(width, height)
+  tab.visit("/")
+  parts = css(".goal > *, progress, .photo, .costs label, .costs small, .graph, .histograms svg")
+  for subject in Scene.all {
+    tab.click(subject.title)
+    tab.click("Matte")
+    tab.type("Input", "120")
+    tab.press("enter")
+    tab.point_at(css(".layers"), 101.0, 203.0)
+    expect points(tab)[0] == (63, 40) and tab.attribute(css("#adjusted"), "width") == "180"
+    (early, places) = (numbers(tab), tab.bounding_boxes(parts))
+
+    wait(50ms)
+    expect tab.attribute(css("#adjusted"), "width") == "900"
+    settled = numbers(tab)
+    expect early.filter(piece => not settled.has(piece)) == []
+    expect tab.bounding_boxes(parts) == places
+  }
 }
