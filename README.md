@@ -9,7 +9,7 @@ A page for learning what a curves adjustment costs. It paints five practice scen
 
 ## Using it
 
-- **Choose a scene.** The line above it says what to try, and a meter says how much closer you are to the scene as it really looked. *Show me a fix* puts in a worked answer.
+- **Choose a scene.** The line above it says what to try, and a meter says how much closer you are to the scene as it really looked. *Show me a fix* puts in a worked answer. A scene takes a moment to paint. Until then a small preview stands in for the photo, its overlays and the histograms' shapes, and the costs, the tone counts and the meter show a dash. You can edit meanwhile.
 - **Bend a curve.** Press on the graph to add a point, and drag it, type its numbers or use the arrow keys (Shift for tens). Delete removes it, and Escape calls off a drag. A curve has 2 to 16 points.
 - **Pick a gray,** and click something that should be one, or move the ring with the arrow keys (Shift for tens) and press Enter. Each color curve keeps its ends, unless they're in the way, and gets one corrective point in place of its others. A spot that was already clipped is refused.
 - **See the cost,** in the histograms and on the photo. Zoom in, compare with the original, or follow a pixel through the curve, by pointing at it, tapping it or moving the picker's ring to it.
@@ -60,14 +60,14 @@ These are **proved**, for every curve and picture. The code is in site/src/rules
 
 The proofs assume that memory and time don't run out. They stop at those functions' answers, so these are **only tested**, against answers worked by hand or plain models:
 
-- That the page gives each function the right scene, curves and channel, and shows its answer.
+- That the page gives each function the right scene, curves and channel, and shows its answer. That it shows no number from a preview.
 - The percentages beside the totals, and the restored meter.
 - That a curve of three or more points is smooth between them.
 - The text of the two files, which is read back. No photo editor has been given the `.cube` file.
-- All that's drawn, including the overlay's colors.
+- All that's drawn, including the overlay's colors, which of them is on top, and that the photo and the costs fit a window of 1280 by 720.
 - Finding the pixel under a click or the ring, and so which color is picked. Finding the level under the pointer, the point that a press takes or a number is typed for, and the place for *Add a point*.
 - Touch, the keys, undo and saving.
-- That the scenes have their flaws. How they look was judged by eye.
+- That the scenes have their flaws, and that their worked fixes give no lost shadows, blown highlights or crushed detail. How the scenes look was judged by eye.
 
 These are **checked as the page runs**:
 

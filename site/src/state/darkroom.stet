@@ -21,6 +21,9 @@ task paint_chosen_scene {
   @finished[chosen] = painted else photograph(chosen, full_height)
 }
 
+// Until this is true, all that's below comes from the preview. Draw it, but show no number from it.
+pub live is_painted = @finished.has(editing.chosen_scene)
+
 pub live original: Picture =
   @finished.get(editing.chosen_scene) else @previews[Int(editing.chosen_scene)]
 

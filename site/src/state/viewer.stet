@@ -5,7 +5,6 @@ import ../rules/damage { Damage }
 import ../rules/gray
 import ../rules/picture { Place }
 import ../scenes/scene
-import ./darkroom
 import ./editing
 
 pub table Comparison | label: Str {
@@ -19,8 +18,8 @@ pub var overlays: List<Damage> = [:shadows, :highlights, :crushed]
 pub var is_picking = false
 pub var pointed: Place? = none
 
-// The original color under the pointer.
-pub live pointed_color: Color? = @pointed.map(place => darkroom.original.color_at(place))
+// The original color under the pointer, in the full-size picture.
+pub live pointed_color: Color? = @pointed.map(place => scene.color_at(editing.chosen_scene, place))
 
 // An edit would seem to do nothing while only the original was showing.
 task show_each_edit {

@@ -14,9 +14,19 @@ pub view Brief() {
       <div class="goal">
         <label tabindex="0" data-tip="How much closer this is to the scene as it really looked">
           <span id="restored">
-            if percent < 0 { "Worse than before" } else { "{percent}% restored" }
+            if not darkroom.is_painted {
+              "– restored"
+            } else if percent < 0 {
+              "Worse than before"
+            } else {
+              "{percent}% restored"
+            }
           </span>
-          <progress max="100" value={max(percent, 0)}></progress>
+          <progress
+            max="100"
+            value={if darkroom.is_painted { max(percent, 0) } else { 0 }}
+            aria-hidden={not darkroom.is_painted}
+          ></progress>
         </label>
         <button class="link" on.click={editing.settle(repair.fix_for(@camera))}>
           <Icon name={icons.wand_sparkles}/>

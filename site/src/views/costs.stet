@@ -26,7 +26,7 @@ pub view Costs() {
 view Cost(kind: Damage) {
   live count = darkroom.print.damaged[Int(kind)]
 
-  <label id="cost-{kind.name}" class.is-free={@count == 0}>
+  <label id="cost-{kind.name}" class.is-quiet={@count == 0 or not darkroom.is_painted}>
     <span class="title">{title_of(kind)}</span>
     <input
       type="checkbox"
@@ -37,8 +37,13 @@ view Cost(kind: Damage) {
       on.change={viewer.show_overlay(kind, checked)}
     />
     <span class="figure">
-      <b>{percentage(@count, darkroom.original.pixel_count())}</b>
-      " {@count.with_noun("pixel", "pixels")}"
+      if darkroom.is_painted {
+        <b>{percentage(@count, darkroom.original.pixel_count())}</b>
+        " {@count.with_noun("pixel", "pixels")}"
+      } else {
+        <b>"–"</b>
+        " pixels"
+      }
     </span>
     <small>{meaning_of(kind)}</small>
   </label>

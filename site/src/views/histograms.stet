@@ -25,6 +25,11 @@ view ChannelHistogram(channel: Channel) {
   live table = darkroom.tables.get(channel)
   live crushed = tones.crushed(@before, @table)
   live skipped = tones.skipped(@before, @table)
+  live counted: Text = if darkroom.is_painted {
+    "{@after.counts.sum().with_commas()} pixels"
+  } else {
+    "the preview"
+  }
 
   // The scale comes from the original, so that it holds still during a drag.
   live full = (@before.counts.max() else 0) * 5 / 4
@@ -32,15 +37,21 @@ view ChannelHistogram(channel: Channel) {
   <figure id="histogram-{channel.name}" class="ink-{channel.name}">
     <figcaption>
       <strong>{channel.label}</strong>
-      <span>"{@after.tones().size} of {@before.tones().size} tones left"</span>
-      <span class="end" class.crushed={not @crushed.is_empty()}>"{@crushed.size} crushed"</span>
-      <span class.skipped={not @skipped.is_empty()}>"{@skipped.size} skipped"</span>
+      if darkroom.is_painted {
+        <span>"{@after.tones().size} of {@before.tones().size} tones left"</span>
+        <span class="end" class.crushed={not @crushed.is_empty()}>"{@crushed.size} crushed"</span>
+        <span class.skipped={not @skipped.is_empty()}>"{@skipped.size} skipped"</span>
+      } else {
+        <span>"– tones left"</span>
+        <span class="end">"– crushed"</span>
+        <span>"– skipped"</span>
+      }
     </figcaption>
     <svg
       viewBox="-3 {-bar_height} 262 {bar_height + 7.0}"
       preserveAspectRatio="none"
       role="img"
-      aria-label="{channel.label} histogram of {@after.counts.sum().with_commas()} pixels"
+      aria-label="{channel.label} histogram of {@counted}"
     >
       <path class="before" d={skyline(@before.counts, @full, bar_height)}/>
       <path class="after" d={skyline(@after.counts, @full, bar_height)}/>

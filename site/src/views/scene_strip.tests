@@ -37,6 +37,7 @@ test "the first figures for a scene with saved curves are those of its full-size
   expect tab.texts(css(".costs .figure")) == ["– pixels"; 4]
   expect tab.texts(css("#histogram-blue span")) == ["– tones left", "– crushed", "– skipped"]
   expect tab.texts(css("#restored")) == ["– restored"]
+  expect ["value", "aria-hidden"].map(name => tab.attribute(css("progress"), name)) == ["0", "true"]
 
   banding = css("#cost-banding .figure")
   counted = "6.6% 35,495 pixels"
@@ -48,8 +49,14 @@ test "the first figures for a scene with saved curves are those of its full-size
 
 // Each piece of text with a digit in it, whether it's shown or only read out.
 fn numbers(tab: BrowserTab) -> List<Text> {
-  pieces = tab.screen().replace(" | ", "\n").lines()
-  pieces.filter(piece => piece.bytes.any(byte => byte.is_digit())).map(piece => copy piece)
+  var pieces = tab.screen().replace(" | ", "\n")
+
+  // The screen's text runs each cost's figure into its sentence, which may name a level.
+  for sentence in tab.texts(css(".costs small")) {
+    pieces = pieces.replace(sentence, "\n{sentence}\n")
+  }
+
+  pieces.lines().filter(piece => piece.bytes.any(byte => byte.is_digit())).map(piece => copy piece)
 }
 
 test "no number on the page changes, and no part of it moves, when the painting is done" {
