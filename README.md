@@ -11,11 +11,26 @@ A page for learning what a curves adjustment costs. It paints five practice scen
 
 - **Choose a scene.** The line above it says what to try, and a meter says how much closer you are to the scene as it really looked. *Show me a fix* puts in a worked answer. A scene takes a moment to paint. Until then a small preview stands in for the photo, its overlays and the histograms' shapes, and the costs, the tone counts and the meter show a dash. You can edit meanwhile.
 - **Bend a curve.** Press on the graph to add a point, and drag it, type its numbers or use the arrow keys (Shift for tens). Delete removes it, and Escape calls off a drag. A curve has 2 to 16 points.
-- **Pick a gray,** and click something that should be one, or move the ring with the arrow keys (Shift for tens) and press Enter. Each color curve keeps its ends, unless they're in the way, and gets one corrective point in place of its others. A spot that was already clipped is refused.
+- **Pick a black, a gray or a white,** and click something that should be one, or move the ring with the arrow keys (Shift for tens) and press Enter. Each pick leaves a sample, with a marker on the photo. A scene keeps one black, one white and up to four grays, which are numbered darkest first. A new black or white replaces the old one.
+- **Watch the readings.** Each gives a sample's original levels, its levels through the lookup tables, and whether those are neutral, and has a button to remove it. Hand edits and presets leave the samples in place, and rebuild nothing. *Start over* and *Show me a fix* clear them.
 - **See the cost,** in the histograms and on the photo. Zoom in, compare with the original, or follow a pixel through the curve, by pointing at it, tapping it or moving the picker's ring to it.
 - **Take the lookup tables,** as CSV or as a one-dimensional `.cube` file. That format writes each level as a fraction of 255.
 
-Ctrl+Z undoes a step, and a whole drag or a held arrow key is one. Each scene's curves are saved in the browser. If another tab changes a scene, this one follows it, and forgets its own steps for that scene alone.
+Ctrl+Z undoes a step, and a whole drag, a held arrow key, a pick or a removal is one. Each scene's curves and samples are saved in the browser, and undone, together. Curves that were saved before there were samples open with none. If another tab changes a scene, this one follows it, and forgets its own steps for that scene alone.
+
+## How samples set the curves
+
+Each pick or removal leaves the master alone, and rebuilds the three color curves from all the samples.
+
+1. The black puts each curve's first point at (its level in that channel, 0), and the white puts the last at (its level, 255). Removing one sends that end to its corner. An end without a sample stays, unless it's in the way of the black or white. Then it goes to its corner.
+2. Each gray gets one point, at its matching gray, worked out afresh from those ends. An end without a sample that's in a gray's way then goes to its corner, and other inner points go.
+3. If any color curve's points still don't strictly rise, all three curves' ends without a sample go to their corners, and the matching grays are worked out again.
+
+A pick is refused, with a sentence that says why, and the picker stays on, if it's one of these. The first that fits is the reason that's given.
+
+- A fifth gray.
+- A gray with a channel at 0 or 255, a black with one at 255, or a white with one at 0.
+- Out of order. In the original, the samples must be in the same strict order in all three channels: black, grays, white. The sentence names the darkest sample that it clashes with, and the one being replaced doesn't count. So a gray can't be picked twice.
 
 ## What the words mean
 
@@ -29,6 +44,8 @@ Ctrl+Z undoes a step, and a whole drag or a held arrow key is one. Each scene's 
 | Flattened | The channel's level has changed, and is now an output that two or more of the table's 256 inputs give, whether or not the scene uses them. If all 256 give it, that counts only as lost shadows when it's 127 or less, and otherwise only as blown highlights. |
 | Banding | Two flat runs of pixels were one level apart, and are now three or more. Each run is at least two pixels of one color, in the same row or column, and how far apart they are goes by the channel that differs most. The pixel to the left of that edge, or above it, is counted. |
 | Crushed detail | One of a pixel's channels began from 1 to 254, and five or more of the levels that the scene uses in that channel, its own included, now share its output. Levels 0 and 255 can be among them, they needn't be adjacent, and its own needn't have changed. A pixel with lost shadows or blown highlights doesn't count, whether or not their overlays are on. One that's also banded counts as both, and crushed detail shows on top. |
+| Sample | One pixel of the full-size original, which was picked as a black, a gray or a white. |
+| Neutral | All three levels are equal. |
 | Matching gray | The level from 1 to 254 that's nearest to a picked color's brightness (0.299 red, 0.587 green and 0.114 blue), after a straight line between each color curve's ends. An end is in the way if the curve couldn't rise through both it and the new point, and then goes back to its corner. |
 | Restored | The share of the original's total error, in levels, that has gone. |
 
