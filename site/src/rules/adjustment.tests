@@ -1,5 +1,5 @@
 import ./curve { Point }
-import ./samples { line, rgb, stretch }
+import ./fixtures { line, rgb, stretch }
 
 test "untouched curves give tables that change nothing" {
   expect Adjustment {}.table(each(Channel.all)).outputs == List.filled_by(256, level => u8(level))

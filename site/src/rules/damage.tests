@@ -1,6 +1,6 @@
 import ./adjustment { Adjustment }
 import ./curve { Curve, Point }
-import ./samples { grays, line, rgb, row_of, stretch }
+import ./fixtures { grays, line, rgb, row_of, stretch }
 
 fn marks_after(scene: Picture, master: Curve) -> Marks {
   tables = Adjustment { master }.tables()

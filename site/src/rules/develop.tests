@@ -3,7 +3,7 @@ import ../scenes/scene { Scene, photograph }
 import ./adjustment { Adjustment }
 import ./curve { Curve, Point }
 import ./presets { Preset }
-import ./samples { grays, line, stretch, through }
+import ./fixtures { grays, line, stretch, through }
 
 fn printed(subject: Scene, master: Curve, red: Curve = Curve()) -> Print {
   print_of(photograph(subject, 600), Adjustment { master, red }.tables())

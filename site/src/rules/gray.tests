@@ -1,4 +1,4 @@
-import ./samples { line, rgb, stretch }
+import ./fixtures { line, rgb, stretch }
 
 test "each color gets one point, at the sample's own brightness" {
   fixed = corrected(Adjustment {}, rgb(200, 150, 100)) else panic("it isn't clipped")

@@ -1,6 +1,6 @@
 import ./color { Color }
 import ./curve { Point }
-import ./samples { curve_from, rgb, row_of }
+import ./fixtures { curve_from, rgb, row_of }
 
 test "each channel is counted by itself" {
   counted = of_picture(row_of([rgb(0, 7, 255), rgb(0, 8, 255), rgb(1, 9, 255)]))

@@ -1,7 +1,7 @@
 import ./adjustment { Adjustment }
 import ./color { Channel }
 import ./curve { Point }
-import ./samples { curve_from }
+import ./fixtures { curve_from }
 
 test "both files read back as the same tables" (red: List<Point>, blue: List<Point>) {
   tables = Adjustment { red: curve_from(red), blue: curve_from(blue) }.tables()

@@ -1,5 +1,5 @@
 import ./adjustment { Adjustment }
-import ./samples { rgb, row_of, stretch }
+import ./fixtures { rgb, row_of, stretch }
 
 test "pixels are kept row by row" {
   picture = Picture.painted(3, 2, (x, y) => rgb(u8(x), u8(y), 9))

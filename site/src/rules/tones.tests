@@ -1,6 +1,6 @@
 import ./adjustment { Adjustment }
 import ./curve { Curve, Point }
-import ./samples { curve_from, line, stretch }
+import ./fixtures { curve_from, line, stretch }
 
 fn table_of(master: Curve) -> Table { Adjustment { master }.table(:red) }
 

@@ -1,6 +1,6 @@
 import ../rules/damage { Damage }
 import ../rules/develop { print_of }
-import ../rules/samples { grays, line, stretch }
+import ../rules/fixtures { grays, line, stretch }
 import ./scene { Scene, full_height, photograph }
 
 test "what's restored is the share of the error that has gone" {
