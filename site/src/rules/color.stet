@@ -1,4 +1,5 @@
 // Levels, channels and colors, which the other rules are written in.
+import json { Json }
 
 // How bright one channel of a pixel is.
 pub type Level = u8
@@ -15,6 +16,7 @@ pub table Channel | label: Str {
 
 // One of something for each channel.
 pub data ByChannel<T> { red: T, green: T, blue: T }
+pub ByChannel<T: Json> is Json
 
 pub fn ByChannel.get(self, channel: Channel) -> read T {
   // Most of the other claims go through this, and would share a mix-up in it.

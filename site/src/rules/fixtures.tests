@@ -2,6 +2,7 @@
 import ./color { ByChannel, Color, Level }
 import ./curve { Curve, Point }
 import ./picture { Picture }
+import ./samples { Kind, Sample }
 
 pub fn line(from: Point, to: Point) -> Curve { Curve.through([from, to]) }
 
@@ -28,4 +29,9 @@ pub fn curve_from(points: [Point]) -> Curve {
   }
 
   drawn
+}
+
+// Where it came from makes no difference to the rules.
+pub fn sample(kind: Kind, red: Level, green: Level, blue: Level) -> Sample {
+  Sample { kind, x: 0, y: 0, color: rgb(red, green, blue) }
 }
