@@ -65,3 +65,30 @@ pub fn pixel(tab: BrowserTab, id: Str, x: Int, y: Int) -> (Int, Int, Int) {
   found = tab.color_at(css("#{id}"), (F64(x) + 0.5) * scale, (F64(y) + 0.5) * scale)
   (found.r, found.g, found.b)
 }
+
+// Points at one of the photo's 900 by 600 pixels.
+pub fn point_at_pixel(tab: BrowserTab, x: Int, y: Int) {
+  scale = tab.bounding_box(css(".layers")).width / 900.0
+  tab.point_at(css(".layers"), (F64(x) + 0.5) * scale, (F64(y) + 0.5) * scale)
+}
+
+pub fn click_pixel(tab: BrowserTab, x: Int, y: Int) {
+  point_at_pixel(tab, x, y)
+  tab.pointer_down()
+  tab.pointer_up()
+}
+
+pub fn tap_pixel(tab: BrowserTab, x: Int, y: Int) {
+  scale = tab.bounding_box(css(".layers")).width / 900.0
+  tab.finger_down(css(".layers"), (F64(x) + 0.5) * scale, (F64(y) + 0.5) * scale)
+  tab.finger_up()
+}
+
+// A refusal leaves the picker on, and then pressing its button would put it away.
+pub fn pick_at(tab: BrowserTab, kind: Str, x: Int, y: Int) {
+  if tab.attribute("Pick a {kind}", "aria-pressed") != "true" { tab.click("Pick a {kind}") }
+  click_pixel(tab, x, y)
+}
+
+// The latest toast, without its button.
+pub fn said(tab: BrowserTab) -> Text { (tab.texts(css(".toast")).last() else "").replace(" ×", "") }

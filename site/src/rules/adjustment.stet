@@ -2,6 +2,7 @@
 import json { Json }
 import ./color { ByChannel, Channel, Color, Level, by_channel, level_count }
 import ./curve { Curve }
+import ./samples { Samples }
 
 pub table CurveName | label: Str {
   master            | "Master"
@@ -16,11 +17,13 @@ pub table curve_of(channel: Channel) -> CurveName {
   :blue  => :blue
 }
 
+// The samples are here so that they're saved, undone and cleared with the curves.
 pub data Adjustment {
   master: Curve = Curve(),
   red: Curve = Curve(),
   green: Curve = Curve(),
   blue: Curve = Curve(),
+  samples: Samples = Samples(),
 }
 
 pub Adjustment is Json

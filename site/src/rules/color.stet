@@ -33,6 +33,8 @@ pub fn ByChannel.get(self, channel: Channel) -> read T {
 
 pub type Color = ByChannel<Level>
 
+pub fn is_neutral(shown: Color) -> Bool { shown.red == shown.green == shown.blue }
+
 pub fn by_channel<T: Owned>(make: fn(Channel) -> T) -> ByChannel<T> {
   ByChannel { red: make(:red), green: make(:green), blue: make(:blue) }
 }

@@ -26,6 +26,10 @@ pub Samples is Json
 
 pub fn Samples.new() -> Samples { Samples { all: [] } }
 
+pub fn Samples.black(self) -> Sample? { @all.first_where(sample => sample.kind == :black) }
+pub fn Samples.grays(self) -> List<Sample> { @all.filter(sample => sample.kind == :gray) }
+pub fn Samples.white(self) -> Sample? { @all.first_where(sample => sample.kind == :white) }
+
 pub fn are_darkest_first(listed: [Sample]) -> Bool {
   claim result == every later in 0..listed.size {
     every earlier in 0..later { listed[earlier].comes_before(listed[later]) }
@@ -72,24 +76,32 @@ pub fn Sample.clashes_with(self, other: Sample) -> Bool {
 // A clash has the index of the sample that's in the way.
 pub type Refusal = fifth_gray | clipped | clash(Size)
 
-pub fn Samples.add(edit self, picked: Sample) {
-  spec is_fifth = picked.kind == :gray and old @all.count(it => it.kind == :gray) == 4
-  claim fails == (is_fifth or picked.is_clipped() or old @all.any(it => picked.clashes_with(it)))
-  claim if fails { identical(self, old self) }
-
-  // The reason that's given is a true one.
-  claim if fails :fifth_gray { is_fifth }
-  claim if fails :clipped { picked.is_clipped() }
-  claim if fails :clash(at) { at < @all.size and picked.clashes_with(@all[at]) }
-
-  // No sample is lost but the one that's replaced.
-  claim if succeeds {
-    every sample: Sample {
-      @all.has(sample)
-        == (sample == picked or (old @all.has(sample) and not picked.replaces(sample)))
-    }
+pub spec fn Samples.is_reason(self, reason: Refusal, picked: Sample) -> Bool {
+  match reason {
+    :fifth_gray => picked.kind == :gray and @all.count(sample => sample.kind == :gray) == 4
+    :clipped => picked.is_clipped()
+    :clash(at) => at < @all.size and picked.clashes_with(@all[at])
   }
+}
 
+pub spec fn Samples.refuses(self, picked: Sample) -> Bool {
+  @is_reason(:fifth_gray, picked)
+    or picked.is_clipped()
+    or any other in @all { picked.clashes_with(other) }
+}
+
+// No sample is lost but the one that's replaced.
+pub spec fn Samples.is_after_pick(self, earlier: Samples, picked: Sample) -> Bool {
+  every sample: Sample {
+    @all.has(sample)
+      == (sample == picked or (earlier.all.has(sample) and not picked.replaces(sample)))
+  }
+}
+
+pub fn Samples.add(edit self, picked: Sample) {
+  claim fails == (old self).refuses(picked)
+  claim if fails reason { identical(self, old self) and @is_reason(reason, picked) }
+  claim if succeeds { @is_after_pick(old self, picked) }
   claim never panics
 
   if picked.kind == :gray and @all.count(it => it.kind == :gray) == max_grays {

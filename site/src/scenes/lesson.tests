@@ -1,5 +1,5 @@
 import ../rules/adjustment { Adjustment, look_up }
-import ../rules/gray
+import ../rules/correction
 import ../rules/histogram
 import ./repair
 import ./scene { photograph }
@@ -15,8 +15,10 @@ test "each suggested spot is gray once its scene is mended" {
 test "one pick takes out much of a cast" {
   subject = each(Scene.pool, Scene.cabin)
   painted = photograph(subject, 120)
-  picked = gray.corrected(Adjustment {}, painted.color_at(gray_thing(subject).place))
-    else panic("it isn't clipped")
+  picked = correction.with_sample(
+    Adjustment {},
+    scene.sample_at(subject, :gray, gray_thing(subject).place),
+  )
   percent = repair.percent_restored(subject.flaw(), histogram.of_picture(painted), picked.tables())
   expect (percent else 0) >= 40
 }

@@ -3,6 +3,7 @@ import json { Json }
 import shading { Rgb, Vec2, vec2 }
 import ../rules/color { ByChannel, Color }
 import ../rules/picture { Picture, Place }
+import ../rules/samples { Kind, Sample }
 import ./balloons
 import ./cabin
 import ./chart
@@ -68,6 +69,11 @@ export fn photograph(scene: Scene, height: Size) -> Picture {
 export fn color_at(scene: Scene, place: Place) -> Color {
   (x, y) = place.pixel_in(full_width, full_height)
   scene.recorded(x, y, full_height)
+}
+
+pub fn sample_at(scene: Scene, kind: Kind, place: Place) -> Sample {
+  (x, y) = place.pixel_in(full_width, full_height)
+  Sample { kind, x, y, color: color_at(scene, place) }
 }
 
 fn Scene.recorded(self, x: Int, y: Int, height: Size) -> Color {

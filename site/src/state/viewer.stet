@@ -1,9 +1,10 @@
 // How the photo is being looked at, and what the pointer is doing on it.
 import widgets/toasts
-import ../rules/color { Color }
+import ../rules/color { Color, is_neutral }
+import ../rules/correction
 import ../rules/damage { Damage }
-import ../rules/gray
 import ../rules/picture { Place }
+import ../rules/samples { Kind, Refusal, Sample, max_grays }
 import ../scenes/scene
 import ./editing
 
@@ -48,20 +49,39 @@ pub fn pick_gray(place: Place) {
   if not @is_picking { return }
 
   // The picture that's showing may still be the preview, whose pixels differ.
-  sample = scene.color_at(editing.chosen_scene, place)
-  fixed = gray.corrected(editing.shown, sample) else return toasts.show(
-    "That spot was already clipped, so its real color is unknown. Try a midtone."
-  )
+  sample = scene.sample_at(editing.chosen_scene, :gray, place)
+  fixed = correction.with_sample(editing.shown, sample) catch reason {
+    return toasts.show(why_refused(sample, reason))
+  }
 
   @is_picking = false
   editing.settle(fixed)
-  if sample.red == sample.green == sample.blue {
-    toasts.show(
-      "That spot was already gray in the original. Each color curve now has a point to keep it so."
-    )
+  toasts.show(what_was_done(sample))
+}
+
+fn what_was_done(sample: Sample) -> Text {
+  if is_neutral(sample.color) {
+    "That spot was already gray in the original. Each color curve now has a point to keep it so."
   } else {
-    toasts.show("That spot was {levels_of(sample)}. A point on each color curve now makes it gray.")
+    "That spot was {levels_of(sample.color)}. A point on each color curve now makes it gray."
   }
+}
+
+fn why_refused(sample: Sample, reason: Refusal) -> Text {
+  held = editing.shown.samples
+  match reason {
+    :fifth_gray => "A scene holds {max_grays} grays. Remove one to make room."
+    :clipped => "That spot was already clipped, so its real color is unknown. Try a midtone."
+    :clash(index) => "That spot ({levels_of(sample.color)}) clashes with {held.name(index)} "
+      + "({levels_of(held.all[index].color)}). It must be {needed(sample.kind, held.all[index].kind)}."
+  }
+}
+
+table needed(picked: Kind, other: Kind) -> Str {
+  :gray  | :gray  => "darker in all three channels, or brighter in all three"
+  :black | _      => "darker in all three channels"
+  _      | :white => "darker in all three channels"
+  _      | _      => "brighter in all three channels"
 }
 
 fn levels_of(shown: Color) -> Text { "{shown.red}, {shown.green}, {shown.blue}" }

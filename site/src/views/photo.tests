@@ -1,26 +1,11 @@
 import test_tabs { BrowserTab, css, role, wait }
 import ../scenes/scene { Scene }
-import ../steps { Pointer, open_page, open_scene, pixel, points, pull }
+import ../steps {
+  Pointer, click_pixel, open_page, open_scene, pick_at, pixel, point_at_pixel, points, pull, said,
+  tap_pixel,
+}
 
 with test_tabs
-
-// Points at one of the photo's 900 by 600 pixels.
-fn point_at_pixel(tab: BrowserTab, x: Int, y: Int) {
-  scale = tab.bounding_box(css(".layers")).width / 900.0
-  tab.point_at(css(".layers"), (F64(x) + 0.5) * scale, (F64(y) + 0.5) * scale)
-}
-
-fn click_pixel(tab: BrowserTab, x: Int, y: Int) {
-  point_at_pixel(tab, x, y)
-  tab.pointer_down()
-  tab.pointer_up()
-}
-
-fn tap_pixel(tab: BrowserTab, x: Int, y: Int) {
-  scale = tab.bounding_box(css(".layers")).width / 900.0
-  tab.finger_down(css(".layers"), (F64(x) + 0.5) * scale, (F64(y) + 0.5) * scale)
-  tab.finger_up()
-}
 
 fn is_gray(found: (Int, Int, Int)) -> Bool { found.0 == found.1 == found.2 }
 
@@ -56,6 +41,25 @@ test "a pick keeps the master and the ends that were set, and goes by the origin
   expect points(tab) == [(0, 0), (102, 117), (170, 255)]
   tab.click(role(:tab, "Master"))
   expect points(tab) == [(0, 0), (104, 152), (255, 255)]
+}
+
+test "a second gray joins the first, and one that's out of order is refused" {
+  tab = open_scene("Test chart")
+  tab.click(role(:tab, "Red"))
+  pull(tab, (255, 255), (170, 255))
+  pick_at(tab, "gray", 200, 200)
+  pick_at(tab, "gray", 370, 200)
+  both: List<(Int, Int)> = [(0, 0), (51, 59), (102, 117), (170, 255)]
+  expect points(tab) == both
+
+  tab.reload()
+  tab.click(role(:tab, "Red"))
+  pick_at(tab, "gray", 360, 220)
+  expect said(tab)
+    == "That spot (102, 102, 102) clashes with Gray 2 (102, 102, 102). It must be "
+      + "darker in all three channels, or brighter in all three."
+  expect tab.attribute("Pick a gray", "aria-pressed") == "true"
+  expect points(tab) == both and tab.is_disabled("Undo")
 }
 
 test "a clipped spot is refused, and Escape puts the picker away" {

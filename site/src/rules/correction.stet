@@ -1,0 +1,232 @@
+// Taking out a color cast, given pixels in the scene that should have been black, gray or white.
+import ./adjustment { Adjustment, curve_of, look_up }
+import ./color { ByChannel, Channel, Color, Level, black, by_channel, white }
+import ./curve { Curve, Point, on_line }
+import ./samples { Kind, Refusal, Sample, Samples }
+
+pub fn with_sample(curves: Adjustment, picked: Sample) -> Adjustment fails Refusal {
+  claim fails == curves.samples.refuses(picked)
+  claim if fails reason { curves.samples.is_reason(reason, picked) }
+  claim if succeeds { result.samples.is_after_pick(curves.samples, picked) }
+  claim if succeeds { is_balanced(result) and result.master == curves.master }
+  claim if succeeds { is_rebuilt(result, ends_of(curves)) }
+  claim never panics
+
+  var held = copy curves.samples
+  held.add(picked)
+  rebuilt(curves.master, held, ends_of(curves))
+}
+
+pub fn without_sample(curves: Adjustment, index: Size) -> Adjustment {
+  require index < curves.samples.all.size
+  claim result.samples.all == curves.samples.all[..index] + curves.samples.all[index + 1..]
+  claim is_balanced(result) and result.master == curves.master
+  claim is_rebuilt(result, ends_without(curves, curves.samples.all[index].kind))
+  claim never panics
+
+  var held = copy curves.samples
+  held.remove(index)
+  rebuilt(curves.master, held, ends_without(curves, curves.samples.all[index].kind))
+}
+
+// Every sample comes out exactly neutral, all at once, and no color curve turns tones upside down.
+pub spec fn is_balanced(curves: Adjustment) -> Bool {
+  are_neutral = every sample in curves.samples.all {
+    shown = look_up(curves.tables(), sample.color)
+    shown.red == shown.green == shown.blue
+  }
+
+  are_neutral and every channel: Channel { curves.curve(curve_of(channel)).has_rising_points() }
+}
+
+// A curve's first and last points.
+data Ends { start: Point, end: Point } where start.input < end.input
+
+const corners = Ends { start: Point(black, black), end: Point(white, white) }
+const all_corners = ByChannel { red: corners, green: corners, blue: corners }
+
+fn ends_of(curves: Adjustment) -> ByChannel<Ends> {
+  claim every channel: Channel {
+    points = curves.curve(curve_of(channel)).points
+    result.get(channel).start == points[0] and result.get(channel).end == points[points.size - 1]
+  }
+
+  by_channel(channel => {
+    own = curves.curve(curve_of(channel))
+    Ends { start: own.first(), end: own.last() }
+  })
+}
+
+fn ends_without(curves: Adjustment, removed: Kind) -> ByChannel<Ends> {
+  // Removing the black or the white sends that end to its corner.
+  claim every channel: Channel {
+    (was, now) = (ends_of(curves).get(channel), result.get(channel))
+    now.start == (if removed == :black { Point(0, 0) } else { was.start })
+      and now.end == (if removed == :white { Point(255, 255) } else { was.end })
+  }
+
+  ends = ends_of(curves)
+  by_channel(channel => match removed {
+    :black => Ends { ..ends.get(channel), start: corners.start }
+    :gray => ends.get(channel)
+    :white => Ends { ..ends.get(channel), end: corners.end }
+  })
+}
+
+fn rebuilt(master: Curve, held: Samples, was: ByChannel<Ends>) -> Adjustment {
+  var points = points_for(held, was)
+  if not (all_rise(points.red) and all_rise(points.green) and all_rise(points.blue)) {
+    points = points_for(held, all_corners)
+  }
+
+  Adjustment {
+    master,
+    red: Curve.through(points.red),
+    green: Curve.through(points.green),
+    blue: Curve.through(points.blue),
+    samples: held,
+  }
+}
+
+fn points_for(held: Samples, was: ByChannel<Ends>) -> ByChannel<List<Point>> {
+  ends = by_channel(channel => moved_ends(was.get(channel), held, channel))
+  by_channel(channel => {
+    pins = held.grays().map(gray => Point(gray.color.get(channel), target_for(ends, gray.color)))
+    [ends.get(channel).start_before(pins)] + pins + [ends.get(channel).end_after(pins)]
+  })
+}
+
+// The black and the white each set an end.
+fn moved_ends(was: Ends, held: Samples, channel: Channel) -> Ends {
+  first = held.black().map(sample => Point(sample.color.get(channel), black))
+  last = held.white().map(sample => Point(sample.color.get(channel), white))
+  match (first, last) {
+    (some(start), some(end)) => Ends { start, end }
+    (some(start), none) => Ends { start, end: was.end_after([start]) }
+    (none, some(end)) => Ends { start: was.start_before([end]), end }
+    (none, none) => was
+  }
+}
+
+// An end that's in the way of a new point goes back to its corner.
+fn Ends.start_before(self, pins: [Point]) -> Point {
+  if pins.all(pin => is_before(@start, pin)) { @start } else { corners.start }
+}
+
+fn Ends.end_after(self, pins: [Point]) -> Point {
+  if pins.all(pin => is_before(pin, @end)) { @end } else { corners.end }
+}
+
+// The gray that's as bright as the curves' ends alone would make the sample, by Rec. 601's weights.
+fn target_for(ends: ByChannel<Ends>, sample: Color) -> Level {
+  claim black < result < white
+  claim result == matching_gray(ends, sample)
+  claim never panics
+
+  seen = by_channel(channel => between_ends(ends.get(channel), sample.get(channel)))
+  u8(((299 * seen.red + 587 * seen.green + 114 * seen.blue + 500) / 1000).clamp(1, 254))
+}
+
+fn between_ends(ends: Ends, input: Level) -> Int {
+  claim result == on_line(ends.start, ends.end, input) and black <= result <= white
+  claim never panics
+
+  line = Curve.through([ends.start, ends.end])
+  proof curve.two_points_make_a_line(line, input)
+  line.output(input)
+}
+
+fn all_rise(points: [Point]) -> Bool {
+  for at in 1..points.size {
+    if not is_before(points[at - 1], points[at]) { return false }
+  }
+
+  true
+}
+
+fn is_before(one: Point, other: Point) -> Bool {
+  one.input < other.input and one.output < other.output
+}
+
+// The three steps in README.md, under "How samples set the curves". This is the third.
+spec fn is_rebuilt(now: Adjustment, was: ByChannel<Ends>) -> Bool {
+  from = if would_rise(now.samples, was) { was } else { all_corners }
+  is_pinned(now.red.points, now.samples, from, :red)
+    and is_pinned(now.green.points, now.samples, from, :green)
+    and is_pinned(now.blue.points, now.samples, from, :blue)
+}
+
+// Once there's a sample, the ends give way to it, so only the grays can fail to rise.
+spec fn would_rise(held: Samples, was: ByChannel<Ends>) -> Bool {
+  if held.all.is_empty() {
+    return every channel: Channel { was.get(channel).start.output < was.get(channel).end.output }
+  }
+
+  (grays, ends) = (held.grays(), all_set_ends(held, was))
+  every at in 1..grays.size {
+    matching_gray(ends, grays[at - 1].color) < matching_gray(ends, grays[at].color)
+  }
+}
+
+// The second step. Each gray has one point, and an end is kept if the curve can rise through it and
+// all of those.
+spec fn is_pinned(points: [Point], held: Samples, was: ByChannel<Ends>, channel: Channel) -> Bool {
+  (grays, ends) = (held.grays(), all_set_ends(held, was))
+  (start, end) = (ends.get(channel).start, ends.get(channel).end)
+  keeps_start = every gray in grays {
+    start.input < gray.color.get(channel) and start.output < matching_gray(ends, gray.color)
+  }
+
+  keeps_end = every gray in grays {
+    end.input > gray.color.get(channel) and end.output > matching_gray(ends, gray.color)
+  }
+
+  points.size == grays.size + 2
+    and points[0] == (if keeps_start { start } else { Point(0, 0) })
+    and points[points.size - 1] == (if keeps_end { end } else { Point(255, 255) })
+    and every at in 0..grays.size {
+      points[at + 1].input == grays[at].color.get(channel)
+        and points[at + 1].output == matching_gray(ends, grays[at].color)
+    }
+}
+
+spec fn all_set_ends(held: Samples, was: ByChannel<Ends>) -> ByChannel<Ends> {
+  ByChannel {
+    red: set_ends(held, was.red, :red),
+    green: set_ends(held, was.green, :green),
+    blue: set_ends(held, was.blue, :blue),
+  }
+}
+
+// The first step.
+spec fn set_ends(held: Samples, was: Ends, channel: Channel) -> Ends {
+  start = if held.black() is some(sample) { Point(sample.color.get(channel), 0) } else { was.start }
+  end = if held.white() is some(sample) { Point(sample.color.get(channel), 255) } else { was.end }
+  if start.input < end.input and start.output < end.output { return Ends { start, end } }
+  if held.black() is not none { return Ends { start, end: Point(255, 255) } }
+  if held.white() is not none { return Ends { start: Point(0, 0), end } }
+  was
+}
+
+// The level that's nearest to the sample's brightness, after a straight line between the ends of
+// each color's curve. It's never black or white.
+spec fn matching_gray(ends: ByChannel<Ends>, sample: Color) -> Int {
+  thousandths = 299 * on_line(ends.red.start, ends.red.end, sample.red)
+    + 587 * on_line(ends.green.start, ends.green.end, sample.green)
+    + 114 * on_line(ends.blue.start, ends.blue.end, sample.blue)
+  min(max((thousandths + 500) / 1000, 1), 254)
+}
+
+// While the color curves' ends are in their corners, a pick never takes a gray darker than its
+// darkest channel or brighter than its brightest. So one that was gray already keeps its level.
+pub proof fn keeps_brightness(curves: Adjustment, picked: Sample, gray: Sample) {
+  require ends_of(curves) == all_corners
+
+  spec darkest = min(gray.color.red, min(gray.color.green, gray.color.blue))
+  spec brightest = max(gray.color.red, max(gray.color.green, gray.color.blue))
+  claim if with_sample(curves, picked) returns fixed {
+    if fixed.samples.all.has(gray) and fixed.samples.all.all(sample => sample.kind == :gray) {
+      darkest <= fixed.green.output(gray.color.green) <= brightest
+    }
+  }
+}
