@@ -31,7 +31,7 @@ view Page() {
   fn press(event: KeyEvent) {
     if event.key == "Escape" {
       editing.cancel_drag()
-      viewer.set_picking(false)
+      viewer.set_picking(none)
     }
 
     shortcut = @listener.press(event, commands) else return

@@ -1,5 +1,5 @@
 // What the page tests do again and again.
-import test_tabs { BrowserTab, css, open_tab, wait }
+import test_tabs { BrowserTab, css, open_tab, role, wait }
 
 pub fn graph() -> Text { css(".graph") }
 
@@ -91,4 +91,12 @@ pub fn pick_at(tab: BrowserTab, kind: Str, x: Int, y: Int) {
 }
 
 // The latest toast, without its button.
-pub fn said(tab: BrowserTab) -> Text { (tab.texts(css(".toast")).last() else "").replace(" ×", "") }
+pub fn said(tab: BrowserTab) -> Text { (tab.texts(css(".toast")).first() else "").replace(" ×", "") }
+
+// The red, green and blue curves' points. It leaves the blue one showing.
+pub fn color_points(tab: BrowserTab) -> List<List<(Int, Int)>> {
+  ["Red", "Green", "Blue"].map(name => {
+    tab.click(role(:tab, name))
+    points(tab)
+  })
+}

@@ -1,21 +1,34 @@
 // What each scene has to teach.
 import ../rules/picture { Place }
+import ../rules/samples { Kind }
 import ./scene { Scene }
 
-// Something that was painted a true gray.
-pub data GrayThing { name: Str, place: Place }
+// Something that was painted a true gray, or as near to black or white as its scene gets.
+pub data Thing { name: Str, place: Place }
 
-pub table gray_thing(scene: Scene) -> GrayThing {
-  :lake       => thing("the boulder", 0.19, 0.88)
-  :pool       => thing("the cue ball", 0.3, 0.69)
-  :cabin      => thing("the snow", 0.56, 0.85)
-  :lighthouse => thing("the tower's pale band", 0.745, 0.56)
-  :balloons   => thing("the road", 0.49, 0.92)
-  :chart      => thing("the middle step", 0.5, 0.33)
+pub table suggestion(scene: Scene, kind: Kind) -> Thing {
+  :lake       | :black => thing("the tall pine", 0.932, 0.587)
+  :lake       | :gray  => thing("the boulder", 0.19, 0.88)
+  :lake       | :white => thing("the sun", 0.62, 0.2)
+  :pool       | :black => thing("the shadow under the 8 ball", 0.636, 0.744)
+  :pool       | :gray  => thing("the cue ball", 0.3, 0.69)
+  :pool       | :white => thing("the cue ball's glint", 0.235, 0.522)
+  :cabin      | :black => thing("a pine's needles", 0.838, 0.504)
+  :cabin      | :gray  => thing("the snow", 0.56, 0.85)
+  :cabin      | :white => thing("the sunlit slope", 0.525, 0.287)
+  :lighthouse | :black => thing("the rocks", 0.592, 0.907)
+  :lighthouse | :gray  => thing("the tower's pale band", 0.745, 0.56)
+  :lighthouse | :white => thing("the sun", 0.28, 0.655)
+  :balloons   | :black => thing("the basket's dark side", 0.313, 0.609)
+  :balloons   | :gray  => thing("the road", 0.49, 0.92)
+  :balloons   | :white => thing("the top of the cloud", 0.447, 0.224)
+  :chart      | :black => thing("the first step", 0.045, 0.33)
+  :chart      | :gray  => thing("the middle step", 0.5, 0.33)
+  :chart      | :white => thing("the last step", 0.955, 0.33)
 }
 
-fn thing(name: Str, across: F64, down: F64) -> GrayThing {
-  GrayThing { name, place: Place { across, down } }
+fn thing(name: Str, across: F64, down: F64) -> Thing {
+  Thing { name, place: Place { across, down } }
 }
 
 pub table advice(scene: Scene) -> Text {

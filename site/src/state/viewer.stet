@@ -16,7 +16,7 @@ pub table Comparison | label: Str {
 
 pub var comparison = Comparison.after
 pub var overlays: List<Damage> = [:shadows, :highlights, :crushed]
-pub var is_picking = false
+pub var picking: Kind? = none
 pub var pointed: Place? = none
 
 // The original color under the pointer, in the full-size picture.
@@ -38,32 +38,35 @@ pub fn show_overlay(kind: Damage, is_on: Bool) {
   if is_on { @overlays.push(kind) }
 }
 
-pub fn set_picking(is_on: Bool) {
-  @is_picking = is_on
+pub fn set_picking(kind: Kind?) {
+  @picking = kind
 
   // A spot that a finger or the keys left would hide the picker's instructions.
-  if is_on { @pointed = none }
+  if kind is not none { @pointed = none }
 }
 
-pub fn pick_gray(place: Place) {
-  if not @is_picking { return }
+pub fn pick(place: Place) {
+  kind = @picking else return
 
   // The picture that's showing may still be the preview, whose pixels differ.
-  sample = scene.sample_at(editing.chosen_scene, :gray, place)
+  sample = scene.sample_at(editing.chosen_scene, kind, place)
   fixed = correction.with_sample(editing.shown, sample) catch reason {
     return toasts.show(why_refused(sample, reason))
   }
 
-  @is_picking = false
+  @picking = none
   editing.settle(fixed)
   toasts.show(what_was_done(sample))
 }
 
 fn what_was_done(sample: Sample) -> Text {
-  if is_neutral(sample.color) {
-    "That spot was already gray in the original. Each color curve now has a point to keep it so."
-  } else {
-    "That spot was {levels_of(sample.color)}. A point on each color curve now makes it gray."
+  levels = levels_of(sample.color)
+  match sample.kind {
+    :black => "That spot was {levels}. Each color curve now starts there, and takes it to 0."
+    :white => "That spot was {levels}. Each color curve now ends there, and takes it to 255."
+    :gray if is_neutral(sample.color) => "That spot was already gray in the original. Each color "
+      + "curve now has a point to keep it so."
+    :gray => "That spot was {levels}. A point on each color curve now makes it gray."
   }
 }
 
@@ -71,10 +74,16 @@ fn why_refused(sample: Sample, reason: Refusal) -> Text {
   held = editing.shown.samples
   match reason {
     :fifth_gray => "A scene holds {max_grays} grays. Remove one to make room."
-    :clipped => "That spot was already clipped, so its real color is unknown. Try a midtone."
+    :clipped => why_clipped(sample.kind)
     :clash(index) => "That spot ({levels_of(sample.color)}) clashes with {held.name(index)} "
       + "({levels_of(held.all[index].color)}). It must be {needed(sample.kind, held.all[index].kind)}."
   }
+}
+
+table why_clipped(kind: Kind) -> Str {
+  :black => "That spot has a channel at 255, so it can't be the black. Try a shadow."
+  :gray  => "That spot was already clipped, so its real color is unknown. Try a midtone."
+  :white => "That spot has a channel at 0, so it can't be the white. Try a highlight."
 }
 
 table needed(picked: Kind, other: Kind) -> Str {

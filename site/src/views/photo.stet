@@ -1,6 +1,7 @@
 // The photo, with its overlays.
 import extra/zoomable { Zoom, Zoomable }
 import ../rules/picture { Place }
+import ../rules/samples { Kind }
 import ../scenes/lesson
 import ../scenes/scene { full_height, full_width }
 import ../state/darkroom
@@ -49,7 +50,7 @@ fn centered_on(place: Place, scale: F64) -> Zoom {
 view Layers(uncovered: Int, on.aim: Place) {
   <div
     class="layers"
-    class.picking={viewer.is_picking}
+    class.picking={viewer.picking is not none}
     role="presentation"
     on.pointermove={viewer.point_at(place_of(event))}
     on.pointerleave={if not event.touch { viewer.point_at(none) }}
@@ -65,13 +66,15 @@ view Layers(uncovered: Int, on.aim: Place) {
         <Bitmap id="original" shown={darkroom.original} role="img" aria-label="The original"/>
       </div>
     }
-    if viewer.is_picking { <Suggestion on.aim={on.aim(value)}/> }
+    if viewer.picking is some(kind) {
+      <Suggestion kind={kind} key={kind} on.aim={on.aim(value)}/>
+    }
   </div>
 }
 
-// A ring round something gray. It's also the keyboard's pointer, which the arrow keys move.
-view Suggestion(on.aim: Place) {
-  live suggested = lesson.gray_thing(editing.chosen_scene)
+// A ring round something to pick. It's also the keyboard's pointer, which the arrow keys move.
+view Suggestion(kind: Kind, on.aim: Place) {
+  live suggested = lesson.suggestion(editing.chosen_scene, kind)
   var moved_to: Place? = none
   live place: Place = @moved_to else @suggested.place
 
@@ -96,7 +99,7 @@ view Suggestion(on.aim: Place) {
   fn pick_middle(click: PointerEvent) {
     // If this spot is refused, the photo mustn't go on to pick the one under the mouse.
     click.stop_propagation()
-    viewer.pick_gray(@place)
+    viewer.pick(@place)
   }
 
   <button
@@ -111,7 +114,7 @@ view Suggestion(on.aim: Place) {
 }
 
 // A click's own position is rounded to the screen's pixels, so the pointer's is more exact.
-fn pick(click: PointerEvent) { viewer.pick_gray(viewer.pointed else place_of(click)) }
+fn pick(click: PointerEvent) { viewer.pick(viewer.pointed else place_of(click)) }
 
 fn place_of(event: PointerEvent) -> Place {
   Place { across: event.x / event.width, down: event.y / event.height }

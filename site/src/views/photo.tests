@@ -113,7 +113,7 @@ test "a pick takes the very pixel that's pressed, wherever it is and however soo
   set_time_limit(120s)
   subject = each(Scene.pool, Scene.cabin)
   pointer = each(Pointer.all)
-  ring = lesson.gray_thing(subject).place
+  ring = lesson.suggestion(subject, :gray).place
   tab = open_page()
   tab.click(subject.title)
 

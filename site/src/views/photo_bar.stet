@@ -2,29 +2,41 @@
 import icons { Icon }
 import ../rules/adjustment { look_up }
 import ../rules/color { Channel, Color }
+import ../rules/samples { Kind }
 import ../scenes/lesson
 import ../state/darkroom
 import ../state/editing
 import ../state/viewer { Comparison }
 
+table effect_of(kind: Kind) -> Str {
+  :black => "Sets where the red, green and blue curves start, and rebuilds them"
+  :gray  => "Adds a point to the red, green and blue curves, and rebuilds them"
+  :white => "Sets where the red, green and blue curves end, and rebuilds them"
+}
+
 pub view PhotoBar() {
   <div class="row">
-    <button
-      class="small picker"
-      aria-pressed={viewer.is_picking}
-      data-tip="Replaces the inner points of the red, green and blue curves"
-      on.click={viewer.set_picking(not viewer.is_picking)}
-    >
-      <Icon name={icons.pipette}/>
-      "Pick a gray"
-    </button>
+    <div class="pickers" role="group" aria-label="Pick a sample">
+      for kind in Kind.all {
+        <button
+          class="small picker"
+          aria-pressed={viewer.picking == kind}
+          data-tip={effect_of(kind)}
+          on.click={viewer.set_picking(if viewer.picking == kind { none } else { kind })}
+        >
+          <Icon name={icons.pipette}/>
+          "Pick a {kind.name}"
+        </button>
+      }
+    </div>
     <p id="readout">
       if viewer.pointed_color is some(original) {
         <Swatch shown={original}/>
         " → "
         <Swatch shown={look_up(darkroom.tables, original)}/>
-      } else if viewer.is_picking {
-        "Click something that should be gray, like {lesson.gray_thing(editing.chosen_scene).name}. "
+      } else if viewer.picking is some(kind) {
+        suggested = lesson.suggestion(editing.chosen_scene, kind)
+        "Click something that should be {kind.name}, like {suggested.name}. "
         "The arrow keys move the ring."
       } else {
         "Point at the photo to find that tone on the curve."
