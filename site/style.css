@@ -22,6 +22,14 @@ main { display: grid; grid-template-columns: auto minmax(0, 1fr) clamp(23rem, 46
   .stage > .frame { width: 100%; max-width: var(--photo-width); margin-inline: auto }
 }
 
+/* A wide window has no height to spare, so the readings go beside the photo. */
+@media (width >= 1200px) and (aspect-ratio >= 3 / 2) {
+  .stage { grid-template-columns: minmax(0, var(--photo-width)) minmax(5.6rem, 1fr); column-gap: .5rem; max-width: calc(var(--photo-width) + 10rem); padding-inline: .75rem }
+  .stage > * { grid-column: 1 / -1 }
+  .stage > .frame { grid-area: 2 / 1 }
+  .stage > .readings { grid-area: 2 / 2 }
+}
+
 @media (width < 1080px) {
   main { grid-template: auto 1fr / minmax(0, 1fr) 23rem }
 }

@@ -10,6 +10,7 @@ import ./views/curve_panel { CurvePanel }
 import ./views/histograms { Histograms }
 import ./views/photo { Photo }
 import ./views/photo_bar { PhotoBar }
+import ./views/readings { Readings }
 import ./views/scene_strip { SceneStrip }
 import ./views/top_bar { TopBar }
 
@@ -49,6 +50,7 @@ view Page() {
         <Brief/>
         <Photo/>
         <PhotoBar/>
+        <Readings/>
         <Costs/>
       </div>
       <div class="tools">

@@ -1,6 +1,6 @@
 import test_tabs { css, wait }
 import ./scenes/scene { Scene }
-import ./steps { graph, open_page, points, pull }
+import ./steps { graph, open_page, open_scene, pick_six, points, pull }
 
 with test_tabs
 
@@ -27,6 +27,40 @@ test "at 1280 by 720, the whole photo and all four costs show without scrolling"
     expect boxes.size == 5 and boxes[0].width >= 640.0
     expect boxes.all(box => box.y >= 0.0 and box.y + box.height <= 720.0)
     expect not tab.overflows_horizontally(css("html"))
+  }
+}
+
+test "at 1280 by 720 six readings show too, and neither they nor a picker move the photo" {
+  set_time_limit(120s)
+  tab = open_scene("Test chart")
+  tab.resize(1280 - each(0, 17), 720)
+  fixed = css(".layers, .costs label")
+  at_first = tab.bounding_boxes(fixed)
+  pick_six(tab)
+  expect tab.bounding_boxes(fixed) == at_first
+  boxes = tab.bounding_boxes(css(".layers, .readings li, .costs label"))
+  expect boxes.size == 11 and boxes.all(box => box.y >= 0.0 and box.y + box.height <= 720.0)
+
+  // This has the longest instructions.
+  tab.click("Pool hall")
+  unpicked = tab.bounding_boxes(fixed)
+  tab.click("Pick a black")
+  expect tab.bounding_boxes(fixed) == unpicked
+}
+
+test "in a window of any width, six readings hold their text, and are clear of the photo" {
+  set_time_limit(120s)
+  tab = open_scene("Test chart")
+  pick_six(tab)
+  tab.click("Pick a black")
+  for width in [320, 360, 390, 600, 740, 800, 1000, 1100, 1200, 1280, 1920] {
+    tab.resize(width, 800)
+    expect not tab.overflows_horizontally(css("html"))
+    expect not tab.overflows_horizontally(css(".readings li:last-child"))
+    expect not tab.overflows_horizontally(css(".readings li:last-child .levels + .levels .ink-red"))
+    photo = tab.bounding_box(css(".photo"))
+    expect tab.bounding_boxes(css(".readings li, .picker"))
+      .all(box => box.x >= photo.x + photo.width or box.y >= photo.y + photo.height)
   }
 }
 

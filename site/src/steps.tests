@@ -91,7 +91,9 @@ pub fn pick_at(tab: BrowserTab, kind: Str, x: Int, y: Int) {
 }
 
 // The latest toast, without its button.
-pub fn said(tab: BrowserTab) -> Text { (tab.texts(css(".toast")).first() else "").replace(" ×", "") }
+pub fn said(tab: BrowserTab) -> Text {
+  (tab.texts(css(".toast")).first() else "").replace(" ×", "")
+}
 
 // The red, green and blue curves' points. It leaves the blue one showing.
 pub fn color_points(tab: BrowserTab) -> List<List<(Int, Int)>> {
@@ -99,4 +101,17 @@ pub fn color_points(tab: BrowserTab) -> List<List<(Int, Int)>> {
     tab.click(role(:tab, name))
     points(tab)
   })
+}
+
+// Each is like "Gray 1: 169 118 135 → 119 119 119, Neutral".
+pub fn readings(tab: BrowserTab) -> List<Text> {
+  [names, levels, verdicts] = ["strong", ".levels", "small"].map(part => tab.texts(css(".readings {part}"))) else panic("there are three")
+  List.filled_by(names.size, at => "{names[at]}: {levels[2 * at]} {levels[2 * at + 1]}, {verdicts[at]}")
+}
+
+// A black, four grays and a white on the test chart.
+pub fn pick_six(tab: BrowserTab) {
+  pick_at(tab, "black", 122, 200)
+  for x in [370, 450, 532, 615] { pick_at(tab, "gray", x, 200) }
+  pick_at(tab, "white", 860, 200)
 }

@@ -4,6 +4,7 @@ import extra/undo { History }
 import widgets/toasts
 import ../rules/adjustment { Adjustment, CurveName }
 import ../rules/color { Level, nearest_level }
+import ../rules/correction
 import ../rules/curve { Curve, Point, max_points }
 import ../rules/drag { Drag, Spot }
 import ../scenes/scene { Scene }
@@ -13,7 +14,7 @@ pub live chosen_scene: Scene = @last_scene.value
 pub var curve_name = CurveName.master
 var selection: Size = 0
 
-// Each scene's curves are saved under its name.
+// Each scene's curves and samples are saved under its name.
 live saved = storage.slot("curves", Map<Text, Adjustment>(), on.outside_change: follow_other_tab())
 live settled: Adjustment = @saved.value.get(@chosen_scene.name) else Adjustment {}
 
@@ -153,6 +154,8 @@ pub fn remove_selected() {
   next.remove(@selected)
   settle_curve(next, max(@selected, 1) - 1)
 }
+
+pub fn remove_sample(index: Size) { settle(correction.without_sample(@shown, index)) }
 
 fn say_curve_is_full() {
   toasts.show("A curve holds {max_points} points. Remove one to make room.")

@@ -57,8 +57,10 @@ pub view PhotoBar() {
 }
 
 view Swatch(shown: Color) {
-  <svg viewBox="0 0 1 1" aria-hidden="true">
-    <rect width="1" height="1" fill="rgb({shown.red} {shown.green} {shown.blue})"/>
-  </svg>
-  for channel in Channel.all { <b class="ink-{channel.name}">" {shown.get(channel)}"</b> }
+  <span>
+    <svg viewBox="0 0 1 1" aria-hidden="true">
+      <rect width="1" height="1" fill="rgb({shown.red} {shown.green} {shown.blue})"/>
+    </svg>
+    for channel in Channel.all { <b class="ink-{channel.name}">" {shown.get(channel)}"</b> }
+  </span>
 }

@@ -1,0 +1,47 @@
+// Each sample's levels, before and after the curves.
+import icons { Icon }
+import ../rules/adjustment { look_up }
+import ../rules/color { Channel, Color, is_neutral }
+import ../state/darkroom
+import ../state/editing
+
+pub view Readings() {
+  live held = editing.shown.samples
+
+  // This takes the focus when the button that had it is removed.
+  <section class="readings" aria-label="Samples" tabindex="-1">
+    if @held.all.is_empty() {
+      <p>"Each spot that you pick is listed here, with its levels before and after your curves."</p>
+    } else {
+      <ol>
+        for index, sample in @held.all key index {
+          <Reading
+            name={@held.name(index)}
+            original={sample.color}
+            on.remove={editing.remove_sample(index)}
+          />
+        }
+      </ol>
+    }
+  </section>
+}
+
+view Reading(name: Str, original: Color, on.remove) {
+  live adjusted = look_up(darkroom.tables, original)
+
+  <li class.is-tinted={not is_neutral(@adjusted)}>
+    <strong>{name}</strong>
+    <span class="levels"><Levels shown={original}/></span>
+    <span class="levels">"→"<Levels shown={@adjusted}/></span>
+    <small>
+      if is_neutral(@adjusted) { "Neutral" } else { "Not neutral" }
+    </small>
+    <button class="ghost icon" aria-label="Remove {name}" on.click={on.remove()}>
+      <Icon name={icons.x}/>
+    </button>
+  </li>
+}
+
+view Levels(shown: Color) {
+  for channel in Channel.all { <b class="ink-{channel.name}">" {shown.get(channel)}"</b> }
+}
