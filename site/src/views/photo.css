@@ -7,6 +7,11 @@
 /* A click goes through the ring, to the pixel that's under it. */
 .suggestion { position: absolute; width: 1.5rem; height: 1.5rem; min-height: 0; margin: -.75rem; padding: 0; border: 2px solid white; border-radius: 50%; background: none; box-shadow: 0 0 0 2px #0009; pointer-events: none }
 
+.marker { position: absolute; width: 10px; height: 10px; margin: -5px; border: 1px solid white; border-radius: 50%; box-shadow: 0 0 0 1px #000b, inset 0 0 0 1px #000b; pointer-events: none; user-select: none }
+.marker span { position: absolute; top: 100%; left: 100%; padding: 0 .25rem; border-radius: 3px; background: #000b; color: white; font-size: .65rem; line-height: .9rem; white-space: nowrap }
+.at-right span { left: auto; right: 100% }
+.at-bottom span { top: auto; bottom: 100% }
+
 .frame { position: relative }
 .before { position: absolute; inset: 0; overflow: hidden; box-shadow: 1px 0 white }
 .splitter { position: absolute; top: .5rem; left: 50%; translate: -50%; display: flex; align-items: center; gap: .5rem; padding: .2rem .8rem; border-radius: 1rem; background: #000b; font-size: .75rem; white-space: nowrap }

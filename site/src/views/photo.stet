@@ -1,7 +1,7 @@
 // The photo, with its overlays.
 import extra/zoomable { Zoom, Zoomable }
 import ../rules/picture { Place }
-import ../rules/samples { Kind }
+import ../rules/samples { Kind, Sample }
 import ../scenes/lesson
 import ../scenes/scene { full_height, full_width }
 import ../state/darkroom
@@ -35,7 +35,11 @@ view ZoomedPhoto(uncovered: Int) {
   <Zoomable label="Photo" class="photo" zoom={edit @zoom}>
     // This is for a tap. If Layers heard presses as well as moves, it would capture the pointer.
     <div role="presentation" on.pointerdown={viewer.point_at(place_of(event))}>
-      <Layers uncovered={uncovered} on.aim={@zoom = centered_on(value, @zoom.scale)}/>
+      <Layers
+        uncovered={uncovered}
+        scale={@zoom.scale}
+        on.aim={@zoom = centered_on(value, @zoom.scale)}
+      />
     </div>
   </Zoomable>
 }
@@ -47,7 +51,7 @@ fn centered_on(place: Place, scale: F64) -> Zoom {
 }
 
 // The original shows in the left `uncovered` percent of the photo.
-view Layers(uncovered: Int, on.aim: Place) {
+view Layers(uncovered: Int, scale: F64, on.aim: Place) {
   <div
     class="layers"
     class.picking={viewer.picking is not none}
@@ -66,9 +70,31 @@ view Layers(uncovered: Int, on.aim: Place) {
         <Bitmap id="original" shown={darkroom.original} role="img" aria-label="The original"/>
       </div>
     }
+    for index, sample in editing.shown.samples.all key index {
+      <Marker sample={sample} name={editing.shown.samples.name(index)} scale={scale}/>
+    }
     if viewer.picking is some(kind) {
       <Suggestion kind={kind} key={kind} on.aim={on.aim(value)}/>
     }
+  </div>
+}
+
+// It shrinks by as much as the photo is zoomed, so it stays the same size on the screen. Near an
+// edge, its label goes on the other side.
+view Marker(sample: Sample, name: Str, scale: F64) {
+  live across = (F64(sample.x) + 0.5) / F64(full_width)
+  live down = (F64(sample.y) + 0.5) / F64(full_height)
+
+  <div
+    class="marker"
+    class.at-right={@across > 0.8}
+    class.at-bottom={@down > 0.8}
+    aria-hidden="true"
+    style.left="{@across * 100.0}%"
+    style.top="{@down * 100.0}%"
+    style.scale="{1.0 / scale}"
+  >
+    <span>{name}</span>
   </div>
 }
 

@@ -150,6 +150,59 @@ test "when zoomed in, a pan doesn't pick, and a click picks what's under it" {
   expect points(tab) == [(0, 0), (102, 102), (255, 255)]
 }
 
+// How far the middle of a marker is from that of a pixel, on the screen.
+fn miss(tab: BrowserTab, index: Size, x: Int, y: Int) -> F64 {
+  (marker, photo) = (tab.bounding_boxes(css(".marker"))[index], tab.bounding_box(css(".layers")))
+  across = marker.x + marker.width / 2.0 - photo.x - (F64(x) + 0.5) * photo.width / 900.0
+  across.hypot(marker.y + marker.height / 2.0 - photo.y - (F64(y) + 0.5) * photo.height / 600.0)
+}
+
+test "each sample's marker has its name, and keeps its pixel and its size when zoomed" {
+  set_time_limit(120s)
+  tab = open_scene("Test chart")
+  pick_at(tab, "gray", 532, 200)
+  pick_at(tab, "gray", 370, 230)
+  pick_at(tab, "black", 40, 170)
+  expect tab.texts(css(".marker")) == ["Black", "Gray 1", "Gray 2"]
+  for _ in 0..4 {
+    expect miss(tab, 0, 40, 170) < 0.5 and miss(tab, 1, 370, 230) < 0.5
+    expect tab.bounding_boxes(css(".marker"))[2].width.is_near(10.0, 0.1)
+    tab.press_in("Zoom in", "enter")
+    wait(1s)
+  }
+
+  expect tab.bounding_box(css(".layers")).width > 7.9 * tab.bounding_box(css(".photo")).width
+  tab.click("Remove Gray 1")
+  expect tab.texts(css(".marker")) == ["Black", "Gray 1"] and miss(tab, 1, 532, 200) < 0.5
+}
+
+test "a pick goes through a marker and its label, to the pixel that's under them" {
+  set_time_limit(120s)
+  pointer = each(Pointer.all)
+  tab = open_scene("Test chart")
+  pick_at(tab, "gray", 370, 60)
+  for (x, y) in [(374, 60), (400, 76)] {
+    tab.click("Pick a gray")
+    if pointer == :mouse { click_pixel(tab, x, y) } else { tap_pixel(tab, x, y) }
+    wait(1s)
+    expect miss(tab, tab.count(css(".marker")) - 1, x, y) < 0.5
+  }
+}
+
+test "a marker's label stays on the photo, even in a corner of a phone's" {
+  tab = open_scene("Misty lake")
+  pick_at(tab, "black", 897, 597)
+  pick_at(tab, "white", 715, 2)
+  tab.resize(320, 700)
+  photo = tab.bounding_box(css(".photo"))
+  labels = tab.bounding_boxes(css(".marker span"))
+  expect labels.size == 2 and tab.bounding_box(css(".layers")) == photo
+  for label in labels {
+    expect photo.x <= label.x and label.x + label.width <= photo.x + photo.width
+    expect photo.y <= label.y and label.y + label.height <= photo.y + photo.height
+  }
+}
+
 fn probe(tab: BrowserTab, channel: Str) -> List<Text?> {
   ["cx", "cy"].map(name => tab.attribute(css(".probe.ink-{channel} circle"), name))
 }
