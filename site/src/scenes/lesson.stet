@@ -34,14 +34,16 @@ fn thing(name: Str, across: F64, down: F64) -> Thing {
 pub table advice(scene: Scene) -> Text {
   :lake       => "Nothing here is black or white. Drag the two ends of the curve sideways, to where the "
     + "histogram starts and stops. Then go too far, and see what you lose."
-  :pool       => "Lamplight has turned everything orange. Press Pick a gray and click the cue ball. Its "
-    + "glint was clipped already, so that isn't counted against you."
+  :pool       => "Lamplight has turned everything orange. Pick a gray on the cue ball, and the shadows "
+    + "stay orange. So pick more, on the top of the 8 ball and on its white patch. The glints were "
+    + "clipped already, so they aren't counted against you."
   :cabin      => "Snow in the shade comes out blue. Pick a gray on it, and look at what that did to the "
     + "red and blue curves. Then lift the middle of the master."
   :lighthouse => "Drag the top of the curve left to bring back the light. Too few tones were "
     + "recorded to fill the range, so switch on Banding and watch the sky."
-  :balloons   => "Each dye has faded differently, so the master can't mend this. Drag in the ends of "
-    + "the red, green and blue curves, each to its own histogram."
+  :balloons   => "Each dye has faded differently, so one gray can't mend this. Pick a black on the big "
+    + "basket's dark side, a white on the cloud and a gray on the road. Then see what the black and "
+    + "the white have clipped."
   :chart      => "This already uses all 256 levels, so any contrast that you add in one place is taken "
     + "from another. Try the S-curve, and compare crushed with skipped."
 }

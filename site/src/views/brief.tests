@@ -1,5 +1,5 @@
 import test_tabs { css, wait }
-import ../steps { number, open_page, open_scene, points, pull }
+import ../steps { number, open_page, open_scene, pick_at, points, pull }
 
 with test_tabs
 
@@ -13,6 +13,27 @@ test "following the lake's advice restores it" {
   tab.click("Invert")
   expect tab.texts(css("#restored")) == ["Worse than before"]
   expect tab.attribute(css("progress"), "value") == "0"
+}
+
+test "Pool hall's advice works without careful aim" {
+  set_time_limit(120s)
+  tab = open_scene("Pool hall")
+  expect tab.has_text(css(".brief"), "on the top of the 8 ball and on its white patch")
+  for (x, y) in [(240, 400), (575, 250), (595, 345)] { pick_at(tab, "gray", x, y) }
+  expect tab.count(css(".marker")) == 3
+  expect number(tab.attribute(css("progress"), "value")) >= 80
+}
+
+test "Old postcard's advice works without careful aim" {
+  set_time_limit(120s)
+  tab = open_scene("Old postcard")
+  expect tab.has_text(css(".brief"), "Pick a black on the big basket's dark side, a white on the")
+  for (kind, x, y) in [("black", 277, 372), ("white", 470, 150), ("gray", 520, 580)] {
+    pick_at(tab, kind, x, y)
+  }
+
+  expect tab.count(css(".marker")) == 3
+  expect number(tab.attribute(css("progress"), "value")) >= 80
 }
 
 test "the lake's fix clips nothing, and can be undone" {
