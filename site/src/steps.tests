@@ -105,8 +105,13 @@ pub fn color_points(tab: BrowserTab) -> List<List<(Int, Int)>> {
 
 // Each is like "Gray 1: 169 118 135 → 119 119 119, Neutral".
 pub fn readings(tab: BrowserTab) -> List<Text> {
-  [names, levels, verdicts] = ["strong", ".levels", "small"].map(part => tab.texts(css(".readings {part}"))) else panic("there are three")
-  List.filled_by(names.size, at => "{names[at]}: {levels[2 * at]} {levels[2 * at + 1]}, {verdicts[at]}")
+  [names, levels, verdicts] = ["strong", ".levels", "small"].map(
+    part => tab.texts(css(".readings {part}"))
+  ) else panic("there are three")
+  List.filled_by(
+    names.size,
+    at => "{names[at]}: {levels[2 * at]} {levels[2 * at + 1]}, {verdicts[at]}",
+  )
 }
 
 // A black, four grays and a white on the test chart.

@@ -4,6 +4,8 @@ import ./color { ByChannel, Channel, Color, Level, black, by_channel, white }
 import ./curve { Curve, Point, on_line }
 import ./samples { Kind, Refusal, Sample, Samples }
 
+part proofs/correction
+
 pub fn with_sample(curves: Adjustment, picked: Sample) -> Adjustment fails Refusal {
   claim fails == curves.samples.refuses(picked)
   claim if fails reason { curves.samples.is_reason(reason, picked) }
@@ -31,12 +33,13 @@ pub fn without_sample(curves: Adjustment, index: Size) -> Adjustment {
 
 // Every sample comes out exactly neutral, all at once, and no color curve turns tones upside down.
 pub spec fn is_balanced(curves: Adjustment) -> Bool {
-  are_neutral = every sample in curves.samples.all {
-    shown = look_up(curves.tables(), sample.color)
-    shown.red == shown.green == shown.blue
-  }
+  curves.samples.all.all(sample => is_neutral_in(curves, sample))
+    and every channel: Channel { curves.curve(curve_of(channel)).has_rising_points() }
+}
 
-  are_neutral and every channel: Channel { curves.curve(curve_of(channel)).has_rising_points() }
+spec fn is_neutral_in(curves: Adjustment, sample: Sample) -> Bool {
+  shown = look_up(curves.tables(), sample.color)
+  shown.red == shown.green == shown.blue
 }
 
 // A curve's first and last points.
@@ -74,30 +77,74 @@ fn ends_without(curves: Adjustment, removed: Kind) -> ByChannel<Ends> {
 }
 
 fn rebuilt(master: Curve, held: Samples, was: ByChannel<Ends>) -> Adjustment {
+  claim result.master == master and result.samples == held
+  claim is_rebuilt(result, was)
+  claim is_balanced(result)
+  claim never panics
+
   var points = points_for(held, was)
   if not (all_rise(points.red) and all_rise(points.green) and all_rise(points.blue)) {
     points = points_for(held, all_corners)
+    proof corners_always_rise(held)
   }
 
-  Adjustment {
+  fixed = Adjustment {
     master,
-    red: Curve.through(points.red),
-    green: Curve.through(points.green),
-    blue: Curve.through(points.blue),
+    red: rising_through(points.red),
+    green: rising_through(points.green),
+    blue: rising_through(points.blue),
     samples: held,
   }
+
+  prove is_rebuilt(fixed, was)
+  proof comes_out_neutral(fixed, if would_rise(held, was) { was } else { all_corners })
+  fixed
+}
+
+fn rising_through(points: [Point]) -> Curve {
+  require 2 <= points.size <= 6 and all_rise(points)
+  claim result.points == points and result.has_rising_points()
+  claim never panics
+
+  Curve.through(points)
 }
 
 fn points_for(held: Samples, was: ByChannel<Ends>) -> ByChannel<List<Point>> {
-  ends = by_channel(channel => moved_ends(was.get(channel), held, channel))
-  by_channel(channel => {
-    pins = held.grays().map(gray => Point(gray.color.get(channel), target_for(ends, gray.color)))
-    [ends.get(channel).start_before(pins)] + pins + [ends.get(channel).end_after(pins)]
-  })
+  claim is_pinned(result.red, held, was, :red)
+  claim is_pinned(result.green, held, was, :green)
+  claim is_pinned(result.blue, held, was, :blue)
+  claim (all_rise(result.red) and all_rise(result.green) and all_rise(result.blue))
+    == would_rise(held, was)
+  claim never panics
+
+  by_channel(channel => pinned(held, was, channel))
+}
+
+fn pinned(held: Samples, was: ByChannel<Ends>, channel: Channel) -> List<Point> {
+  claim is_pinned(result, held, was, channel)
+  claim all_rise(result)
+    == if held.all.is_empty() {
+      was.get(channel).start.output < was.get(channel).end.output
+    } else {
+      would_rise(held, was)
+    }
+
+  claim never panics
+
+  ends = by_channel(each_channel => moved_ends(held, was.get(each_channel), each_channel))
+  prove ends == all_set_ends(held, was)
+  pins = held.grays().map(gray => Point(gray.color.get(channel), target_for(ends, gray.color)))
+  points = [ends.get(channel).start_before(pins)] + pins + [ends.get(channel).end_after(pins)]
+  prove is_pinned(points, held, was, channel)
+  proof only_grays_can_fall(points, held, was, channel)
+  points
 }
 
 // The black and the white each set an end.
-fn moved_ends(was: Ends, held: Samples, channel: Channel) -> Ends {
+fn moved_ends(held: Samples, was: Ends, channel: Channel) -> Ends {
+  claim result == set_ends(held, was, channel)
+  claim never panics
+
   first = held.black().map(sample => Point(sample.color.get(channel), black))
   last = held.white().map(sample => Point(sample.color.get(channel), white))
   match (first, last) {
@@ -137,6 +184,8 @@ fn between_ends(ends: Ends, input: Level) -> Int {
 }
 
 fn all_rise(points: [Point]) -> Bool {
+  claim result == every at in 1..points.size { is_before(points[at - 1], points[at]) }
+
   for at in 1..points.size {
     if not is_before(points[at - 1], points[at]) { return false }
   }
@@ -229,4 +278,54 @@ pub proof fn keeps_brightness(curves: Adjustment, picked: Sample, gray: Sample) 
       darkest <= fixed.green.output(gray.color.green) <= brightest
     }
   }
+
+  if curves.samples.refuses(picked) { return }
+  fixed = with_sample(curves, picked)
+  if not fixed.samples.all.has(gray) or not fixed.samples.all.all(sample => sample.kind == :gray) {
+    return
+  }
+
+  prove all_set_ends(fixed.samples, all_corners) == all_corners
+  reaches_its_target(fixed.green, fixed.samples, all_corners, :green, gray)
+  prove every level: Level { on_line(corners.start, corners.end, level) == level }
+  prove darkest <= matching_gray(all_corners, gray.color) <= brightest
+}
+
+// Versions of an adjustment that start from straight curves, and follow by picks and removals
+// alone.
+pub spec fn is_way(versions: [Adjustment]) -> Bool {
+  versions.first() == Adjustment {}
+    and every at in 1..versions.size { is_step(versions[at - 1], versions[at]) }
+}
+
+spec fn is_step(earlier: Adjustment, later: Adjustment) -> Bool {
+  is_pick = any picked: Sample {
+    with_sample(earlier, picked) returns _ and with_sample(earlier, picked) == later
+  }
+
+  is_pick or any index in 0..earlier.samples.all.size {
+    without_sample(earlier, index) returns _ and without_sample(earlier, index) == later
+  }
+}
+
+// The same samples give the same curves, whatever came and went on the way.
+pub proof fn forgets_the_way(one: [Adjustment], other: [Adjustment]) {
+  require is_way(one) and is_way(other)
+
+  spec curves = one[one.size - 1]
+  spec same = other[other.size - 1]
+
+  require every sample: Sample {
+    curves.samples.all.has(sample) == same.samples.all.has(sample)
+  }
+
+  claim curves == same
+
+  keeps_corners(one, one.size - 1)
+  keeps_corners(other, other.size - 1)
+  samples.has_one_order(curves.samples, same.samples)
+  corners_always_rise(curves.samples)
+  is_pinned_one_way(curves.red.points, same.red.points, curves.samples, :red)
+  is_pinned_one_way(curves.green.points, same.green.points, curves.samples, :green)
+  is_pinned_one_way(curves.blue.points, same.blue.points, curves.samples, :blue)
 }

@@ -1,6 +1,6 @@
 import ./fixtures { line, sample, stretch, through }
 
-fn after(curves: Adjustment, picks: [Sample]) -> Adjustment {
+fn with_all(curves: Adjustment, picks: [Sample]) -> Adjustment {
   var fixed = curves
   for picked in picks { fixed = with_sample(fixed, picked) }
   fixed
@@ -45,7 +45,7 @@ test "the gray is never black or white, even if the ends would clip the sample" 
 test "a black, a gray and a white give the same curves in any order, and can be taken out again" {
   picks = [sample(:black, 109, 47, 85), sample(:gray, 169, 118, 135), sample(:white, 240, 198, 190)]
   order = each([0, 1, 2], [0, 2, 1], [1, 0, 2], [1, 2, 0], [2, 0, 1], [2, 1, 0])
-  fixed = after(Adjustment {}, order.map(at => picks[at]))
+  fixed = with_all(Adjustment {}, order.map(at => picks[at]))
   expect fixed.red == through([(109, 0), (169, 119), (240, 255)])
   expect fixed.green == through([(47, 0), (118, 119), (198, 255)])
   expect fixed.blue == through([(85, 0), (135, 119), (190, 255)])
@@ -68,11 +68,11 @@ test "an end without a sample gives way to the black or the white in just its ow
 test "grays that the ends would merge send all the ends without a sample to their corners" {
   ends = stretch(120, 230)
   curves = Adjustment { red: ends, green: ends, blue: ends }
-  fixed = after(curves, [flat(:white, 204), flat(:gray, 150), flat(:gray, 51), flat(:gray, 102)])
+  fixed = with_all(curves, [flat(:white, 204), flat(:gray, 150), flat(:gray, 51), flat(:gray, 102)])
   expect fixed.red == through([(0, 0), (51, 64), (102, 128), (150, 188), (204, 255)])
 
   tied = Adjustment {
-    ..after(Adjustment {}, [flat(:gray, 51)]),
+    ..with_all(Adjustment {}, [flat(:gray, 51)]),
     red: ends,
     green: ends,
     blue: ends,

@@ -26,9 +26,31 @@ pub Samples is Json
 
 pub fn Samples.new() -> Samples { Samples { all: [] } }
 
-pub fn Samples.black(self) -> Sample? { @all.first_where(sample => sample.kind == :black) }
-pub fn Samples.grays(self) -> List<Sample> { @all.filter(sample => sample.kind == :gray) }
-pub fn Samples.white(self) -> Sample? { @all.first_where(sample => sample.kind == :white) }
+pub fn Samples.black(self) -> Sample? {
+  claim every sample: Sample {
+    (result == sample) == (@all.has(sample) and sample.kind == :black)
+  }
+
+  @all.first_where(sample => sample.kind == :black)
+}
+
+pub fn Samples.white(self) -> Sample? {
+  claim every sample: Sample {
+    (result == sample) == (@all.has(sample) and sample.kind == :white)
+  }
+
+  @all.first_where(sample => sample.kind == :white)
+}
+
+pub fn Samples.grays(self) -> List<Sample> {
+  claim every sample: Sample {
+    result.has(sample) == (@all.has(sample) and sample.kind == :gray)
+  }
+
+  claim result.size <= max_grays and are_darkest_first(result)
+
+  @all.filter(sample => sample.kind == :gray)
+}
 
 pub fn are_darkest_first(listed: [Sample]) -> Bool {
   claim result == every later in 0..listed.size {
@@ -67,9 +89,17 @@ pub fn Sample.is_clipped(self) -> Bool {
   (@kind != :black and darkest == 0) or (@kind != :white and brightest == 255)
 }
 
-pub fn Sample.replaces(self, other: Sample) -> Bool { @kind != :gray and @kind == other.kind }
+pub fn Sample.replaces(self, other: Sample) -> Bool {
+  claim result == ((@kind, other.kind) is (:black, :black) | (:white, :white))
+
+  @kind != :gray and @kind == other.kind
+}
 
 pub fn Sample.clashes_with(self, other: Sample) -> Bool {
+  // Two samples can be kept together if they fit the order one way round or the other.
+  spec can_keep_both = are_darkest_first([self, other]) or are_darkest_first([other, self])
+  claim result == (not can_keep_both and not @replaces(other))
+
   not (@replaces(other) or @comes_before(other) or other.comes_before(self))
 }
 
@@ -132,4 +162,24 @@ pub fn Samples.name(self, index: Size) -> Text {
   kind = @all[index].kind
   if kind != :gray { return kind.label }
   "{kind.label} {@all[..index].count(it => it.kind == :gray) + 1}"
+}
+
+// The order that they were picked in leaves no trace.
+pub proof fn has_one_order(one: Samples, other: Samples) {
+  require every sample: Sample { one.all.has(sample) == other.all.has(sample) }
+  claim one == other
+
+  agree_up_to(one.all, other.all, min(one.all.size, other.all.size))
+}
+
+proof fn agree_up_to(one: [Sample], other: [Sample], count: Size) {
+  require are_darkest_first(one) and are_darkest_first(other)
+  require every sample: Sample { one.has(sample) == other.has(sample) }
+  require count <= one.size and count <= other.size
+  claim every at in 0..count { one[at] == other[at] }
+  decreases count
+
+  if count == 0 { return }
+  agree_up_to(one, other, count - 1)
+  prove other.has(one[count - 1]) and one.has(other[count - 1])
 }

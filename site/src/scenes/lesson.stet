@@ -41,9 +41,10 @@ pub table advice(scene: Scene) -> Text {
     + "red and blue curves. Then lift the middle of the master."
   :lighthouse => "Drag the top of the curve left to bring back the light. Too few tones were "
     + "recorded to fill the range, so switch on Banding and watch the sky."
-  :balloons   => "Each dye has faded differently, so one gray can't mend this. Pick a black on the big "
-    + "basket's dark side, a white on the cloud and a gray on the road. Then see what the black and "
-    + "the white have clipped."
+  :balloons   =>
+    "Each dye has faded differently, so one gray can't mend this. Pick a black on the big "
+      + "basket's dark side, a white on the cloud and a gray on the road. Then see what the black and "
+      + "the white have clipped."
   :chart      => "This already uses all 256 levels, so any contrast that you add in one place is taken "
     + "from another. Try the S-curve, and compare crushed with skipped."
 }

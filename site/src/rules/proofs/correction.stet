@@ -1,0 +1,224 @@
+part of correction
+
+// What a color's curve is to make of a sample.
+spec fn target_of(sample: Sample, held: Samples, was: ByChannel<Ends>) -> Int {
+  match sample.kind {
+    :black => 0
+    :gray => matching_gray(all_set_ends(held, was), sample.color)
+    :white => 255
+  }
+}
+
+// No gray is in the way of the black or the white.
+proof fn grays_are_inside(held: Samples, channel: Channel) {
+  claim every gray in held.grays() { 0 < gray.color.get(channel) < 255 }
+  claim if held.black() is some(darkest) {
+    darkest.color.get(channel) < 255
+      and every gray in held.grays() { darkest.color.get(channel) < gray.color.get(channel) }
+  }
+
+  claim if held.white() is some(brightest) {
+    brightest.color.get(channel) > 0
+      and every gray in held.grays() { gray.color.get(channel) < brightest.color.get(channel) }
+  }
+
+  claim if held.black() is some(darkest) and held.white() is some(brightest) {
+    darkest.color.get(channel) < brightest.color.get(channel)
+  }
+
+  prove every gray in held.grays() { held.all.has(gray) and gray.kind == :gray }
+}
+
+proof fn reaches_its_target(
+  own: Curve,
+  held: Samples,
+  was: ByChannel<Ends>,
+  channel: Channel,
+  sample: Sample,
+) {
+  require is_pinned(own.points, held, was, channel) and held.all.has(sample)
+  claim own.output(sample.color.get(channel)) == target_of(sample, held, was)
+
+  grays_are_inside(held, channel)
+  match sample.kind {
+    :black => {
+      prove held.black() == sample
+      prove own.points[0] == Point(sample.color.get(channel), 0)
+    }
+    :white => {
+      prove held.white() == sample
+      prove own.points[own.points.size - 1] == Point(sample.color.get(channel), 255)
+    }
+    :gray => {
+      prove held.grays().has(sample)
+      at = held.grays().find(sample) else return
+      prove own.points[at + 1].input == sample.color.get(channel)
+      prove own.points[at + 1].output == target_of(sample, held, was)
+    }
+  }
+}
+
+proof fn comes_out_neutral(curves: Adjustment, was: ByChannel<Ends>) {
+  require is_pinned(curves.red.points, curves.samples, was, :red)
+  require is_pinned(curves.green.points, curves.samples, was, :green)
+  require is_pinned(curves.blue.points, curves.samples, was, :blue)
+  claim every sample in curves.samples.all { is_neutral_in(curves, sample) }
+
+  prove every sample in curves.samples.all { is_neutral_in(curves, sample) } by {
+    reaches_its_target(curves.red, curves.samples, was, :red, sample)
+    reaches_its_target(curves.green, curves.samples, was, :green, sample)
+    reaches_its_target(curves.blue, curves.samples, was, :blue, sample)
+  }
+}
+
+proof fn only_grays_can_fall(
+  points: [Point],
+  held: Samples,
+  was: ByChannel<Ends>,
+  channel: Channel,
+) {
+  require is_pinned(points, held, was, channel)
+  claim all_rise(points)
+    == if held.all.is_empty() {
+      was.get(channel).start.output < was.get(channel).end.output
+    } else {
+      would_rise(held, was)
+    }
+
+  grays_are_inside(held, channel)
+  (grays, ends) = (held.grays(), all_set_ends(held, was))
+  if held.all.is_empty() {
+    prove grays.is_empty() and held.black() is none and held.white() is none
+    return
+  }
+
+  if grays.is_empty() {
+    prove held.all.has(held.all[0])
+    prove held.black() is not none or held.white() is not none
+    prove is_before(points[0], points[1])
+    return
+  }
+
+  prove is_before(points[0], points[1])
+  prove is_before(points[grays.size], points[grays.size + 1])
+  prove every at in 1..grays.size {
+    is_before(points[at], points[at + 1])
+      == (matching_gray(ends, grays[at - 1].color) < matching_gray(ends, grays[at].color))
+  }
+}
+
+// A line from 0 to 255 climbs at least one level for each of its inputs. So it keeps the grays
+// apart in every channel, and their matching grays too.
+proof fn corners_always_rise(held: Samples) {
+  claim would_rise(held, all_corners)
+
+  (grays, ends) = (held.grays(), all_set_ends(held, all_corners))
+  prove every at in 1..grays.size {
+    matching_gray(ends, grays[at - 1].color) < matching_gray(ends, grays[at].color)
+  } by {
+    keeps_grays_apart(held, at, :red)
+    keeps_grays_apart(held, at, :green)
+    keeps_grays_apart(held, at, :blue)
+  }
+}
+
+proof fn keeps_grays_apart(held: Samples, at: Size, channel: Channel) {
+  require 1 <= at < held.grays().size
+
+  spec ends = set_ends(held, corners, channel)
+  spec darker = held.grays()[at - 1].color.get(channel)
+  spec lighter = held.grays()[at].color.get(channel)
+  claim 0 < on_line(ends.start, ends.end, darker) < on_line(ends.start, ends.end, lighter) < 255
+
+  grays_are_inside(held, channel)
+  prove ends.start.output == 0 and ends.end.output == 255
+  prove ends.start.input < darker < lighter < ends.end.input
+  climbs_at_each_level(ends, ends.start.input, darker)
+  climbs_at_each_level(ends, darker, lighter)
+  climbs_at_each_level(ends, lighter, ends.end.input)
+}
+
+proof fn climbs_at_each_level(ends: Ends, darker: Level, lighter: Level) {
+  require ends.start.output == 0 and ends.end.output == 255
+  require ends.start.input <= darker < lighter <= ends.end.input
+  claim 0 <= on_line(ends.start, ends.end, darker) < on_line(ends.start, ends.end, lighter) <= 255
+}
+
+proof fn is_pinned_one_way(one: [Point], other: [Point], held: Samples, channel: Channel) {
+  require is_pinned(one, held, all_corners, channel)
+    and is_pinned(other, held, all_corners, channel)
+  claim one == other
+
+  prove every at in 0..held.grays().size { one[at + 1] == other[at + 1] }
+}
+
+// From straight curves, an end without a sample never leaves its corner.
+proof fn keeps_corners(versions: [Adjustment], at: Size) {
+  require is_way(versions) and at < versions.size
+  claim versions[at].master == Curve() and is_rebuilt(versions[at], all_corners)
+  decreases at
+
+  if at == 0 { return }
+  keeps_corners(versions, at - 1)
+  earlier = versions[at - 1]
+  prove is_step(earlier, versions[at])
+  prove every picked: Sample {
+    if with_sample(earlier, picked) returns fixed { is_rebuilt(fixed, all_corners) }
+  } by {
+    pick_keeps_corners(earlier, picked)
+  }
+
+  prove every index in 0..earlier.samples.all.size {
+    if without_sample(earlier, index) returns fixed { is_rebuilt(fixed, all_corners) }
+  } by {
+    removal_keeps_corners(earlier, index)
+  }
+}
+
+proof fn pick_keeps_corners(earlier: Adjustment, picked: Sample) {
+  require is_rebuilt(earlier, all_corners)
+  claim if with_sample(earlier, picked) returns fixed { is_rebuilt(fixed, all_corners) }
+
+  if earlier.samples.refuses(picked) { return }
+  fixed = with_sample(earlier, picked)
+  (was, now) = (earlier.samples, fixed.samples)
+  ends_are_corners(earlier)
+  prove was.black() is none or now.black() is not none
+  prove was.white() is none or now.white() is not none
+  as_from_corners(fixed, ends_of(earlier))
+}
+
+proof fn removal_keeps_corners(earlier: Adjustment, index: Size) {
+  require is_rebuilt(earlier, all_corners) and index < earlier.samples.all.size
+  claim if without_sample(earlier, index) returns fixed { is_rebuilt(fixed, all_corners) }
+
+  fixed = without_sample(earlier, index)
+  (was, now, kind) = (earlier.samples, fixed.samples, earlier.samples.all[index].kind)
+  ends_are_corners(earlier)
+  prove every sample in was.all { sample.kind == kind or now.all.has(sample) }
+  prove kind == :black or was.black() is none or now.black() is not none
+  prove kind == :white or was.white() is none or now.white() is not none
+  as_from_corners(fixed, ends_without(earlier, kind))
+}
+
+spec fn has_free_ends_in_corners(held: Samples, ends: ByChannel<Ends>) -> Bool {
+  every channel: Channel {
+    (held.black() is not none or ends.get(channel).start == corners.start)
+      and (held.white() is not none or ends.get(channel).end == corners.end)
+  }
+}
+
+proof fn ends_are_corners(curves: Adjustment) {
+  require is_rebuilt(curves, all_corners)
+  claim has_free_ends_in_corners(curves.samples, ends_of(curves))
+}
+
+proof fn as_from_corners(curves: Adjustment, was: ByChannel<Ends>) {
+  require is_rebuilt(curves, was) and has_free_ends_in_corners(curves.samples, was)
+  claim is_rebuilt(curves, all_corners)
+
+  grays_are_inside(curves.samples, :red)
+  grays_are_inside(curves.samples, :green)
+  grays_are_inside(curves.samples, :blue)
+  prove all_set_ends(curves.samples, was) == all_set_ends(curves.samples, all_corners)
+}
