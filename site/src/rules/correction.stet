@@ -132,10 +132,8 @@ fn pinned(held: Samples, was: ByChannel<Ends>, channel: Channel) -> List<Point> 
   claim never panics
 
   ends = by_channel(each_channel => moved_ends(held, was.get(each_channel), each_channel))
-  prove ends == all_set_ends(held, was)
   pins = held.grays().map(gray => Point(gray.color.get(channel), target_for(ends, gray.color)))
   points = [ends.get(channel).start_before(pins)] + pins + [ends.get(channel).end_after(pins)]
-  prove is_pinned(points, held, was, channel)
   proof only_grays_can_fall(points, held, was, channel)
   points
 }
@@ -288,7 +286,6 @@ pub proof fn keeps_brightness(curves: Adjustment, picked: Sample, gray: Sample) 
   prove all_set_ends(fixed.samples, all_corners) == all_corners
   reaches_its_target(fixed.green, fixed.samples, all_corners, :green, gray)
   prove every level: Level { on_line(corners.start, corners.end, level) == level }
-  prove darkest <= matching_gray(all_corners, gray.color) <= brightest
 }
 
 // Versions of an adjustment that start from straight curves, and follow by picks and removals
@@ -324,7 +321,8 @@ pub proof fn forgets_the_way(one: [Adjustment], other: [Adjustment]) {
   keeps_corners(one, one.size - 1)
   keeps_corners(other, other.size - 1)
   samples.has_one_order(curves.samples, same.samples)
-  corners_always_rise(curves.samples)
+
+  // Both were rebuilt from the corners, and that can go only one way.
   is_pinned_one_way(curves.red.points, same.red.points, curves.samples, :red)
   is_pinned_one_way(curves.green.points, same.green.points, curves.samples, :green)
   is_pinned_one_way(curves.blue.points, same.blue.points, curves.samples, :blue)

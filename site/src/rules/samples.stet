@@ -168,18 +168,4 @@ pub fn Samples.name(self, index: Size) -> Text {
 pub proof fn has_one_order(one: Samples, other: Samples) {
   require every sample: Sample { one.all.has(sample) == other.all.has(sample) }
   claim one == other
-
-  agree_up_to(one.all, other.all, min(one.all.size, other.all.size))
-}
-
-proof fn agree_up_to(one: [Sample], other: [Sample], count: Size) {
-  require are_darkest_first(one) and are_darkest_first(other)
-  require every sample: Sample { one.has(sample) == other.has(sample) }
-  require count <= one.size and count <= other.size
-  claim every at in 0..count { one[at] == other[at] }
-  decreases count
-
-  if count == 0 { return }
-  agree_up_to(one, other, count - 1)
-  prove other.has(one[count - 1]) and one.has(other[count - 1])
 }

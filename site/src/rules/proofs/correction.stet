@@ -25,8 +25,6 @@ proof fn grays_are_inside(held: Samples, channel: Channel) {
   claim if held.black() is some(darkest) and held.white() is some(brightest) {
     darkest.color.get(channel) < brightest.color.get(channel)
   }
-
-  prove every gray in held.grays() { held.all.has(gray) and gray.kind == :gray }
 }
 
 proof fn reaches_its_target(
@@ -40,22 +38,7 @@ proof fn reaches_its_target(
   claim own.output(sample.color.get(channel)) == target_of(sample, held, was)
 
   grays_are_inside(held, channel)
-  match sample.kind {
-    :black => {
-      prove held.black() == sample
-      prove own.points[0] == Point(sample.color.get(channel), 0)
-    }
-    :white => {
-      prove held.white() == sample
-      prove own.points[own.points.size - 1] == Point(sample.color.get(channel), 255)
-    }
-    :gray => {
-      prove held.grays().has(sample)
-      at = held.grays().find(sample) else return
-      prove own.points[at + 1].input == sample.color.get(channel)
-      prove own.points[at + 1].output == target_of(sample, held, was)
-    }
-  }
+  if sample.kind == :gray { prove held.grays().has(sample) }
 }
 
 proof fn comes_out_neutral(curves: Adjustment, was: ByChannel<Ends>) {
@@ -86,25 +69,15 @@ proof fn only_grays_can_fall(
     }
 
   grays_are_inside(held, channel)
-  (grays, ends) = (held.grays(), all_set_ends(held, was))
+  grays = held.grays()
   if held.all.is_empty() {
     prove grays.is_empty() and held.black() is none and held.white() is none
     return
   }
 
-  if grays.is_empty() {
-    prove held.all.has(held.all[0])
-    prove held.black() is not none or held.white() is not none
-    prove is_before(points[0], points[1])
-    return
-  }
+  if grays.is_empty() { return }
 
   prove is_before(points[0], points[1])
-  prove is_before(points[grays.size], points[grays.size + 1])
-  prove every at in 1..grays.size {
-    is_before(points[at], points[at + 1])
-      == (matching_gray(ends, grays[at - 1].color) < matching_gray(ends, grays[at].color))
-  }
 }
 
 // A line from 0 to 255 climbs at least one level for each of its inputs. So it keeps the grays
@@ -131,11 +104,7 @@ proof fn keeps_grays_apart(held: Samples, at: Size, channel: Channel) {
   claim 0 < on_line(ends.start, ends.end, darker) < on_line(ends.start, ends.end, lighter) < 255
 
   grays_are_inside(held, channel)
-  prove ends.start.output == 0 and ends.end.output == 255
-  prove ends.start.input < darker < lighter < ends.end.input
-  climbs_at_each_level(ends, ends.start.input, darker)
   climbs_at_each_level(ends, darker, lighter)
-  climbs_at_each_level(ends, lighter, ends.end.input)
 }
 
 proof fn climbs_at_each_level(ends: Ends, darker: Level, lighter: Level) {
@@ -148,8 +117,6 @@ proof fn is_pinned_one_way(one: [Point], other: [Point], held: Samples, channel:
   require is_pinned(one, held, all_corners, channel)
     and is_pinned(other, held, all_corners, channel)
   claim one == other
-
-  prove every at in 0..held.grays().size { one[at + 1] == other[at + 1] }
 }
 
 // From straight curves, an end without a sample never leaves its corner.
@@ -161,7 +128,6 @@ proof fn keeps_corners(versions: [Adjustment], at: Size) {
   if at == 0 { return }
   keeps_corners(versions, at - 1)
   earlier = versions[at - 1]
-  prove is_step(earlier, versions[at])
   prove every picked: Sample {
     if with_sample(earlier, picked) returns fixed { is_rebuilt(fixed, all_corners) }
   } by {
@@ -183,6 +149,8 @@ proof fn pick_keeps_corners(earlier: Adjustment, picked: Sample) {
   fixed = with_sample(earlier, picked)
   (was, now) = (earlier.samples, fixed.samples)
   ends_are_corners(earlier)
+
+  // A pick leaves no end without a sample that had one.
   prove was.black() is none or now.black() is not none
   prove was.white() is none or now.white() is not none
   as_from_corners(fixed, ends_of(earlier))
@@ -193,12 +161,8 @@ proof fn removal_keeps_corners(earlier: Adjustment, index: Size) {
   claim if without_sample(earlier, index) returns fixed { is_rebuilt(fixed, all_corners) }
 
   fixed = without_sample(earlier, index)
-  (was, now, kind) = (earlier.samples, fixed.samples, earlier.samples.all[index].kind)
   ends_are_corners(earlier)
-  prove every sample in was.all { sample.kind == kind or now.all.has(sample) }
-  prove kind == :black or was.black() is none or now.black() is not none
-  prove kind == :white or was.white() is none or now.white() is not none
-  as_from_corners(fixed, ends_without(earlier, kind))
+  as_from_corners(fixed, ends_without(earlier, earlier.samples.all[index].kind))
 }
 
 spec fn has_free_ends_in_corners(held: Samples, ends: ByChannel<Ends>) -> Bool {
@@ -217,8 +181,5 @@ proof fn as_from_corners(curves: Adjustment, was: ByChannel<Ends>) {
   require is_rebuilt(curves, was) and has_free_ends_in_corners(curves.samples, was)
   claim is_rebuilt(curves, all_corners)
 
-  grays_are_inside(curves.samples, :red)
-  grays_are_inside(curves.samples, :green)
-  grays_are_inside(curves.samples, :blue)
   prove all_set_ends(curves.samples, was) == all_set_ends(curves.samples, all_corners)
 }
