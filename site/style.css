@@ -24,7 +24,7 @@ main { display: grid; grid-template-columns: auto minmax(0, 1fr) clamp(23rem, 46
 
 /* A wide window has no height to spare, so the readings go beside the photo. */
 @media (width >= 1200px) and (aspect-ratio >= 3 / 2) {
-  .stage { grid-template-columns: minmax(0, var(--photo-width)) minmax(5.6rem, 1fr); column-gap: .5rem; max-width: calc(var(--photo-width) + 10rem); padding-inline: .75rem }
+  .stage { grid-template-columns: minmax(0, var(--photo-width)) minmax(5.6rem, 1fr); gap: .5rem; max-width: calc(var(--photo-width) + 10rem); padding-inline: .75rem }
   .stage > * { grid-column: 1 / -1 }
   .stage > .frame { grid-area: 2 / 1 }
   .stage > .readings { grid-area: 2 / 2 }

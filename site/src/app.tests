@@ -58,6 +58,8 @@ test "in a window of any width, six readings hold their text, and are clear of t
     expect not tab.overflows_horizontally(css("html"))
     expect not tab.overflows_horizontally(css(".readings li:last-child"))
     expect not tab.overflows_horizontally(css(".readings li:last-child .levels + .levels .ink-red"))
+    pickers = tab.bounding_boxes(css(".picker"))
+    expect pickers.all(box => box.y == pickers[0].y)
     photo = tab.bounding_box(css(".photo"))
     expect tab.bounding_boxes(css(".readings li, .picker"))
       .all(box => box.x >= photo.x + photo.width or box.y >= photo.y + photo.height)

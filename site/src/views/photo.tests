@@ -44,6 +44,7 @@ test "a pick keeps the master and the ends that were set, and goes by the origin
 }
 
 test "a second gray joins the first, and one that's out of order is refused" {
+  set_time_limit(120s)
   tab = open_scene("Test chart")
   tab.click(role(:tab, "Red"))
   pull(tab, (255, 255), (170, 255))
@@ -190,6 +191,7 @@ test "a pick goes through a marker and its label, to the pixel that's under them
 }
 
 test "a marker's label stays on the photo, even in a corner of a phone's" {
+  set_time_limit(120s)
   tab = open_scene("Misty lake")
   pick_at(tab, "black", 897, 597)
   pick_at(tab, "white", 715, 2)

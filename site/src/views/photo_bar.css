@@ -17,3 +17,9 @@ b { color: var(--ink); font-weight: 500; word-spacing: .2rem }
   .pickers { flex-basis: 100% }
   p { flex-basis: 10rem; min-height: 4rem }
 }
+
+/* The narrowest phones have room for the three pickers in a row only without their icons. */
+@container (width < 20.5rem) {
+  .picker :global(svg) { display: none }
+  p { flex-basis: 7rem; min-height: 6rem }
+}
