@@ -11,12 +11,13 @@ A page for learning what a curves adjustment costs. It paints five practice scen
 
 - **Choose a scene.** The line above it says what to try, and a meter says how much closer you are to the scene as it really looked. *Show me a fix* puts in a worked answer. A scene takes a moment to paint. Until then a small preview stands in for the photo, its overlays and the histograms' shapes, and the costs, the tone counts and the meter show a dash. You can edit meanwhile.
 - **Bend a curve.** Press on the graph to add a point, and drag it, type its numbers or use the arrow keys (Shift for tens). Delete removes it, and Escape calls off a drag. A curve has 2 to 16 points.
+- **Ease it off** with the Strength slider, from 100% down to 0. All that comes from the lookup tables follows it as it moves. The graph, and the histogram behind it, stay at full strength. Editing a point or pressing a preset leaves Strength alone, and *Start over* and *Show me a fix* put it back to 100. Escape calls off a drag here too.
 - **Pick a black, a gray or a white,** and click something that should be one, or move the ring with the arrow keys (Shift for tens) and press Enter. Each pick leaves a sample, with a marker on the photo. A scene keeps one black, one white and up to four grays, which are numbered darkest first. A new black or white replaces the old one.
 - **Watch the readings.** Each gives a sample's original levels, its levels through the lookup tables, and whether those are neutral, and has a button to remove it. Hand edits and presets leave the samples in place, and rebuild nothing. *Start over* and *Show me a fix* clear them.
 - **See the cost,** in the histograms and on the photo. Zoom in, compare with the original, or follow a pixel through the curve, by pointing at it, tapping it or moving the picker's ring to it.
 - **Take the lookup tables,** as CSV or as a one-dimensional `.cube` file. That format writes each level as a fraction of 255.
 
-Ctrl+Z undoes a step, and a whole drag, a held arrow key, a pick or a removal is one. Each scene's curves and samples are saved in the browser, and undone, together. Curves that were saved before there were samples open with none. If another tab changes a scene, this one follows it, and forgets its own steps for that scene alone.
+Ctrl+Z undoes a step, and a whole drag, a held arrow key, a pick or a removal is one. Each scene's curves, samples and Strength are saved in the browser, and undone, together. Curves that were saved before there were samples open with none, and those from before there was a Strength open at 100. If another tab changes a scene, this one follows it, and forgets its own steps for that scene alone.
 
 ## How samples set the curves
 
@@ -25,6 +26,8 @@ Each pick or removal leaves the master alone, and rebuilds the three color curve
 1. The black puts each curve's first point at (its level in that channel, 0), and the white puts the last at (its level, 255). Removing one sends that end to its corner. An end without a sample stays, unless it's in the way of the black or white. Then it goes to its corner.
 2. Each gray gets one point, at its matching gray, worked out afresh from those ends. An end without a sample that's in a gray's way then goes to its corner, and other inner points go.
 3. If any color curve's points still don't strictly rise, all three curves' ends without a sample go to their corners, and the matching grays are worked out again.
+
+A pick or removal always leaves every sample neutral, and a lower Strength lets some of a cast back in. So if any sample wouldn't be neutral at the scene's Strength, that goes back to 100 in the same step, and the page says so. Otherwise it stays. Lowering it afterward is like a hand edit: the samples stay, and their readings show the tint.
 
 A pick is refused, with a sentence that says why, and the picker stays on, if it's one of these. The first that fits is the reason that's given.
 
@@ -36,7 +39,8 @@ A pick is refused, with a sentence that says why, and the picker stays on, if it
 
 | | |
 |-|-|
-| Lookup table | A level from 0 to 255 goes through its color's curve, and then through the master. |
+| Lookup table | A level from 0 to 255 goes through its color's curve, and then through the master, and is then faded by Strength. |
+| Strength | The share of the way that a level moves, from its input to the output that the curves give it, to the nearest whole level. An exact half goes toward the input. |
 | Crushed | A level that the scene uses comes out the same as a darker one that it uses. |
 | Skipped | No pixel has this output level, though it's between the outputs of two adjacent levels that the scene uses. |
 | Lost shadows | One of a pixel's channels began from 1 to 254, and either is now 0, or was flattened to the lowest output in that channel's lookup table. |
