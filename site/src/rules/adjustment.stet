@@ -1,8 +1,9 @@
-// The four curves of an adjustment, and the three lookup tables that they come to.
+// The four curves of an adjustment and its Strength, and the three lookup tables that they come to.
 import json { Json }
 import ./color { ByChannel, Channel, Color, Level, by_channel, level_count }
 import ./curve { Curve }
 import ./samples { Samples }
+import ./strength { Strength, faded, full_strength }
 
 pub table CurveName | label: Str {
   master            | "Master"
@@ -24,6 +25,7 @@ pub data Adjustment {
   green: Curve = Curve(),
   blue: Curve = Curve(),
   samples: Samples = Samples(),
+  strength: Strength = full_strength,
 }
 
 pub Adjustment is Json
@@ -55,24 +57,31 @@ pub data Table { outputs: List<Level> } where outputs.size == level_count
 
 pub type Tables = ByChannel<Table>
 
-// The master curve comes last, so that it can't tint what the color curves have made gray.
+// The master comes after a color's curve, so that it can't tint what those have made gray. Strength
+// then fades the two together.
 pub fn Adjustment.table(self, channel: Channel) -> Table {
   claim every input: Level {
-    result.outputs[input] == @master.output(@curve(curve_of(channel)).output(input))
+    full = @master.output(@curve(curve_of(channel)).output(input))
+    result.outputs[input] == faded(input, full, @strength)
   }
 
   claim never panics
 
   own = @curve(curve_of(channel))
-  Table { outputs: List.filled_by(level_count, input => @master.output(own.output(u8(input)))) }
+  outputs = List.filled_by(level_count, input => {
+    faded(u8(input), @master.output(own.output(u8(input))), @strength)
+  })
+
+  Table { outputs }
 }
 
 pub fn Adjustment.tables(self) -> Tables {
   // This names each curve, so that a mix-up in `curve_of` or `curve` can't get past it.
   claim every input: Level {
-    result.red.outputs[input] == @master.output(@red.output(input))
-      and result.green.outputs[input] == @master.output(@green.output(input))
-      and result.blue.outputs[input] == @master.output(@blue.output(input))
+    result.red.outputs[input] == faded(input, @master.output(@red.output(input)), @strength)
+      and result.green.outputs[input]
+        == faded(input, @master.output(@green.output(input)), @strength)
+      and result.blue.outputs[input] == faded(input, @master.output(@blue.output(input)), @strength)
   }
 
   claim every channel: Channel { result.get(channel) == @table(channel) }
@@ -89,13 +98,39 @@ pub fn look_up(tables: Tables, original: Color) -> Color {
   by_channel(channel => tables.get(channel).outputs[original.get(channel)])
 }
 
-pub proof fn untouched_curves_change_nothing(channel: Channel, input: Level) {
-  claim Adjustment {}.table(channel).outputs[input] == input
+pub proof fn untouched_curves_change_nothing(strength: Strength, channel: Channel, input: Level) {
+  claim Adjustment { strength }.table(channel).outputs[input] == input
 
   curve.two_points_make_a_line(Curve(), input)
 }
 
-// If the points of both its curves rise, a table never dips.
+// At 100 a table is just what its curves give, and at 0 no level changes.
+pub proof fn strength_goes_from_none_to_all(curves: Adjustment, channel: Channel, input: Level) {
+  spec output = curves.table(channel).outputs[input]
+  claim if curves.strength == 0 { output == input }
+  claim if curves.strength == 100 {
+    output == curves.master.output(curves.curve(curve_of(channel)).output(input))
+  }
+}
+
+// Every output lies between its input and its output at 100, and lowering Strength never moves it
+// farther from its input.
+pub proof fn easing_off_never_overshoots(
+  curves: Adjustment,
+  lower: Strength,
+  channel: Channel,
+  input: Level,
+) {
+  require lower <= curves.strength
+
+  spec output = curves.table(channel).outputs[input]
+  spec full = Adjustment { ..curves, strength: 100 }.table(channel).outputs[input]
+  spec eased = Adjustment { ..curves, strength: lower }.table(channel).outputs[input]
+  claim min(input, full) <= output <= max(input, full)
+  claim (Int(eased) - input).abs() <= (Int(output) - input).abs()
+}
+
+// If the points of both its curves rise, a table never dips, at any Strength.
 pub proof fn table_never_dips(
   adjustment: Adjustment,
   channel: Channel,
