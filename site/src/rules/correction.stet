@@ -1,8 +1,9 @@
 // Taking out a color cast, given pixels in the scene that should have been black, gray or white.
 import ./adjustment { Adjustment, curve_of, look_up }
-import ./color { ByChannel, Channel, Color, Level, black, by_channel, white }
+import ./color { ByChannel, Channel, Color, Level, black, by_channel, is_neutral, white }
 import ./curve { Curve, Point, on_line }
 import ./samples { Kind, Refusal, Sample, Samples }
+import ./strength { Strength, full_strength }
 
 part proofs/correction
 
@@ -12,11 +13,12 @@ pub fn with_sample(curves: Adjustment, picked: Sample) -> Adjustment fails Refus
   claim if succeeds { result.samples.is_after_pick(curves.samples, picked) }
   claim if succeeds { is_balanced(result) and result.master == curves.master }
   claim if succeeds { is_rebuilt(result, ends_of(curves)) }
+  claim if succeeds { keeps_strength_if_it_can(result, curves.strength) }
   claim never panics
 
   var held = copy curves.samples
   held.add(picked)
-  rebuilt(curves.master, held, ends_of(curves))
+  faded_if_neutral(rebuilt(curves.master, held, ends_of(curves)), curves.strength)
 }
 
 pub fn without_sample(curves: Adjustment, index: Size) -> Adjustment {
@@ -24,11 +26,13 @@ pub fn without_sample(curves: Adjustment, index: Size) -> Adjustment {
   claim result.samples.all == curves.samples.all[..index] + curves.samples.all[index + 1..]
   claim is_balanced(result) and result.master == curves.master
   claim is_rebuilt(result, ends_without(curves, curves.samples.all[index].kind))
+  claim keeps_strength_if_it_can(result, curves.strength)
   claim never panics
 
   var held = copy curves.samples
   held.remove(index)
-  rebuilt(curves.master, held, ends_without(curves, curves.samples.all[index].kind))
+  ends = ends_without(curves, curves.samples.all[index].kind)
+  faded_if_neutral(rebuilt(curves.master, held, ends), curves.strength)
 }
 
 // Every sample comes out exactly neutral, all at once, and no color curve turns tones upside down.
@@ -40,6 +44,21 @@ pub spec fn is_balanced(curves: Adjustment) -> Bool {
 spec fn is_neutral_in(curves: Adjustment, sample: Sample) -> Bool {
   shown = look_up(curves.tables(), sample.color)
   shown.red == shown.green == shown.blue
+}
+
+// Strength stays as it was, unless a sample wouldn't be neutral there. Then it goes back to 100.
+spec fn keeps_strength_if_it_can(now: Adjustment, was: Strength) -> Bool {
+  can_keep =
+    now.samples.all.all(sample => is_neutral_in(Adjustment { ..now, strength: was }, sample))
+  now.strength == if can_keep { was } else { 100 }
+}
+
+// Fading lets some of a cast back in, and a pick or removal has to leave every sample neutral.
+fn faded_if_neutral(fixed: Adjustment, was: Strength) -> Adjustment {
+  eased = Adjustment { ..fixed, strength: was }
+  tables = eased.tables()
+  is_still_neutral = fixed.samples.all.all(sample => is_neutral(look_up(tables, sample.color)))
+  if is_still_neutral { eased } else { fixed }
 }
 
 // A curve's first and last points.
@@ -77,7 +96,7 @@ fn ends_without(curves: Adjustment, removed: Kind) -> ByChannel<Ends> {
 }
 
 fn rebuilt(master: Curve, held: Samples, was: ByChannel<Ends>) -> Adjustment {
-  claim result.master == master and result.samples == held
+  claim result.master == master and result.samples == held and result.strength == full_strength
   claim is_rebuilt(result, was)
   claim is_balanced(result)
   claim never panics

@@ -88,3 +88,17 @@ test "removing the last sample still leaves no curve falling" {
   inverted = picked.with_curve(:green, line(Point(0, 255), Point(255, 0)))
   expect without_sample(inverted, 0) == Adjustment {}
 }
+
+test "a pick or removal puts Strength back to 100 if a sample wouldn't be neutral" {
+  picks = [sample(:gray, 200, 150, 100), flat(:black, 20)]
+  fixed = with_all(Adjustment {}, picks)
+  expect with_all(Adjustment { strength: each(0, 60) }, picks) == fixed
+  expect without_sample(Adjustment { ..fixed, strength: 60 }, 0) == without_sample(fixed, 0)
+}
+
+test "Strength stays if every sample is neutral there, or none is left" {
+  expect with_sample(Adjustment { strength: 60 }, flat(:black, 20)).strength == 60
+  expect with_sample(Adjustment { strength: 99 }, sample(:gray, 130, 120, 110)).strength == 99
+  fixed = with_sample(Adjustment {}, sample(:gray, 200, 150, 100))
+  expect without_sample(Adjustment { ..fixed, strength: 60 }, 0) == Adjustment { strength: 60 }
+}

@@ -16,6 +16,7 @@ data Model {
   grays: List<List<Int>> = [],
   white: List<Int>? = none,
   curves: List<List<Pair>> = List.filled(3, [(0, 0), (255, 255)]),
+  strength: Int = 100,
 }
 
 fn Model.colors(self) -> List<List<Int>> {
@@ -106,6 +107,19 @@ fn Model.matching(self, color: [Int]) -> Int {
   ((thousandths + 500) / 1000).clamp(1, 254)
 }
 
+// What a sample comes to at 100 is the same in all three channels.
+fn Model.keep_neutral(edit self, master: Curve) {
+  for color in @colors() {
+    (_, target) = @curves[0].first_where(point => point.0 == color[0]) else panic("it has a point")
+    shown = color.map(level => {
+      way = F64((Int(master.output(u8(target))) - level) * @strength) / 100.0
+      F64(level) + if way < 0.0 { (way + 0.5).floor() } else { (way - 0.5).ceil() }
+    })
+
+    if shown.any(level => level != shown[0]) { @strength = 100 }
+  }
+}
+
 fn rises(points: [Pair]) -> Bool {
   for at in 1..points.size {
     if points[at - 1].0 >= points[at].0 or points[at - 1].1 >= points[at].1 { return false }
@@ -152,6 +166,8 @@ test "picks, removals and hand edits agree with the model, and leave the samples
     if move < 3 and has_hand_edits {
       real = real.with_curve(CurveName.all[dice.below(4)], any_curve(edit dice))
       model.curves = pairs(real)
+      real.strength = [dice.below(101), 97, 99][move]
+      model.strength = real.strength
       continue
     }
 
@@ -169,6 +185,8 @@ test "picks, removals and hand edits agree with the model, and leave the samples
       real = with_sample(real, picked)
     }
 
+    model.keep_neutral(master)
+    expect real.strength == model.strength
     expect pairs(real) == model.curves and real.samples.all.map(levels) == model.colors()
     expect real.master == master and model.curves.all(rises)
     tables = real.tables()
