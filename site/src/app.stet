@@ -12,6 +12,7 @@ import ./views/photo { Photo }
 import ./views/photo_bar { PhotoBar }
 import ./views/readings { Readings }
 import ./views/scene_strip { SceneStrip }
+import ./views/strength_slider { StrengthSlider }
 import ./views/top_bar { TopBar }
 
 const config = site.Config {
@@ -55,6 +56,7 @@ view Page() {
       </div>
       <div class="tools">
         <CurvePanel/>
+        <StrengthSlider/>
         <Histograms/>
       </div>
     </main>

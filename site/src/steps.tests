@@ -120,3 +120,11 @@ pub fn pick_six(tab: BrowserTab) {
   for x in [370, 450, 532, 615] { pick_at(tab, "gray", x, 200) }
   pick_at(tab, "white", 860, 200)
 }
+
+// The slider's value, which has to be the one that's written beside it.
+pub fn strength(tab: BrowserTab) -> Int {
+  expect tab.texts(css(".strength b")) == ["{tab.value("Strength")}%"]
+  number(tab.value("Strength"))
+}
+
+pub fn set_strength(tab: BrowserTab, percent: Int) { tab.type("Strength", "{percent}") }

@@ -7,6 +7,7 @@ import ../rules/color { Level, nearest_level }
 import ../rules/correction
 import ../rules/curve { Curve, Point, max_points }
 import ../rules/drag { Drag, Spot }
+import ../rules/strength { Strength }
 import ../scenes/scene { Scene }
 
 live last_scene = storage.slot("scene", Scene.lake, area: :tab)
@@ -14,7 +15,7 @@ pub live chosen_scene: Scene = @last_scene.value
 pub var curve_name = CurveName.master
 var selection: Size = 0
 
-// Each scene's curves and samples are saved under its name.
+// Each scene's curves, samples and Strength are saved under its name.
 live saved = storage.slot("curves", Map<Text, Adjustment>(), on.outside_change: follow_other_tab())
 live settled: Adjustment = @saved.value.get(@chosen_scene.name) else Adjustment {}
 
@@ -32,8 +33,15 @@ var is_step_open = false
 data Hold { pointer: Int, drag: Drag }
 var hold: Hold? = none
 
+// Where the Strength slider has been dragged to, until that too is let go.
+var slide: Strength? = none
+
 pub live shown_curve: Curve = @hold?.drag.curve else @settled.curve(@curve_name)
-pub live shown = @settled.with_curve(@curve_name, @shown_curve)
+pub live shown = Adjustment {
+  ..@settled.with_curve(@curve_name, @shown_curve),
+  strength: @slide else @settled.strength,
+}
+
 pub live selected: Size = @hold?.drag.index else min(@selection, @shown_curve.points.size - 1)
 pub live selected_point: Point = @shown_curve.points[@selected]
 
@@ -123,6 +131,14 @@ pub fn lose_pointer(pointer: Int) {
 }
 
 pub fn cancel_drag() { @hold = none }
+
+pub fn slide_to(next: Strength) { @slide = next }
+
+pub fn end_slide(is_nudge: Bool = false) {
+  if @slide is none { return }
+  settle(@shown, is_nudge: is_nudge)
+  @slide = none
+}
 
 pub fn replace_curve(next: Curve) { settle_curve(next, 0) }
 

@@ -33,7 +33,8 @@ pub view TablesSheet(on.close) {
       </header>
       <p class="muted">
         "This is all that your curves do. Each input level goes through its color's curve and then "
-        "the master, and comes out as one whole number."
+        "the master, is faded to your Strength of {editing.shown.strength}%, and comes out as one "
+        "whole number."
       </p>
       <div class="row">
         <button class="primary" on.click={download("csv", lookup_files.csv(darkroom.tables))}>

@@ -1,0 +1,236 @@
+import test_tabs { BrowserTab, css, role, wait }
+import ../steps {
+  open_page, open_scene, pick_at, pixel, point_at_pixel, points, pull, readings, set_strength,
+  strength,
+}
+
+with test_tabs
+
+fn restored(tab: BrowserTab) -> Text { tab.texts(css("#restored"))[0] }
+
+// The four costs, in pixels.
+fn costs(tab: BrowserTab) -> List<Text> {
+  tab.texts(css(".costs .figure")).map(figure => figure.split(' ').list()[1])
+}
+
+fn tone_counts(tab: BrowserTab) -> List<Text> {
+  ["red", "green", "blue"].map(channel => tab.texts(css("#histogram-{channel} span")).join(", "))
+}
+
+// Each input's red, green and blue outputs, from a CSV file that's saved now.
+fn saved_outputs(tab: BrowserTab) -> List<Text> {
+  tab.click("Lookup tables")
+  tab.click("Save CSV")
+  tab.click("Close")
+  file = tab.downloads().last() else panic("one was saved")
+  file.text().lines()[1..].map(line => line.cut(',').1 else "")
+}
+
+fn all_three(level: Int) -> Text { "{level},{level},{level}" }
+
+fn stretch_master(tab: BrowserTab, low: Int, high: Int) {
+  pull(tab, (0, 0), (low, 0))
+  pull(tab, (255, 255), (high, 255))
+}
+
+test "easing off the lake changes its costs and its meter, and nothing on the graph" {
+  set_time_limit(120s)
+  tab = open_page()
+  expect strength(tab) == 100
+  stretch_master(tab, 110, 180)
+  expect restored(tab) == "17% restored" and costs(tab) == ["108,526", "31,679", "78,345", "0"]
+  curve = tab.attribute(css(".graph .curve"), "points")
+  behind = tab.attribute(css(".graph .arriving"), "d")
+
+  set_strength(tab, 90)
+  expect restored(tab) == "35% restored" and costs(tab) == ["0", "0", "75,598", "136,402"]
+  expect saved_outputs(tab)[100] == all_three(10)
+
+  set_strength(tab, 50)
+  expect restored(tab) == "78% restored" and costs(tab) == ["0", "0", "30,386", "0"]
+  outputs = saved_outputs(tab)
+  expect outputs[100] == all_three(50) and outputs[128] == all_three(97)
+  expect strength(tab) == 50 and points(tab) == [(110, 0), (180, 255)]
+  expect tab.attribute(css(".graph .curve"), "points") == curve
+  expect tab.attribute(css(".graph .arriving"), "d") == behind
+}
+
+test "the chart's tones are counted at the Strength that's set" {
+  set_time_limit(120s)
+  tab = open_scene("Test chart")
+  stretch_master(tab, 51, 204)
+  set_strength(tab, 50)
+  outputs = saved_outputs(tab)
+  expect [1, 51, 102, 153, 204, 254].map(level => outputs[level])
+    == [1, 26, 94, 161, 229, 254].map(all_three)
+  expect tone_counts(tab) == ["206 of 256 tones left, 50 crushed, 50 skipped"; 3]
+  expect costs(tab) == ["0"; 4]
+
+  set_strength(tab, 0)
+  expect saved_outputs(tab) == List.filled_by(256, level => all_three(level))
+  expect tone_counts(tab) == ["256 of 256 tones left, 0 crushed, 0 skipped"; 3]
+}
+
+test "presets and edits to a point leave Strength as it is" {
+  set_time_limit(120s)
+  tab = open_scene("Test chart")
+  set_strength(tab, 25)
+  tab.click("Invert")
+  outputs = saved_outputs(tab)
+  expect strength(tab) == 25 and outputs[0] == all_three(64) and outputs[255] == all_three(191)
+
+  tab.click(role(:tab, "Red"))
+  tab.click("Invert")
+  set_strength(tab, 50)
+  expect saved_outputs(tab)
+    == List.filled_by(256, level => if level < 128 { "{level},127,127" } else { "{level},128,128" })
+
+  pull(tab, (100, 155), (100, 200))
+  tab.press("up")
+  expect points(tab)[1] == (100, 201) and strength(tab) == 50
+}
+
+test "the table and both files follow Strength, and a fix puts it back to 100 in one step" {
+  set_time_limit(120s)
+  tab = open_scene("Old postcard")
+  tab.click("Show me a fix")
+  set_strength(tab, 60)
+  expect restored(tab) == "58% restored" and costs(tab)[2] == "1,159"
+  expect saved_outputs(tab)[128] == "79,135,115"
+
+  tab.click("Lookup tables")
+  wait(1s)
+  expect tab.has_text(css(".sheet-body"), "your Strength of 60%")
+  tab.scroll_by(
+    css(".sheet-body .levels"),
+    0.0,
+    122.0 * tab.bounding_boxes(css("tbody tr:has(.ink-red)"))[0].height,
+  )
+  wait(1s)
+  expect tab.texts(css("tbody tr:has(.ink-red)")).has("128 79 135 115")
+  tab.click("Save .cube")
+  expect tab.downloads()[1].text().lines()[2 + 128] == "0.309804 0.529412 0.450980"
+  tab.click("Close")
+
+  tab.click("Show me a fix")
+  expect strength(tab) == 100 and restored(tab) == "97% restored"
+  expect saved_outputs(tab)[128] == "46,139,106"
+  tab.click("Undo")
+  expect strength(tab) == 60 and restored(tab) == "58% restored"
+}
+
+// Points at the middle of the thumb as it would be at that value. It's 16 pixels wide.
+fn along(tab: BrowserTab, percent: Int) -> F64 {
+  8.0 + (tab.bounding_box("Strength").width - 16.0) * F64(percent) / 100.0
+}
+
+fn slide_to(tab: BrowserTab, percent: Int) { tab.point_at("Strength", along(tab, percent), 12.0) }
+
+// Drags the thumb by way of each value, and doesn't let go.
+fn hold_slider(tab: BrowserTab, stops: [Int]) {
+  slide_to(tab, strength(tab))
+  tab.pointer_down()
+  for percent in stops {
+    slide_to(tab, percent)
+    expect strength(tab) == percent
+  }
+}
+
+test "a whole drag is one step, and each scene's Strength is saved and followed by another tab" {
+  set_time_limit(120s)
+  (other, tab) = (open_scene("Lighthouse"), open_scene("Lighthouse"))
+  hold_slider(tab, [20, 40])
+  tab.pointer_up()
+  expect strength(other) == 40
+  tab.click("Undo")
+  expect strength(tab) == 100 and tab.is_disabled("Undo")
+  tab.click("Redo")
+  expect strength(tab) == 40
+
+  tab.reload()
+  expect strength(tab) == 40 and strength(other) == 40
+  other.click("Pool hall")
+  expect strength(other) == 100
+  tab.click("Start over")
+  expect strength(tab) == 100 and tab.is_disabled("Start over")
+}
+
+test "work that was saved before there was a Strength opens at 100" {
+  tab = open_page()
+  ends = `[{"input":110,"output":0},{"input":180,"output":255}]`
+  tab.store(:local, "curves", `{"lake":{"master":{"points":` + ends + `},"samples":{"all":[]}}}`)
+  tab.reload()
+  wait(50ms)
+  expect strength(tab) == 100 and restored(tab) == "17% restored"
+  expect costs(tab) == ["108,526", "31,679", "78,345", "0"]
+}
+
+test "a saved Strength is used only if it's from 0 to 100" {
+  tab = open_page()
+  for (written, used) in [(0, 0), (-1, 100), (99, 99), (101, 100)] {
+    tab.store(:local, "curves", `{"lake":{"strength":` + "{written}" + `}}`)
+    tab.reload()
+    expect strength(tab) == used
+  }
+}
+
+test "the photo, the readings and the readout follow a drag before it's let go" {
+  set_time_limit(120s)
+  tab = open_scene("Test chart")
+  pick_at(tab, "gray", 370, 200)
+  tab.click("Invert")
+  tab.click("Before")
+  hold_slider(tab, [20])
+  expect tab.attribute("After", "aria-pressed") == "true"
+  expect pixel(tab, "adjusted", 370, 200) == (112, 112, 112)
+  expect readings(tab) == ["Gray 1: 102 102 102 → 112 112 112, Neutral"]
+  tab.pointer_up()
+  point_at_pixel(tab, 370, 200)
+  expect tab.texts(css("#readout")) == ["102 102 102 → 112 112 112"]
+}
+
+test "a drag that ends where it began is no step, and leaves the slider free" {
+  tab = open_page()
+  set_strength(tab, 60)
+  hold_slider(tab, [20, 60])
+  tab.pointer_up()
+  tab.click("Undo")
+  expect strength(tab) == 100 and tab.is_disabled("Undo")
+}
+
+test "each press of a key is one step, however long it's held" {
+  tab = open_page()
+  tab.focus("Strength")
+  for key in ["left", "down", "pagedown"] {
+    tab.key_down(key)
+    for _ in 0..3 { tab.key_repeat(key) }
+    tab.key_up(key)
+  }
+
+  tab.press("right")
+  tab.press("home")
+  for percent in [0, 53, 52, 92, 96] {
+    expect strength(tab) == percent
+    tab.press("ctrl+z")
+  }
+
+  expect strength(tab) == 100 and tab.is_disabled("Undo")
+}
+
+test "a finger's drag is one step, and so is each tap" {
+  tab = open_page()
+  tab.finger_down("Strength", along(tab, 100), 12.0)
+  for percent in [20, 40] { tab.finger_move("Strength", along(tab, percent), 12.0) }
+  tab.finger_up()
+  for percent in [70, 10] {
+    tab.finger_down("Strength", along(tab, percent), 12.0)
+    tab.finger_up()
+  }
+
+  for percent in [10, 70, 40] {
+    expect strength(tab) == percent
+    tab.click("Undo")
+  }
+
+  expect strength(tab) == 100 and tab.is_disabled("Undo")
+}
