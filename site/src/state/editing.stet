@@ -36,6 +36,11 @@ var hold: Hold? = none
 // Where the Strength slider has been dragged to, until that too is let go.
 var slide: Strength? = none
 
+// The browser goes on dragging a slider until it's replaced, so this is the slider's key.
+pub var slides_called_off = 0
+
+live is_dragging = @hold is not none or @slide is not none
+
 pub live shown_curve: Curve = @hold?.drag.curve else @settled.curve(@curve_name)
 pub live shown = Adjustment {
   ..@settled.with_curve(@curve_name, @shown_curve),
@@ -64,13 +69,13 @@ fn save(next: Adjustment) {
 }
 
 pub fn undo_step() {
-  if @hold is not none { return cancel_drag() }
+  if @is_dragging { return cancel_drag() }
   var earlier = copy @settled
   if @histories[Int(@chosen_scene)].undo(edit earlier) { save(earlier) }
 }
 
 pub fn redo_step() {
-  if @hold is not none { return }
+  if @is_dragging { return }
   var later = copy @settled
   if @histories[Int(@chosen_scene)].redo(edit later) { save(later) }
 }
@@ -94,6 +99,7 @@ fn settle_curve(next: Curve, index: Size, is_nudge: Bool = false) {
 }
 
 pub fn choose_scene(next: Scene) {
+  cancel_slide()
   @last_scene.set(next)
   choose_curve(:master)
 }
@@ -127,10 +133,13 @@ pub fn let_go(pointer: Int) {
 }
 
 pub fn lose_pointer(pointer: Int) {
-  if @hold?.pointer == pointer { cancel_drag() }
+  if @hold?.pointer == pointer { @hold = none }
 }
 
-pub fn cancel_drag() { @hold = none }
+pub fn cancel_drag() {
+  @hold = none
+  cancel_slide()
+}
 
 pub fn slide_to(next: Strength) { @slide = next }
 
@@ -138,6 +147,12 @@ pub fn end_slide(is_nudge: Bool = false) {
   if @slide is none { return }
   settle(@shown, is_nudge: is_nudge)
   @slide = none
+}
+
+pub fn cancel_slide() {
+  if @slide is none { return }
+  @slide = none
+  @slides_called_off += 1
 }
 
 pub fn replace_curve(next: Curve) { settle_curve(next, 0) }

@@ -21,6 +21,8 @@ pub view StrengthSlider() {
     <label for="strength">"Strength"</label>
     <input
       id="strength"
+      key={editing.slides_called_off}
+      autofocus={editing.slides_called_off > 0}
       type="range"
       min="0"
       max={full_strength}
@@ -30,6 +32,7 @@ pub view StrengthSlider() {
       on.change={editing.end_slide(is_nudge: @is_key_down)}
       // A drag that ends where it began isn't reported as a change.
       on.pointerup={editing.end_slide()}
+      on.pointercancel={editing.cancel_slide()}
       on.keydown={press(event)}
       on.keyup={if moves_slider(event.key) { release_key() }}
       on.blur={release_key()}

@@ -1,6 +1,6 @@
 import test_tabs { BrowserTab, css, role, wait }
 import ../steps {
-  open_page, open_scene, pick_at, pixel, point_at_pixel, points, pull, readings, set_strength,
+  hold, open_page, open_scene, pick_at, pixel, point_at_pixel, points, pull, readings, set_strength,
   strength,
 }
 
@@ -233,4 +233,84 @@ test "a finger's drag is one step, and so is each tap" {
   }
 
   expect strength(tab) == 100 and tab.is_disabled("Undo")
+}
+
+test "Escape or Undo calls off a drag, wherever it goes afterward" {
+  set_time_limit(120s)
+  tab = open_page()
+  set_strength(tab, 60)
+  hold_slider(tab, [20])
+  tab.press(each("escape", "ctrl+z"))
+  expect strength(tab) == 60
+  slide_to(tab, 40)
+  tab.pointer_up()
+  expect strength(tab) == 60 and tab.is_focused("Strength")
+  tab.click("Undo")
+  expect strength(tab) == 100 and tab.is_disabled("Undo")
+}
+
+test "Redo in the middle of a drag does nothing" {
+  tab = open_page()
+  tab.click("Invert")
+  tab.click("Undo")
+  hold_slider(tab, [20])
+  tab.press("ctrl+shift+z")
+  expect strength(tab) == 20 and points(tab) == [(0, 0), (255, 255)]
+}
+
+test "a finger's drag that's interrupted, or outlasts its scene, changes nothing" {
+  set_time_limit(120s)
+  tab = open_page()
+  tab.finger_down("Strength", along(tab, 100), 12.0)
+  tab.finger_move("Strength", along(tab, 20), 12.0)
+  expect strength(tab) == 20
+  if each(true, false) {
+    tab.cancel_touch()
+  } else {
+    tab.click("Pool hall")
+    tab.finger_move("Strength", along(tab, 40), 12.0)
+    tab.finger_up()
+  }
+
+  expect strength(tab) == 100 and tab.stored(:local, "curves") is none
+}
+
+test "another tab's change ends a drag here, but only if it's to this scene" {
+  set_time_limit(120s)
+  edited = each("Misty lake", "Test chart")
+  (other, tab) = (open_scene(edited), open_page())
+  hold_slider(tab, [20])
+  set_strength(other, 70)
+  slide_to(tab, 40)
+  tab.pointer_up()
+  expect strength(other) == 70
+  expect strength(tab) == if edited == "Misty lake" { 70 } else { 40 }
+  expect tab.is_disabled("Undo") == (edited == "Misty lake")
+}
+
+test "a point and the slider can be dragged at once, and neither is lost" {
+  set_time_limit(120s)
+  tab = open_page()
+  hold(tab, (100, 100), (100, 140))
+  tab.finger_down("Strength", along(tab, 100), 12.0)
+  tab.finger_move("Strength", along(tab, 20), 12.0)
+  is_point_first = each(true, false)
+  if is_point_first { tab.pointer_up() }
+  tab.finger_move("Strength", along(tab, 40), 12.0)
+  tab.finger_up()
+  if not is_point_first { tab.pointer_up() }
+  tab.reload()
+  expect strength(tab) == 40 and points(tab) == [(0, 0), (100, 140), (255, 255)]
+}
+
+test "a number that's left half typed is kept when the slider is pressed" {
+  tab = open_page()
+  tab.type("Output", "40")
+  slide_to(tab, 70)
+  tab.pointer_down()
+  slide_to(tab, 30)
+  tab.pointer_up()
+  expect strength(tab) == 30 and points(tab) == [(0, 40), (255, 255)]
+  tab.click("Undo")
+  expect strength(tab) == 100 and points(tab) == [(0, 40), (255, 255)]
 }
