@@ -186,7 +186,16 @@ pub fn remove_selected() {
   settle_curve(next, max(@selected, 1) - 1)
 }
 
-pub fn remove_sample(index: Size) { settle(correction.without_sample(@shown, index)) }
+pub fn remove_sample(index: Size) { settle_samples(correction.without_sample(@shown, index)) }
+
+pub fn settle_samples(next: Adjustment) {
+  if next.strength != @shown.strength {
+    toasts.show("Strength is back at {next.strength}%, so that every sample comes out neutral.")
+  }
+
+  cancel_slide()
+  settle(next)
+}
 
 fn say_curve_is_full() {
   toasts.show("A curve holds {max_points} points. Remove one to make room.")

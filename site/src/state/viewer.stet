@@ -55,7 +55,7 @@ pub fn pick(place: Place) {
   }
 
   @picking = none
-  editing.settle(fixed)
+  editing.settle_samples(fixed)
   toasts.show(what_was_done(sample))
 }
 

@@ -314,3 +314,42 @@ test "a number that's left half typed is kept when the slider is pressed" {
   tab.click("Undo")
   expect strength(tab) == 100 and points(tab) == [(0, 40), (255, 255)]
 }
+
+fn was_told_of_reset(tab: BrowserTab) -> Bool {
+  tab.texts(css(".toast"))
+    .has("Strength is back at 100%, so that every sample comes out neutral. ×")
+}
+
+test "a pick that Strength would tint puts it back to 100 in the same step, and says so" {
+  set_time_limit(120s)
+  tab = open_scene("Pool hall")
+  set_strength(tab, 50)
+  pick_at(tab, "gray", 270, 414)
+  expect strength(tab) == 100 and was_told_of_reset(tab)
+  expect readings(tab) == ["Gray 1: 151 112 58 → 118 118 118, Neutral"]
+  tab.click("Undo")
+  expect strength(tab) == 50 and readings(tab) == []
+}
+
+test "easing off tints a sample, and Strength then outlasts a refused pick and the last removal" {
+  set_time_limit(120s)
+  tab = open_scene("Pool hall")
+  pick_at(tab, "gray", 270, 414)
+  set_strength(tab, 50)
+  expect readings(tab) == ["Gray 1: 151 112 58 → 135 115 88, Not neutral"]
+  pick_at(tab, "gray", 270, 414)
+  expect strength(tab) == 50
+  tab.click("Remove Gray 1")
+  expect strength(tab) == 50 and readings(tab) == [] and not was_told_of_reset(tab)
+}
+
+test "a removal that would leave a sample tinted puts Strength back to 100 too" {
+  set_time_limit(120s)
+  tab = open_scene("Pool hall")
+  pick_at(tab, "gray", 270, 414)
+  pick_at(tab, "gray", 619, 265)
+  set_strength(tab, 50)
+  tab.click("Remove Gray 1")
+  expect strength(tab) == 100 and was_told_of_reset(tab)
+  expect readings(tab) == ["Gray 1: 151 112 58 → 118 118 118, Neutral"]
+}
