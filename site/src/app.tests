@@ -48,6 +48,28 @@ test "at 1280 by 720 six readings show too, and neither they nor a picker move t
   expect tab.bounding_boxes(fixed) == unpicked
 }
 
+test "at 1280 by 720 the slider shows, with the graph, its controls and all three histograms" {
+  tab = open_page()
+  tab.resize(1280 - each(0, 17), 720)
+  boxes = tab.bounding_boxes(css(".graph, .point-controls, .presets, .strength, figure"))
+  expect boxes.size == 7 and boxes[0].width >= 335.0
+  expect boxes.all(box => box.y >= 0.0 and box.y + box.height <= 720.0)
+  for at in 1..boxes.size { expect not boxes[at].overlaps(boxes[at - 1]) }
+}
+
+test "on a phone the slider is under the graph, and in sight together with the photo" {
+  tab = open_page()
+  for (width, height) in [(320, 568), (390, 800)] {
+    tab.resize(width, height)
+    tab.click("Strength")
+    [photo, drawn, slider] = [css(".photo"), graph(), "Strength"].map(it => tab.bounding_box(it))
+      else panic("there are three")
+    expect 0.0 < slider.y - (drawn.y + drawn.height) < 120.0 and slider.width > 150.0
+    expect photo.y >= 0.0 and photo.y + photo.height <= slider.y
+    expect slider.y + slider.height <= F64(height)
+  }
+}
+
 test "in a window of any width, six readings hold their text, and are clear of the photo" {
   set_time_limit(120s)
   tab = open_scene("Test chart")

@@ -1,4 +1,4 @@
-.curve-panel, .editor { display: grid; gap: .5rem; align-content: start }
+.curve-panel, .editor { display: grid; gap: .35rem; align-content: start }
 .editor { padding: 0; margin: 0 }
 .curve-panel :global([role=tab]) { flex: 1; justify-content: center }
 
