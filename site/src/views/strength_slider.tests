@@ -353,3 +353,12 @@ test "a removal that would leave a sample tinted puts Strength back to 100 too" 
   expect strength(tab) == 100 and was_told_of_reset(tab)
   expect readings(tab) == ["Gray 1: 151 112 58 → 118 118 118, Neutral"]
 }
+
+test "a finger that starts on the slider and scrolls the page changes nothing" {
+  tab = open_page()
+  tab.resize(390, 800)
+  tab.finger_down("Strength", along(tab, 20), 12.0)
+  tab.finger_move("Strength", along(tab, 20), -150.0)
+  tab.finger_up()
+  expect strength(tab) == 100 and tab.is_disabled("Undo")
+}
