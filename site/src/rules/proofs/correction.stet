@@ -42,6 +42,7 @@ proof fn reaches_its_target(
 }
 
 proof fn comes_out_neutral(curves: Adjustment, was: ByChannel<Ends>) {
+  require curves.strength == full_strength
   require is_pinned(curves.red.points, curves.samples, was, :red)
   require is_pinned(curves.green.points, curves.samples, was, :green)
   require is_pinned(curves.blue.points, curves.samples, was, :blue)
@@ -123,6 +124,7 @@ proof fn is_pinned_one_way(one: [Point], other: [Point], held: Samples, channel:
 proof fn keeps_corners(versions: [Adjustment], at: Size) {
   require is_way(versions) and at < versions.size
   claim versions[at].master == Curve() and is_rebuilt(versions[at], all_corners)
+  claim versions[at].strength == full_strength
   decreases at
 
   if at == 0 { return }
