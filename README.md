@@ -60,24 +60,26 @@ A histogram's bars go by the square root of their counts, and are cut off a litt
 - Rounding can count as clipping, so Matte shows 21,118 pixels of lost shadows on Snowy cabin.
 - Runs of two pixels are enough for banding, so it marks some texture too.
 - Where fewer than five levels merge and aren't clipped, that shows only in the histograms and their counts.
+- Easing off can trade one cost for another. Levels that were clipped come back squeezed together, and may count as crushed detail.
 - Undo doesn't outlast a reload.
 - A picker's ring always starts on the same spot, so for a second gray, click elsewhere or move it.
-- One unreadable saved curve or sample sets all the scenes' curves and samples aside, with no notice. The next edit copies the old text to `curves.unread` in the browser's storage.
+- One unreadable saved curve, sample or Strength sets all the scenes' saved work aside, with no notice. The next edit copies the old text to `curves.unread` in the browser's storage.
 
 ## The rules
 
 These are **proved**, for every curve and picture. The code is in site/src/rules, and site/src/views/rgba.stet.
 
-- **Each table has exactly one whole-number output for every input level,** and it's the one that its own color's curve and the master give. The adjusted picture, the bytes for its canvas and the rows to export have exactly those outputs. Untouched curves change nothing.
-- **Histogram counts always add up to the number of pixels,** in each channel, before and after an adjustment. Each count is the number of pixels at that level. A color's graph has that channel's histogram from before. The master's has all three, each level moved to where its color's curve takes it, and adds up to three times the number of pixels.
-- **Between rising points the curve never dips.** It passes through every point, never climbs between falling ones, and is level beyond its ends. With just two points it's a straight line, to the nearest level. If all the points of a color's curve and of the master rise, that table never dips.
+- **Each table has exactly one whole-number output for every input level,** and it's the one that its own color's curve, the master and Strength give, by the meaning above. The adjusted picture, the bytes for its canvas and the rows to export have exactly those outputs. Untouched curves change nothing, at any Strength.
+- **At Strength 100 a table is just what its curves give, and at 0 no level changes.** Every output lies between its input and its output at 100, either included, and lowering Strength never moves it farther from its input. Replacing a curve leaves Strength as it was.
+- **Histogram counts always add up to the number of pixels,** in each channel, before and after an adjustment. Each count is the number of pixels at that level. A color's graph has that channel's histogram from before. The master's has all three, each level moved to where its color's curve takes it, and adds up to three times the number of pixels. Strength changes neither.
+- **Between rising points the curve never dips.** It passes through every point, never climbs between falling ones, and is level beyond its ends. With just two points it's a straight line, to the nearest level. If all the points of a color's curve and of the master rise, that table never dips, at any Strength.
 - **A pixel is marked newly clipped only if the adjustment clipped it,** and every pixel that it clipped is marked, by the meaning above. A pixel that didn't change is never marked as clipped, and one with a channel that began from 1 to 254 and is now 0 or 255 always is. If two pixels had different levels from 1 to 254 in a channel, and both are now at its table's lowest output, or both at its highest, at least one is marked.
 - **A pixel is marked as banded exactly when it fits the meaning above.** Tables that never step by more than two levels band nothing.
 - **A pixel is marked as crushed detail exactly when it fits the meaning above,** and no pixel is both newly clipped and crushed. If five pixels had different levels in a channel and now have the same one, each that began from 1 to 254 there is marked as clipped or crushed. Tables that keep all of a scene's levels apart crush nothing.
 - **Each of the four totals is the number of pixels with that damage.** All are 0 if the picture didn't change. The overlay's bytes are opaque where a pixel has damage that's switched on, and clear everywhere else.
 - **The crushed and skipped levels are exactly those of the meanings above,** each counted once. The tones that are crushed and those that are left add up to those that the scene had, and no adjusted pixel has a skipped level in that channel. A table that changes nothing crushes and skips nothing.
-- **After any pick or removal, every sample comes out exactly neutral, all at once, and no color curve dips.** The master is left alone, and the color curves have exactly the points that the three steps above give. While there are only grays and the ends are in their corners, a color curve takes each gray to a level between its darkest and brightest channels.
-- **From straight curves, by picks and removals alone, the same samples give the same curves,** whatever came and went on the way.
+- **After any pick or removal, every sample comes out exactly neutral, all at once, and no color curve dips.** The master is left alone, and the color curves have exactly the points that the three steps above give. Strength stays as it was if every sample is neutral there, and otherwise goes to 100. While there are only grays and the ends are in their corners, a color curve takes each gray to a level between its darkest and brightest channels.
+- **From straight curves at Strength 100, by picks and removals alone, the same samples give the same curves,** whatever came and went on the way.
 - **A pick is refused exactly when it's one of the three kinds above,** for a reason that's true of it, and then gives no new samples or curves. Otherwise it adds its sample, and loses none but the one that it replaces. A removal takes out just its own. The samples are always in strict order, with at most one black, one white and four grays, and replacing a curve leaves them as they were.
 - **A moved point gets the output that was asked for, and the nearest input that's between its neighbors.** Adding, moving, dragging or removing a point disturbs no other. A curve always has 2 to 16, in order of input.
 - None of these can panic: working out the tables, the histograms, the marks, the totals and the crushed and skipped levels, picking a sample or removing one that a scene has, and adding a point or moving one that a curve has.
@@ -86,28 +88,29 @@ The proofs assume that memory and time don't run out. They stop at those functio
 
 - That the page gives each function the right scene, curves and channel, and shows its answer. That it shows no number from a preview.
 - That the page changes nothing when a pick is refused, which reason it gives if several fit, and its words. The samples' names, readings and markers.
+- The slider: that the page follows it as it moves, that it moves no point, and that the page says when a pick or removal has put it back to 100.
 - The percentages beside the totals, and the restored meter.
 - That a curve of three or more points is smooth between them.
 - The text of the two files, which is read back. No photo editor has been given the `.cube` file.
-- All that's drawn, including the overlay's colors, which of them is on top, and that the photo, six readings and the costs fit a window of 1280 by 720.
+- All that's drawn, including the overlay's colors, which of them is on top, and that the photo, six readings, the costs, the graph, the slider and the histograms fit a window of 1280 by 720.
 - Finding the pixel under a click or the ring, and so which color is picked. Finding the level under the pointer, the point that a press takes or a number is typed for, and the place for *Add a point*.
-- Touch, the keys, undo and saving, and that *Start over* and *Show me a fix* clear the samples.
+- Touch, the keys, undo and saving, and that *Start over* and *Show me a fix* clear the samples and put Strength back to 100.
 - That the scenes have their flaws, and that their worked fixes give no lost shadows, blown highlights or crushed detail. That each scene's three rings can be picked together. How the scenes look was judged by eye.
 
 These are **checked as the page runs**:
 
 - A picture has width times height levels in each channel. Code that tries to make any other panics there.
-- A saved curve has 2 to 16 points, in order, and a scene's saved samples could all have been picked together. If not, nothing that was saved is used. A saved sample's levels aren't compared with its pixel's.
+- A saved curve has 2 to 16 points, in order, a saved Strength is from 0 to 100, and a scene's saved samples could all have been picked together. If not, nothing that was saved is used. A saved sample's levels aren't compared with its pixel's.
 
 ## The code
 
 | In site/src | |
 |-|-|
-| rules/ | Curves, tables, histograms, damage, samples and the curves that they give, with no vars or views. The curve is a monotone cubic in whole numbers, so rounding can't put a dip in it. |
+| rules/ | Curves, Strength, tables, histograms, damage, samples and the curves that they give, with no vars or views. The curve is a monotone cubic in whole numbers, so rounding can't put a dip in it. |
 | scenes/ | A painter for each scene, how it's spoiled, and how to mend it. |
-| state/ | The curves and samples being edited, the pictures that follow from them, and how they're being viewed. |
+| state/ | The curves, samples and Strength being edited, the pictures that follow from them, and how they're being viewed. |
 | views/ | The parts of the page, with their styles and page tests. |
 
 The loops over pixels run as Wasm, and a scene is painted in a worker.
 
-It uses Stet's look, icons, tabs, dialog, toasts, tooltips, shortcuts, zoomable, data_table and undo. It leaves out extra/panes, since the photo and the graph have fixed shapes and are sized from the window. The before-and-after split is a plain slider and not that package's divider, which would be panned out of sight with a zoomed photo. The readings are a list of small cards and not a data_table, since at 1280 by 720 all six have to fit a strip about 100 pixels wide beside the photo. It leaves out uploads, since the scenes are all generated.
+It uses Stet's look, icons, tabs, dialog, toasts, tooltips, shortcuts, zoomable, data_table and undo. It leaves out extra/panes, since the photo and the graph have fixed shapes and are sized from the window. The before-and-after split is a plain slider and not that package's divider, which would be panned out of sight with a zoomed photo. The readings are a list of small cards and not a data_table, since at 1280 by 720 all six have to fit a strip about 100 pixels wide beside the photo. Strength is the browser's own slider, since range_slider has two thumbs. It leaves out uploads, since the scenes are all generated.
