@@ -42,6 +42,7 @@ pub var slides_called_off = 0
 live is_dragging = @hold is not none or @slide is not none
 
 pub live shown_curve: Curve = @hold?.drag.curve else @settled.curve(@curve_name)
+
 pub live shown = Adjustment {
   ..@settled.with_curve(@curve_name, @shown_curve),
   strength: @slide else @settled.strength,
