@@ -67,29 +67,43 @@ A histogram's bars go by the square root of their counts, and are cut off a litt
 
 ## The rules
 
-These are **proved**, for every curve and picture. The code is in site/src/rules, and site/src/views/rgba.stet.
+These are **proved**, for every curve and picture, with each word as it's defined under "What the words mean". The code is in site/src/rules, and site/src/views/rgba.stet.
 
-- **Each table has exactly one whole-number output for every input level,** and it's the one that its own color's curve, the master and Strength give, by the meaning above. The adjusted picture, the bytes for its canvas and the rows to export have exactly those outputs. Untouched curves change nothing, at any Strength.
-- **At Strength 100 a table is just what its curves give, and at 0 no level changes.** Every output lies between its input and its output at 100, either included, and lowering Strength never moves it farther from its input. Replacing a curve leaves Strength as it was.
-- **Histogram counts always add up to the number of pixels,** in each channel, before and after an adjustment. Each count is the number of pixels at that level. A color's graph has that channel's histogram from before. The master's has all three, each level moved to where its color's curve takes it, and adds up to three times the number of pixels. Strength changes neither.
-- **Between rising points the curve never dips.** It passes through every point, never climbs between falling ones, and is level beyond its ends. With just two points it's a straight line, to the nearest level. If all the points of a color's curve and of the master rise, that table never dips, at any Strength.
-- **A pixel is marked newly clipped only if the adjustment clipped it,** and every pixel that it clipped is marked, by the meaning above. A pixel that didn't change is never marked as clipped, and one with a channel that began from 1 to 254 and is now 0 or 255 always is. If two pixels had different levels from 1 to 254 in a channel, and both are now at its table's lowest output, or both at its highest, at least one is marked.
-- **A pixel is marked as banded exactly when it fits the meaning above.** Tables that never step by more than two levels band nothing.
-- **A pixel is marked as crushed detail exactly when it fits the meaning above,** and no pixel is both newly clipped and crushed. If five pixels had different levels in a channel and now have the same one, each that began from 1 to 254 there is marked as clipped or crushed. Tables that keep all of a scene's levels apart crush nothing.
-- **Each of the four totals is the number of pixels with that damage.** All are 0 if the picture didn't change. The overlay's bytes are opaque where a pixel has damage that's switched on, and clear everywhere else.
-- **The crushed and skipped levels are exactly those of the meanings above,** each counted once. The tones that are crushed and those that are left add up to those that the scene had, and no adjusted pixel has a skipped level in that channel. A table that changes nothing crushes and skips nothing.
-- **After any pick or removal, every sample comes out exactly neutral, all at once, and no color curve dips.** The master is left alone, and the color curves have exactly the points that the three steps above give. Strength stays as it was if every sample is neutral there, and otherwise goes to 100. While there are only grays and the ends are in their corners, a color curve takes each gray to a level between its darkest and brightest channels.
+Curves and tables:
+
+- **Each table has exactly one whole-number output for every input level,** and it's the one that its color's curve, the master and Strength give. The adjusted photo's pixels and the rows to export have exactly those outputs. Untouched curves change nothing, at any Strength.
+- **At Strength 100 a table is just what its curves give, and at 0 no level changes.** Every output lies between its input and its output at 100, either included. Lowering Strength never moves an output farther from its input.
+- **Between rising points the curve never dips,** and between falling ones it never climbs. It passes through every point, and is level beyond its ends. With just two points it's a straight line, to the nearest level. If all the points of a color's curve and of the master rise, that color's table never dips, at any Strength.
+- **A moved point gets the output that was asked for, and the nearest input that's between its neighbors.** Adding, moving, dragging or removing a point disturbs no other. A curve always has 2 to 16 points, in order of input. Replacing a curve leaves Strength and the samples as they were.
+
+Histograms:
+
+- **Histogram counts always add up to the number of pixels,** in each channel, before and after an adjustment. Each count is the number of pixels at that level.
+- **The histogram behind the graph counts what goes into that curve,** whatever the Strength. For a color, that's the original's channel. For the master, it's all three channels after their own curves, so it adds up to three times the number of pixels.
+- **The crushed and skipped levels are exactly those that fit the definitions,** each counted once. The crushed tones and the tones left add up to those that the scene had. No adjusted pixel has a level that's skipped in that channel. A table that changes nothing crushes and skips nothing.
+
+Costs, where "newly clipped" means lost shadows or blown highlights:
+
+- **A pixel is marked newly clipped only if the adjustment clipped it,** and every pixel that it clipped is marked. A pixel that didn't change never is. One with a channel that began from 1 to 254, and is now 0 or 255, always is. If two pixels had different levels from 1 to 254 in a channel, and both now have that table's lowest output, or both its highest, at least one is marked.
+- **A pixel is marked as banded exactly when it fits the definition.** Tables that never step by more than two levels cause no banding.
+- **A pixel is marked as crushed detail exactly when it fits the definition,** and never when it's newly clipped. If five pixels had different levels in a channel and now have the same one, each that began from 1 to 254 is marked as one or the other. Tables that keep all of a scene's levels apart crush no detail.
+- **Each of the four costs is the number of pixels with that mark.** All are 0 if the picture didn't change. The overlay covers exactly the pixels that have a mark whose switch is on.
+
+Samples:
+
+- **Right after any pick or removal, every sample comes out exactly neutral, and no color curve dips.** The master is left alone, and the color curves have exactly the points that "How samples set the curves" gives. Strength stays as it was if every sample is neutral at that Strength, and otherwise goes to 100.
+- **A gray pick keeps each gray about as bright as it was,** if there's no black or white and the color curves' ends were in their corners before the pick. The color curves then take each gray to a level between its darkest and brightest channels. An end that was moved can shift it much further, even if the pick sends that end back to its corner.
 - **From straight curves at Strength 100, by picks and removals alone, the same samples give the same curves,** whatever came and went on the way.
-- **A pick is refused exactly when it's one of the three kinds above,** for a reason that's true of it, and then gives no new samples or curves. Otherwise it adds its sample, and loses none but the one that it replaces. A removal takes out just its own. The samples are always in strict order, with at most one black, one white and four grays, and replacing a curve leaves them as they were.
-- **A moved point gets the output that was asked for, and the nearest input that's between its neighbors.** Adding, moving, dragging or removing a point disturbs no other. A curve always has 2 to 16, in order of input.
-- None of these can panic: working out the tables, the histograms, the marks, the totals and the crushed and skipped levels, picking a sample or removing one that a scene has, and adding a point or moving one that a curve has.
+- **A pick is refused exactly when it's a fifth gray, has a channel at a 0 or 255 that isn't allowed, or is out of order.** The reason that's given is true of it. Any other pick adds its sample, and loses only the black or white that it replaces. A removal takes out just that sample. The samples are always in strict order, with at most one black, one white and four grays.
+
+It's also proved that none of these can panic: working out the tables, histograms, marks, costs and crushed and skipped levels, adding or removing a sample, and adding or moving a point.
 
 The proofs assume that memory and time don't run out. They stop at those functions' answers, so these are **only tested**, against answers worked by hand or plain models:
 
 - That the page gives each function the right scene, curves and channel, and shows its answer. That it shows no number from a preview.
 - That the page changes nothing when a pick is refused, which reason it gives if several fit, and its words. The samples' names, readings and markers.
 - The slider: that the page follows it as it moves, that it moves no point, and that the page says when a pick or removal has put it back to 100.
-- The percentages beside the totals, and the restored meter.
+- The percentages beside the costs, and the restored meter.
 - That a curve of three or more points is smooth between them.
 - The text of the two files, which is read back. No photo editor has been given the `.cube` file.
 - All that's drawn, including the overlay's colors, which of them is on top, and that the photo, six readings, the costs, the graph, the slider and the histograms fit a window of 1280 by 720.
