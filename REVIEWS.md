@@ -36,3 +36,50 @@ None of these breaks a written rule.
 6. **Should the keys alone be able to type any point's numbers?** Tab selects each point that it passes, so by the time it reaches Input, the last point is selected. The arrow keys still move any point.
 
 The limits that you've already settled are as README.md gives them. Two can lose work: Start over can't be undone after a reload, and one unreadable saved value, such as a Strength of 101 on Pool hall, sets every scene's work aside with no notice.
+
+## 2027-01-08, a second review, at b9fd274
+
+Two bugs, neither of which loses saved work. I found no wrong table, count or meter, and no panic. The code hasn't changed since the first review, so its bug and questions still stand.
+
+### What I tried
+
+I looked where the first review didn't, on the built page in Chromium.
+
+- 720 random steps over all six scenes. After each, I worked these out again from the photo's own pixels: the restored meter, the histograms' bars and ticks, the graph's lines and histogram, and the pointer's readout and marks on the graph. I also checked the costs' percentages. All agreed, except that 0.6% worse reads "0% restored".
+- The meter against each scene painted without its flaw, for each fix at Strength 100 and 50. It was within one percent.
+- *Add a point* after each fix, all 18 rings by mouse and by finger, a pick after a pinch, Split while zoomed, and all 256 rows of the table on the page.
+- Wasm or a worker that's missing or slow, a site in a subfolder, Back to a page that wasn't cached, and a restart of the browser's graphics.
+- Odd numbers in Output, a Russian keyboard, Caps Lock, an Arabic locale and forced colors.
+- A drag of 2,000 moves on 16 points, in which memory held steady, and 1,000 Undos, which is as far back as it goes.
+- Two tabs editing different scenes. An edit was lost only when a script made both in the same instant, and never when they were 10 ms or more apart.
+
+Not tried: another browser, a real phone, or a screen reader.
+
+### Bug 1: *Add a point* ruins a finished adjustment
+
+**Input.** On Misty lake, press Show me a fix. The master is (83, 0), (201, 255), and it's 97% restored, with no lost shadows. Press *Add a point*, the + under the graph, and move nothing.
+
+**The right answer.** The curve gains a point, and the photo stays about as it was until that's moved. This is what the button does on a straight curve. Pressing on this line at (142, 128) also leaves it 97% restored.
+
+**What it did.** The point goes at (0, 0), outside the curve's ends, and the line between them sags. Level 128 gives 49 in place of 97, the photo goes dark, and the meter reads "Worse than before". Lost shadows goes from 0 to 1,968 pixels, and Banding from 19,439 to 54,453. Undo brings it back.
+
+Following the lake's own advice leads here too. With the ends dragged to (84, 0) and (200, 255), the button takes 100% restored to "Worse than before". After Show me a fix, it takes Old postcard from 97% to 77% on the blue curve, and gives Lighthouse 2,532 pixels of Blown highlights. It's the only way to add a point by the keys.
+
+### Bug 2: the pictures stay blank after the browser's graphics restart
+
+This is rarer, and a reload mends it. A browser may do it when the graphics driver resets, or memory runs short.
+
+**Input.** Open the page in a Chromium that draws canvases on the GPU, and press Show me a fix. Restart its GPU process. I used the flags `--enable-gpu --use-angle=swiftshader --enable-unsafe-swiftshader --ignore-gpu-blocklist --enable-gpu-rasterization`, and the DevTools command `Browser.crashGpuProcess`.
+
+**The right answer.** The photo and the six scenes' pictures come back once the browser has restored their canvases, which it did here.
+
+**What it did.** All seven stayed blank, with no notice, beside "97% restored" and the costs. The next edit brought back the photo, but not the scenes' pictures.
+
+### For the owner to decide
+
+None of these breaks a written rule.
+
+1. **Should Split's slider show the opposite of the word that it's dragged to?** At the end marked "Before", the whole photo is the adjusted one. At "After", it's all the original. The words name the photo's two sides, but they read as the slider's ends.
+2. **Should Split's line stay in sight on a zoomed photo?** On Misty lake, press Show me a fix and Split, double-click the tall pine, and press Zoom in. The slider is in the middle, but there's no line, and all that shows is adjusted.
+3. **Should Snowy cabin's black ring make it worse?** Its gray ring alone restores 47%. Adding its black ring, on a pine's needles, takes that down to 38%, and the white ring changes nothing.
+4. **Should the readout follow a zoom by the keys?** On Test chart, click 200, 200 and press +. It still reads 51, 51, 51, though the pointer is now on the red ramp, at about 91, 0, 0. Moving the mouse mends it.
