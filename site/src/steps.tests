@@ -128,3 +128,10 @@ pub fn strength(tab: BrowserTab) -> Int {
 }
 
 pub fn set_strength(tab: BrowserTab, percent: Int) { tab.type("Strength", "{percent}") }
+
+pub fn restored(tab: BrowserTab) -> Text { tab.texts(css("#restored"))[0] }
+
+// The four costs, in pixels.
+pub fn costs(tab: BrowserTab) -> List<Text> {
+  tab.texts(css(".costs .figure")).map(figure => figure.split(' ').list()[1])
+}

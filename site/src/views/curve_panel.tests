@@ -1,5 +1,7 @@
-import test_tabs { css, role }
-import ../steps { Pointer, graph, hold, open_page, pixel, point_to, points, pull }
+import test_tabs { BrowserTab, css, role }
+import ../steps {
+  Pointer, costs, graph, hold, open_page, open_scene, pixel, point_to, points, pull, restored, said,
+}
 
 with test_tabs
 
@@ -206,4 +208,53 @@ test "nothing that a stray finger does makes a difference to a drag" {
     if ending == :still_down { tab.finger_up() }
     expect points(tab) == [(0, 0), (110, 170), (255, 255)]
   }
+}
+
+test "Add a point keeps Misty lake's fix, and selects the new point" {
+  set_time_limit(120s)
+  tab = open_page()
+  tab.click("Show me a fix")
+  tab.click("Add a point")
+  expect points(tab) == [(83, 0), (142, 128), (201, 255)]
+  expect fields(tab) == ("142", "128") and tab.is_focused("Point 2")
+  expect restored(tab) == "97% restored" and costs(tab) == ["0", "0", "18,447", "0"]
+  tab.click("Add a point")
+  expect points(tab) == [(83, 0), (112, 63), (142, 128), (201, 255)]
+  for _ in 0..2 { tab.click("Undo") }
+  expect points(tab) == [(83, 0), (201, 255)]
+}
+
+fn fields(tab: BrowserTab) -> (Text, Text) { (tab.value("Input"), tab.value("Output")) }
+
+test "Add a point keeps the fixes of Lighthouse and Old postcard" {
+  set_time_limit(120s)
+  (title, name, added, meter, banded) = each(
+    ("Lighthouse", "Master", ("76", "200"), "98% restored", "35,499"),
+    ("Old postcard", "Blue", ("137", "128"), "97% restored", "3,662"),
+  )
+  tab = open_scene(title)
+  tab.click("Show me a fix")
+  tab.click(role(:tab, name))
+  tab.click("Add a point")
+  expect fields(tab) == added
+  expect restored(tab) == meter and costs(tab) == ["0", "0", banded, "0"]
+}
+
+test "Add a point says why when no input between the ends is free, and makes no step" {
+  set_time_limit(120s)
+  tab = open_scene("Test chart")
+  for _ in 0..2 { tab.click("Add a point") }
+  expect points(tab) == [(0, 0), (127, 127), (191, 191), (255, 255)]
+  tab.click("Straight")
+  pull(tab, (0, 0), (100, 0))
+  pull(tab, (255, 255), (102, 255))
+  for _ in 0..2 {
+    tab.click("Add a point")
+    expect points(tab) == [(100, 0), (101, 128), (102, 255)]
+  }
+
+  expect said(tab)
+    == "Every input between this curve's ends has a point. Move an end outward to make room."
+  tab.click("Undo")
+  expect points(tab) == [(100, 0), (102, 255)]
 }

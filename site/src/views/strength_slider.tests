@@ -1,17 +1,10 @@
 import test_tabs { BrowserTab, css, role, wait }
 import ../steps {
-  hold, open_page, open_scene, pick_at, pixel, point_at_pixel, points, pull, readings, set_strength,
-  strength,
+  costs, hold, open_page, open_scene, pick_at, pixel, point_at_pixel, points, pull, readings,
+  restored, set_strength, strength,
 }
 
 with test_tabs
-
-fn restored(tab: BrowserTab) -> Text { tab.texts(css("#restored"))[0] }
-
-// The four costs, in pixels.
-fn costs(tab: BrowserTab) -> List<Text> {
-  tab.texts(css(".costs .figure")).map(figure => figure.split(' ').list()[1])
-}
 
 fn tone_counts(tab: BrowserTab) -> List<Text> {
   ["red", "green", "blue"].map(channel => tab.texts(css("#histogram-{channel} span")).join(", "))
