@@ -182,13 +182,65 @@ pub fn Curve.add(edit self, point: Point) -> Size? {
   at
 }
 
+// A crowded curve has a point at every input between its ends.
+pub type NoRoom = full | crowded
+
+// Adds a point on the curve, between its ends, and returns its index.
+pub fn Curve.subdivide(edit self) -> Size {
+  spec before = old self
+  claim fails == (before.points.size == max_points or not before.has_free_input())
+  claim if fails reason {
+    identical(self, before) and (reason == :full) == (before.points.size == max_points)
+  }
+
+  claim if succeeds {
+    added = @points[result]
+    @points == before.points[..result] + [added] + before.points[result..]
+      and added.output == before.output(added.input)
+      and before.is_roomiest(added.input)
+  }
+
+  // The ends say which tones are clipped, so a new one would change the whole photo.
+  claim @first() == before.first() and @last() == before.last()
+  claim never panics
+
+  @add(@roomiest_point()) else fail NoRoom.full
+}
+
+spec fn Curve.is_between_ends(self, input: Level) -> Bool {
+  @points[0].input < input < @points[@points.size - 1].input
+}
+
+spec fn Curve.has_free_input(self) -> Bool {
+  any input: Level {
+    @is_between_ends(input) and every point in @points { point.input != input }
+  }
+}
+
+// Every other input between the ends is nearer to a point, or else is as near and is higher.
+spec fn Curve.is_roomiest(self, input: Level) -> Bool {
+  @is_between_ends(input) and every other: Level {
+    if @is_between_ends(other) {
+      if other < input {
+        @room_at(other) < @room_at(input)
+      } else {
+        @room_at(other) <= @room_at(input)
+      }
+    }
+  }
+}
+
 // The place on the curve that's farthest from any of its points.
-pub fn Curve.roomiest_point(self) -> Point {
+fn Curve.roomiest_point(self) -> Point {
   input = all_levels.max_by(level => @room_at(level)) else panic("there are 256 levels")
   Point(input, @output(input))
 }
 
+// How far an input is from the nearest point's.
 fn Curve.room_at(self, input: Level) -> Int {
+  claim every point in @points { result <= (Int(point.input) - input).abs() }
+  claim any point in @points { result == (Int(point.input) - input).abs() }
+
   @points.map(point => (Int(point.input) - input).abs()).min() else panic("a curve has points")
 }
 

@@ -57,3 +57,17 @@ test "saved points that are out of order aren't read" {
   expect json.try_decode<Curve>(`{"points":[{"input":9,"output":0},{"input":9,"output":5}]}`)
     is none
 }
+
+// The most that any output differs between two curves.
+fn farthest_apart(one: Curve, other: Curve) -> Int {
+  all_levels.map(input => (Int(one.output(input)) - other.output(input)).abs()).max()
+    else panic("there are 256 levels")
+}
+
+test "subdividing a line moves no output by more than one level" (from: Point, to: Point) {
+  if from.input >= to.input { return }
+  line = Curve.through([from, to])
+  var divided = copy line
+  _ = divided.subdivide() catch _ {}
+  expect farthest_apart(line, divided) <= 1
+}

@@ -176,7 +176,7 @@ fn move_selected(to: Point, is_nudge: Bool = false) {
 
 pub fn add_point() {
   var next = copy @shown_curve
-  index = next.add(next.roomiest_point()) else return say_curve_is_full()
+  index = next.subdivide() catch _ { return say_curve_is_full() }
   settle_curve(next, index)
 }
 
