@@ -10,7 +10,7 @@ A page for learning what a curves adjustment costs. It paints five practice scen
 ## Using it
 
 - **Choose a scene.** The line above it says what to try, and a meter says how much closer you are to the scene as it really looked. *Show me a fix* puts in a worked answer. A scene takes a moment to paint. Until then a small preview stands in for the photo, its overlays and the histograms' shapes, and the costs, the tone counts and the meter show a dash. You can edit meanwhile.
-- **Bend a curve.** Press on the graph to add a point, and drag it, type its numbers or use the arrow keys (Shift for tens). Delete removes it, and Escape calls off a drag. A curve has 2 to 16 points.
+- **Bend a curve.** Press on the graph to add a point, and drag it, type its numbers or use the arrow keys (Shift for tens). Delete removes it, and Escape calls off a drag. A curve has 2 to 16 points. *Add a point* puts one on the curve, between its ends, at the input that's farthest from any point, or the lowest of several. If the curve is full, or no input there is free, it changes nothing and says why.
 - **Ease it off** with the Strength slider, from 100% down to 0. All that comes from the lookup tables follows it as it moves. The graph, and the histogram behind it, stay at full strength. Editing a point or pressing a preset leaves Strength alone, and *Start over* and *Show me a fix* put it back to 100. Escape calls off a drag here too.
 - **Pick a black, a gray or a white,** and click something that should be one, or move the ring with the arrow keys (Shift for tens) and press Enter. Each pick leaves a sample, with a marker on the photo. A scene keeps one black, one white and up to four grays, which are numbered darkest first. A new black or white replaces the old one.
 - **Watch the readings.** Each gives a sample's original levels, its levels through the lookup tables, and whether those are neutral, and has a button to remove it. Hand edits and presets leave the samples in place, and rebuild nothing. *Start over* and *Show me a fix* clear them.
@@ -75,6 +75,7 @@ Curves and tables:
 - **At Strength 100 a table is just what its curves give, and at 0 no level changes.** Every output lies between its input and its output at 100, either included. Lowering Strength never moves an output farther from its input.
 - **Between rising points the curve never dips,** and between falling ones it never climbs. It passes through every point, and is level beyond its ends. With just two points it's a straight line, to the nearest level. If all the points of a color's curve and of the master rise, that color's table never dips, at any Strength.
 - **A moved point gets the output that was asked for, and the nearest input that's between its neighbors.** Adding, moving, dragging or removing a point disturbs no other. A curve always has 2 to 16 points, in order of input. Replacing a curve leaves Strength and the samples as they were.
+- ***Add a point* never moves or replaces a curve's ends.** Its point is on the curve, at the input between the ends that's farthest from any point, and a tie goes to the lower. It's refused exactly when the curve is full or no input there is free.
 
 Histograms:
 
@@ -107,7 +108,7 @@ The proofs assume that memory and time don't run out. They stop at those functio
 - That a curve of three or more points is smooth between them.
 - The text of the two files, which is read back. No photo editor has been given the `.cube` file.
 - All that's drawn, including the overlay's colors, which of them is on top, and that the photo, six readings, the costs, the graph, the slider and the histograms fit a window of 1280 by 720.
-- Finding the pixel under a click or the ring, and so which color is picked. Finding the level under the pointer, the point that a press takes or a number is typed for, and the place for *Add a point*.
+- Finding the pixel under a click or the ring, and so which color is picked. Finding the level under the pointer, and the point that a press takes or a number is typed for.
 - Touch, the keys, undo and saving, and that *Start over* and *Show me a fix* clear the samples and put Strength back to 100.
 - That the scenes have their flaws, and that their worked fixes give no lost shadows, blown highlights or crushed detail. That each scene's three rings can be picked together. How the scenes look was judged by eye.
 

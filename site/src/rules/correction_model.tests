@@ -152,7 +152,10 @@ fn any_curve(edit dice: random.Rng) -> Curve {
     drawn.move(at, Point(u8(dice.below(256)), u8(dice.below(256))))
   }
 
-  if dice.below(2) == 0 { _ = drawn.add(drawn.roomiest_point()) }
+  if dice.below(2) == 0 {
+    _ = drawn.add(Point(u8(dice.below(256)), u8(dice.below(256))))
+  }
+
   drawn
 }
 

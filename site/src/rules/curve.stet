@@ -1,6 +1,6 @@
 // A tone curve: a few points, and the smooth line through them.
 import json { Json }
-import ./color { Level, all_levels, black, white }
+import ./color { Level, black, white }
 import ./ease { Ease, Steepness, steepest, straight }
 
 pub const max_points = 16
@@ -204,7 +204,9 @@ pub fn Curve.subdivide(edit self) -> Size {
   claim @first() == before.first() and @last() == before.last()
   claim never panics
 
-  @add(@roomiest_point()) else fail NoRoom.full
+  if @points.size == max_points { fail NoRoom.full }
+  input = @roomiest_input() else fail NoRoom.crowded
+  @add(Point(input, @output(input))) else panic("that input is free")
 }
 
 spec fn Curve.is_between_ends(self, input: Level) -> Bool {
@@ -230,10 +232,18 @@ spec fn Curve.is_roomiest(self, input: Level) -> Bool {
   }
 }
 
-// The place on the curve that's farthest from any of its points.
-fn Curve.roomiest_point(self) -> Point {
-  input = all_levels.max_by(level => @room_at(level)) else panic("there are 256 levels")
-  Point(input, @output(input))
+fn Curve.roomiest_input(self) -> Level? {
+  claim match result {
+    some(input) => @is_roomiest(input) and @room_at(input) > 0
+    none => not @has_free_input()
+  }
+
+  var roomiest = @first().input
+  for input in @first().input..@last().input {
+    if @room_at(input) > @room_at(roomiest) { roomiest = input }
+  }
+
+  if @room_at(roomiest) > 0 { roomiest } else { none }
 }
 
 // How far an input is from the nearest point's.

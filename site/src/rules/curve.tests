@@ -1,3 +1,5 @@
+import ./color { all_levels }
+
 fn s_curve() -> Curve {
   Curve.through([Point(0, 0), Point(64, 40), Point(192, 220), Point(255, 255)])
 }
@@ -70,4 +72,11 @@ test "subdividing a line moves no output by more than one level" (from: Point, t
   var divided = copy line
   _ = divided.subdivide() catch _ {}
   expect farthest_apart(line, divided) <= 1
+}
+
+test "a curve that's both full and crowded is refused for being full" {
+  var curve = Curve.through(List.filled_by(16, input => Point(u8(input), 0)))
+  expect curve.subdivide() fails NoRoom.full
+  curve.remove(15)
+  expect curve.subdivide() fails NoRoom.crowded
 }

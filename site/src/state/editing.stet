@@ -5,7 +5,7 @@ import widgets/toasts
 import ../rules/adjustment { Adjustment, CurveName }
 import ../rules/color { Level, nearest_level }
 import ../rules/correction
-import ../rules/curve { Curve, Point, max_points }
+import ../rules/curve { Curve, NoRoom, Point, max_points }
 import ../rules/drag { Drag, Spot }
 import ../rules/strength { Strength }
 import ../scenes/scene { Scene }
@@ -117,7 +117,7 @@ pub fn select(index: Size) { @selection = index }
 pub fn grab(pointer: Int, spot: Spot, reach: F64) {
   if @hold is some(held) and held.pointer != pointer { return }
   begun = drag.begin(@settled.curve(@curve_name), spot, reach) else {
-    if spot.is_on_graph() { say_curve_is_full() }
+    if spot.is_on_graph() { say_no_room(:full) }
     return
   }
 
@@ -176,7 +176,7 @@ fn move_selected(to: Point, is_nudge: Bool = false) {
 
 pub fn add_point() {
   var next = copy @shown_curve
-  index = next.subdivide() catch _ { return say_curve_is_full() }
+  index = next.subdivide() catch reason { return say_no_room(reason) }
   settle_curve(next, index)
 }
 
@@ -198,6 +198,9 @@ pub fn settle_samples(next: Adjustment) {
   settle(next)
 }
 
-fn say_curve_is_full() {
-  toasts.show("A curve holds {max_points} points. Remove one to make room.")
+fn say_no_room(reason: NoRoom) {
+  toasts.show(match reason {
+    :full => "A curve holds {max_points} points. Remove one to make room."
+    :crowded => "Every input between this curve's ends has a point. Move an end outward to make room."
+  })
 }
