@@ -75,7 +75,7 @@ Curves and tables:
 - **At Strength 100 a table is just what its curves give, and at 0 no level changes.** Every output lies between its input and its output at 100, either included. Lowering Strength never moves an output farther from its input.
 - **Between rising points the curve never dips,** and between falling ones it never climbs. It passes through every point, and is level beyond its ends. With just two points it's a straight line, to the nearest level. If all the points of a color's curve and of the master rise, that color's table never dips, at any Strength.
 - **A moved point gets the output that was asked for, and the nearest input that's between its neighbors.** Adding, moving, dragging or removing a point disturbs no other. A curve always has 2 to 16 points, in order of input. Replacing a curve leaves Strength and the samples as they were.
-- ***Add a point* never moves or replaces a curve's ends.** Its point is on the curve, at the input between the ends that's farthest from any point, and a tie goes to the lower. It's refused exactly when the curve is full or no input there is free.
+- ***Add a point* never moves or replaces a curve's ends. On a curve of two points, it changes none of that curve's outputs by more than one level.** Its point is on the curve, at the input between the ends that's farthest from any point, and a tie goes to the lower. It's refused exactly when the curve is full or no input there is free.
 
 Histograms:
 

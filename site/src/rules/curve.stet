@@ -1,7 +1,9 @@
 // A tone curve: a few points, and the smooth line through them.
 import json { Json }
 import ./color { Level, black, white }
-import ./ease { Ease, Steepness, steepest, straight }
+import ./ease { Distance, Ease, Steepness, steepest, straight }
+
+part proofs/curve
 
 pub const max_points = 16
 
@@ -202,11 +204,17 @@ pub fn Curve.subdivide(edit self) -> Size {
 
   // The ends say which tones are clipped, so a new one would change the whole photo.
   claim @first() == before.first() and @last() == before.last()
+  claim if before.points.size == 2 {
+    every level: Level { (Int(@output(level)) - before.output(level)).abs() <= 1 }
+  }
+
   claim never panics
 
   if @points.size == max_points { fail NoRoom.full }
   input = @roomiest_input() else fail NoRoom.crowded
-  @add(Point(input, @output(input))) else panic("that input is free")
+  index = @add(Point(input, @output(input))) else panic("that input is free")
+  proof subdividing_keeps_a_line(before, self, input)
+  index
 }
 
 spec fn Curve.is_between_ends(self, input: Level) -> Bool {

@@ -70,3 +70,34 @@ pub proof fn stays_straight(ease: Ease, step: Distance) {
   prove ease.progress(step) == scale * step and ease.progress(ease.width) == scale * ease.width
   cancels(2 * ease.height * step + ease.width, 2 * ease.width, scale)
 }
+
+// Such a cubic is never more than half a level from the straight line.
+pub spec fn Ease.is_nearly_straight(self) -> Bool {
+  @height * (@start - straight).abs() <= 2 * straight
+    and @height * (@end - straight).abs() <= 2 * straight
+}
+
+// Say that a cubic starts `across` and `up` from the foot of a line that's `width` by `height`. If
+// it's nearly straight, and its ends are within half a level of the line, it stays within one.
+pub proof fn stays_near_line(
+  ease: Ease,
+  step: Distance,
+  across: Distance,
+  up: Distance,
+  width: Distance,
+  height: Distance,
+) {
+  require ease.is_nearly_straight() and step <= ease.width and width > 0
+  spec start_error = up * width - height * across
+  spec end_error = (up + ease.height) * width - height * (across + ease.width)
+  require 2 * start_error.abs() <= width and 2 * end_error.abs() <= width
+  spec line = height * (across + step)
+  claim (up + ease.climbed(step) - (2 * line + width) / (2 * width)).abs() <= 1
+
+  bows_a_little(ease, step)
+  blend_is_small(ease.width, step, start_error, end_error, width)
+  chord = ease.height * step
+  prove 2 * ((up * ease.width + chord) * width - line * ease.width).abs() <= width * ease.width
+  scale = steepest * ease.width * ease.width
+  round_alike(up, ease.height * ease.progress(step), scale, chord, ease.width, line, width)
+}
