@@ -88,16 +88,17 @@ pub proof fn stays_near_line(
   height: Distance,
 ) {
   require ease.is_nearly_straight() and step <= ease.width and width > 0
+
   spec start_error = up * width - height * across
   spec end_error = (up + ease.height) * width - height * (across + ease.width)
+
   require 2 * start_error.abs() <= width and 2 * end_error.abs() <= width
+
   spec line = height * (across + step)
   claim (up + ease.climbed(step) - (2 * line + width) / (2 * width)).abs() <= 1
 
   bows_a_little(ease, step)
-  blend_is_small(ease.width, step, start_error, end_error, width)
   chord = ease.height * step
-  prove 2 * ((up * ease.width + chord) * width - line * ease.width).abs() <= width * ease.width
   scale = steepest * ease.width * ease.width
   round_alike(up, ease.height * ease.progress(step), scale, chord, ease.width, line, width)
 }

@@ -201,6 +201,7 @@ pub fn settle_samples(next: Adjustment) {
 fn say_no_room(reason: NoRoom) {
   toasts.show(match reason {
     :full => "A curve holds {max_points} points. Remove one to make room."
-    :crowded => "Every input between this curve's ends has a point. Move an end outward to make room."
+    :crowded =>
+      "Every input between this curve's ends has a point. Move an end outward to make room."
   })
 }

@@ -23,7 +23,6 @@ proof fn middle_is_roomiest(line: Curve, input: Level) {
   spec (from, to) = (Int(line.points[0].input), Int(line.points[1].input))
   claim input == (from + to) / 2
 
-  prove line.room_at(input) == min(input - from, to - input)
   prove line.room_at(u8((from + to) / 2)) == (to - from) / 2
 }
 
@@ -42,8 +41,6 @@ proof fn halving_keeps_a_line(line: Curve, halved: Curve, input: Level) {
   (left, right) = (halved.ease(0), halved.ease(1))
   prove left.height + right.height == height and left.width + right.width == width
   prove left.height == (2 * height * left.width + width) / (2 * width)
-  prove 2 * (left.height * width - height * left.width).abs() <= width
-  prove 2 * (left.height * right.width - right.height * left.width).abs() <= width
   bends_a_little(halved, 0, 1)
   bends_a_little(halved, 1, 0)
   step = Int(input) - line.points[0].input
@@ -89,11 +86,10 @@ proof fn shares_a_near_slope(
   weight = 2 * width + other_width
   own_part = (width + other_width) * other_slope
   whole = own_part + other_width * other_slope + weight * slope
+
+  // The shared slope is off the span's own only by as much as the two spans' slopes differ.
   prove 3 * own_part - whole == weight * (other_slope - slope)
-  prove 2 * (other_slope - slope).abs() <= 3 * other_width
   prove 2 * (3 * own_part - whole).abs() <= 3 * other_width * weight
-  prove height * other_width * weight <= whole
-  prove 2 * height * (3 * own_part - whole).abs() <= 3 * whole
   is_near_a_third(own_part, whole, height)
 }
 
@@ -102,7 +98,5 @@ proof fn is_near_a_third(part: Int, whole: Int, height: Distance) {
   claim height * (steepest * part / whole - straight).abs() <= 2 * straight
 
   off = (steepest * part / whole - straight).abs()
-  prove (off - 1) * whole <= straight * (3 * part - whole).abs()
   prove 2 * height * (off - 1) * whole <= 3 * straight * whole
-  prove 2 * height * (off - 1) <= 3 * straight
 }

@@ -50,13 +50,17 @@ proof fn cancels(part: Int, whole: Int, scale: Int) {
 
 proof fn bows_a_little(ease: Ease, step: Distance) {
   require ease.is_nearly_straight() and step <= ease.width
+
   spec scale = steepest * ease.width * ease.width
   claim ease.progress(ease.width) == scale * ease.width
-  claim 2 * (ease.height * ease.progress(step) - scale * ease.height * step).abs() <= scale * ease.width
+  claim 2 * (ease.height * ease.progress(step) - scale * ease.height * step).abs()
+    <= scale * ease.width
 
   left = ease.width - step
   (early, late) = (ease.height * (ease.start - straight), ease.height * (straight - ease.end))
   lean = early * left + late * step
+
+  // This is how far the cubic is above its straight line.
   prove ease.height * ease.progress(step) - scale * ease.height * step == 3 * left * step * lean
   blend_is_small(ease.width, step, early, late, 4 * straight)
   prove 4 * left * step <= ease.width * ease.width
@@ -74,17 +78,15 @@ proof fn blend_is_small(width: Int, step: Int, first: Int, last: Int, most: Int)
   claim 2 * (first * (width - step) + last * step).abs() <= most * width
 }
 
-// Two fractions that are each within a half of a third round to within one of each other.
+// The cubic and the line are each within half a level of the chord, so they round to within one.
 proof fn round_alike(up: Int, cubic: Int, scale: Int, chord: Int, run: Int, line: Int, width: Int) {
   require up >= 0 and cubic >= 0 and line >= 0 and scale > 0 and run > 0 and width > 0
   require 2 * (cubic - scale * chord).abs() <= scale * run
   require 2 * ((up * run + chord) * width - line * run).abs() <= width * run
-  claim (up + (2 * cubic + scale * run) / (2 * scale * run) - (2 * line + width) / (2 * width)).abs() <= 1
+  claim (
+    up + (2 * cubic + scale * run) / (2 * scale * run) - (2 * line + width) / (2 * width)
+  ).abs() <= 1
 
   one = (2 * cubic + scale * run) / (2 * scale * run)
-  other = (2 * line + width) / (2 * width)
-  prove (one - 1) * run * scale <= chord * scale < (one + 1) * run * scale
   prove (one - 1) * run <= chord < (one + 1) * run
-  prove (other - 1) * run * width <= (up * run + chord) * width < (other + 1) * run * width
-  prove (other - 1) * run <= up * run + chord < (other + 1) * run
 }
