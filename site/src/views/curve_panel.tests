@@ -258,3 +258,52 @@ test "Add a point says why when no input between the ends is free, and makes no 
   tab.click("Undo")
   expect points(tab) == [(100, 0), (102, 255)]
 }
+
+const s_curve: List<(Int, Int)> = [(0, 0), (72, 42), (183, 213), (255, 255)]
+
+// Misty lake's S-curve, with (183, 213) selected.
+fn open_s_curve() -> BrowserTab {
+  tab = open_page()
+  tab.click("S-curve")
+  pull(tab, (183, 213), (183, 213))
+  tab
+}
+
+test "with the cursor in a field, the keys undo and redo a number that was entered" {
+  set_time_limit(120s)
+  (field, typed, moved) = each(("Output", "150", (183, 150)), ("Input", "170", (170, 213)))
+  tab = open_s_curve()
+  tab.type(field, typed)
+  tab.press("enter")
+  tab.press("ctrl+z")
+  expect points(tab) == s_curve and fields(tab) == ("183", "213") and tab.is_enabled("Redo")
+  tab.press("ctrl+shift+z")
+  expect points(tab)[2] == moved and tab.value(field) == typed
+  for _ in 0..2 { tab.press("ctrl+z") }
+  expect points(tab) == diagonal and fields(tab) == ("255", "255") and tab.is_focused(field)
+}
+
+test "Ctrl+Z only puts the point's number back, over typing that's unentered or was turned down" {
+  set_time_limit(120s)
+  tab = open_s_curve()
+  is_entered = each(false, true)
+  tab.type("Output", if is_entered { "300" } else { "99" })
+  if is_entered { tab.press("enter") }
+  tab.press("ctrl+z")
+  expect tab.value("Output") == "213" and points(tab) == s_curve and tab.is_disabled("Redo")
+  tab.press("tab")
+  expect tab.value("Output") == "213" and points(tab) == s_curve and tab.is_disabled("Redo")
+  tab.click("Output")
+  tab.press("ctrl+z")
+  expect points(tab) == diagonal and fields(tab) == ("255", "255")
+}
+
+test "Ctrl+Z in the lookup tables doesn't reach the typing in a field behind them" {
+  set_time_limit(120s)
+  tab = open_s_curve()
+  tab.type("Output", "150")
+  tab.click("Lookup tables")
+  tab.press("ctrl+z")
+  tab.click("Close")
+  expect points(tab)[2] == (183, 150) and fields(tab) == ("183", "150")
+}
