@@ -1,3 +1,4 @@
+import random
 import test_tabs { BrowserTab, css, role }
 import ../steps {
   Pointer, costs, graph, hold, open_page, open_scene, pixel, point_to, points, pull, restored, said,
@@ -306,4 +307,59 @@ test "Ctrl+Z in the lookup tables doesn't reach the typing in a field behind the
   tab.press("ctrl+z")
   tab.click("Close")
   expect points(tab)[2] == (183, 150) and fields(tab) == ("183", "150")
+}
+
+type Act = type_number | type_same | type_nonsense | enter | change_field | undo | redo
+
+// What's in the field that has the cursor.
+type Typing = nothing | number(Int) | nonsense
+
+test "whatever is typed, entered, undone and redone, the fields and the point agree with a model" {
+  set_time_limit(180s)
+  var dice = random.new(each(0..3))
+  tab = open_page()
+  var versions: List<List<Int>> = [[0, 0]], at = 0, field = 0, typing = Typing.nothing
+  labels = ["Input", "Output"]
+  tab.focus(labels[field])
+  for _ in 0..70 {
+    act = Act.all[dice.below(Act.all.size)]
+    match act {
+      :type_number | :type_same => {
+        typed = if act == :type_same { versions[at][field] } else { dice.below(255) }
+        tab.type(labels[field], "{typed}")
+        typing = :number(typed)
+      }
+      :type_nonsense => {
+        tab.type(labels[field], ["300", "x", "-"][dice.below(3)])
+        typing = :nonsense
+      }
+      :enter | :change_field => {
+        if typing is :number(typed) and typed != versions[at][field] {
+          versions = versions[..at + 1] + [versions[at]]
+          at += 1
+          versions[at][field] = typed
+        }
+
+        if act == :change_field or typing != :nonsense { typing = :nothing }
+        if act == :change_field { field = 1 - field }
+        if act == :enter { tab.press("enter") } else { tab.focus(labels[field]) }
+      }
+      :undo => {
+        tab.press("ctrl+z")
+        if typing == :nothing { at = max(at - 1, 0) }
+        typing = :nothing
+      }
+      :redo => {
+        before = fields(tab)
+        tab.press("ctrl+shift+z")
+        if typing == :nothing { at = min(at + 1, versions.size - 1) }
+        if typing != :nothing { expect fields(tab) == before }
+      }
+    }
+
+    (input, output) = (versions[at][0], versions[at][1])
+    expect points(tab)[0] == (input, output) and tab.is_focused(labels[field])
+    expect tab.is_enabled("Redo") == (at + 1 < versions.size)
+    if typing == :nothing { expect fields(tab) == ("{input}", "{output}") }
+  }
 }
