@@ -17,7 +17,9 @@ A page for learning what a curves adjustment costs. It paints five practice scen
 - **See the cost,** in the histograms and on the photo. Zoom in, compare with the original, or follow a pixel through the curve, by pointing at it, tapping it or moving the picker's ring to it.
 - **Take the lookup tables,** as CSV or as a one-dimensional `.cube` file. That format writes each level as a fraction of 255.
 
-Ctrl+Z undoes a step, and a whole drag, a held arrow key, a pick or a removal is one. Each scene's curves, samples and Strength are saved in the browser, and undone, together. Curves that were saved before there were samples open with none, and those from before there was a Strength open at 100. If another tab changes a scene, this one follows it, and forgets its own steps for that scene alone.
+Ctrl+Z undoes a step, and Ctrl+Shift+Z redoes it. A whole drag, a held arrow key, an entered number, a pick or a removal is one. The keys work in Input and Output too, unless the field has typing that hasn't been entered, or was turned down. Then Ctrl+Z only puts the point's number back, and Ctrl+Shift+Z does nothing.
+
+Each scene's curves, samples and Strength are saved in the browser, and undone, together. Curves that were saved before there were samples open with none, and those from before there was a Strength open at 100. If another tab changes a scene, this one follows it, and forgets its own steps for that scene alone.
 
 ## How samples set the curves
 

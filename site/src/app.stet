@@ -1,8 +1,8 @@
 import site
-import widgets/shortcuts { Command }
 import widgets/toasts
 import widgets/tooltips
 import ./state/editing
+import ./state/keys
 import ./state/viewer
 import ./views/brief { Brief }
 import ./views/costs { Costs }
@@ -20,23 +20,14 @@ const config = site.Config {
   wasm: ["site/src/rules/develop", "site/src/scenes/scene", "site/src/views/rgba"],
 }
 
-type Shortcut = undo | redo
-
-const commands = [
-  Command { id: Shortcut.undo, label: "Undo", keys: "mod+z" },
-  Command { id: Shortcut.redo, label: "Redo", keys: "mod+shift+z" },
-]
-
 view Page() {
-  var listener = shortcuts.Listener()
-
   fn press(event: KeyEvent) {
     if event.key == "Escape" {
       editing.cancel_drag()
       viewer.set_picking(none)
     }
 
-    shortcut = @listener.press(event, commands) else return
+    shortcut = keys.shortcut_of(event) else return
     match shortcut {
       :undo => editing.undo_step()
       :redo => editing.redo_step()

@@ -1,10 +1,14 @@
 // The curve editor: a tab for each curve, its graph, and the selected point's numbers.
+import browser
 import icons { Icon }
+import notices
 import widgets/tabs
 import ../rules/adjustment { CurveName }
+import ../rules/color { Level }
 import ../rules/curve { Curve, Point }
 import ../rules/presets { Preset }
 import ../state/editing
+import ../state/keys
 import ./curve_graph { CurveGraph, focus_selected }
 
 pub view CurvePanel() {
@@ -46,14 +50,13 @@ view PointControls(point: Point) {
   }
 
   <div class="point-controls">
-    <label>
-      "Input"
-      <input inputmode="numeric" value={point.input} on.change={editing.set_input(value)}/>
-    </label>
-    <label>
-      "Output"
-      <input inputmode="numeric" value={point.output} on.change={editing.set_output(value)}/>
-    </label>
+    <LevelField id="input" label="Input" level={point.input} on.enter={editing.set_input(value)}/>
+    <LevelField
+      id="output"
+      label="Output"
+      level={point.output}
+      on.enter={editing.set_output(value)}
+    />
     <button
       class="ghost icon small end"
       aria-label="Add a point"
@@ -72,4 +75,42 @@ view PointControls(point: Point) {
       <Icon name={icons.trash_2}/>
     </button>
   </div>
+}
+
+view LevelField(id: HtmlName, label: Str, level: Level, on.enter: Level) {
+  var is_typing = false
+
+  // The browser remembers an edit until its field is replaced, so this is the field's key.
+  var edits_called_off = 0
+
+  // Typing that's unentered, or was turned down, keeps Undo and Redo from the page.
+  fn press(event: KeyEvent) {
+    if event.key == "Enter" { @is_typing = false }
+    field = browser.event_of(event.handle)?.target?.as<HTMLInputElement>() else return
+    if not @is_typing and field.validity.valid { return }
+    shortcut = keys.shortcut_of(event) else return
+    event.stop_propagation()
+    if shortcut == :undo { call_off_edit() }
+  }
+
+  fn call_off_edit() {
+    @is_typing = false
+    @edits_called_off += 1
+    Window.focus(id)
+    Window.place_caret(id, "{level}")
+
+    // The notice that its text isn't valid would outlast the field.
+    for notice in notices.all.filter(it => it.text.starts_with(label)) { notice.choose(:dismiss) }
+  }
+
+  <label on.input={@is_typing = true} on.focusout={@is_typing = false} on.keydown={press(event)}>
+    {label}
+    <input
+      id={id}
+      key={@edits_called_off}
+      inputmode="numeric"
+      value={level}
+      on.change={on.enter(value)}
+    />
+  </label>
 }

@@ -290,13 +290,39 @@ test "Ctrl+Z only puts the point's number back, over typing that's unentered or 
   is_entered = each(false, true)
   tab.type("Output", if is_entered { "300" } else { "99" })
   if is_entered { tab.press("enter") }
+  expect tab.has_text(css("body"), "This isn't valid.") == is_entered
   tab.press("ctrl+z")
+  expect not tab.has_text(css("body"), "This isn't valid.") and tab.count(css(":invalid")) == 0
   expect tab.value("Output") == "213" and points(tab) == s_curve and tab.is_disabled("Redo")
   tab.press("tab")
   expect tab.value("Output") == "213" and points(tab) == s_curve and tab.is_disabled("Redo")
   tab.click("Output")
   tab.press("ctrl+z")
   expect points(tab) == diagonal and fields(tab) == ("255", "255")
+}
+
+test "after Ctrl+Z has put a number back, typing goes on from its end, and is entered as usual" {
+  set_time_limit(120s)
+  tab = open_s_curve()
+  tab.type("Output", "99")
+  for key in ["ctrl+z", "backspace", "5"] { tab.press(key) }
+  expect tab.value("Output") == "215"
+
+  // A browser reports no change for the text that was there when the last edit began.
+  for _ in 0..2 { tab.press("ctrl+z") }
+  for key in ["ctrl+a", "2", "1", "3", "enter"] { tab.press(key) }
+  expect points(tab) == [(0, 0), (255, 213)]
+}
+
+test "Ctrl+Z undoes a number that was entered with leading zeros, or stopped short of a neighbor" {
+  set_time_limit(120s)
+  (field, typed, moved) = each(("Output", "007", (183, 7)), ("Input", "10", (73, 213)))
+  tab = open_s_curve()
+  tab.type(field, typed)
+  tab.press("enter")
+  expect points(tab)[2] == moved
+  tab.press("ctrl+z")
+  expect points(tab) == s_curve and fields(tab) == ("183", "213")
 }
 
 test "Ctrl+Z in the lookup tables doesn't reach the typing in a field behind them" {
