@@ -311,3 +311,41 @@ test "the original can be shown beside the result or alone, until the next edit"
   tab.click("Lighten")
   expect tab.count(css("#original")) == 0
 }
+
+fn words(tab: BrowserTab) -> List<Str> {
+  ["Before", "After"].filter(text => tab.has_text(css(".frame"), text))
+}
+
+fn split_line(tab: BrowserTab) -> F64 {
+  original =
+    tab.bounding_boxes(css("div.before")).first() else return tab.bounding_box(css(".layers")).x
+  original.x + original.width
+}
+
+fn open_split(width: Int, height: Int) -> BrowserTab {
+  tab = open_page()
+  tab.resize(width, height)
+  tab.click("Show me a fix")
+  tab.click("Split")
+  tab
+}
+
+test "Split names only the parts that show" {
+  set_time_limit(120s)
+  (width, height) = each((1280, 720), (390, 800))
+  tab = open_split(width, height)
+  expect words(tab) == ["Before", "After"]
+  tab.type("Where the split is", "0")
+  expect words(tab) == ["After"] and tab.count(css("#original")) == 0
+  tab.type("Where the split is", "100")
+  expect words(tab) == ["Before"]
+  expect tab.bounding_box(css("div.before")) == tab.bounding_box(css(".photo"))
+
+  // This is the tall pine.
+  tab.type("Where the split is", "50")
+  point_at_pixel(tab, 790, 250)
+  tab.double_click(css(".layers"))
+  tab.click("Zoom in")
+  wait(1s)
+  expect split_line(tab) < tab.bounding_box(css(".photo")).x and not words(tab).has("Before")
+}
