@@ -1,4 +1,4 @@
-import test_tabs { BrowserTab, css, role, wait }
+import test_tabs { BoundingBox, BrowserTab, css, role, wait }
 import ../scenes/scene { Scene }
 import ../steps {
   Pointer, click_pixel, open_page, open_scene, pick_at, pixel, point_at_pixel, points, pull, said,
@@ -317,8 +317,8 @@ fn words(tab: BrowserTab) -> List<Str> {
 }
 
 fn split_line(tab: BrowserTab) -> F64 {
-  original =
-    tab.bounding_boxes(css("div.before")).first() else return tab.bounding_box(css(".layers")).x
+  if tab.count(css("div.before")) == 0 { return tab.bounding_box(css(".layers")).x }
+  original = tab.bounding_box(css("div.before"))
   original.x + original.width
 }
 
@@ -348,4 +348,53 @@ test "Split names only the parts that show" {
   tab.click("Zoom in")
   wait(1s)
   expect split_line(tab) < tab.bounding_box(css(".photo")).x and not words(tab).has("Before")
+}
+
+fn word_box(tab: BrowserTab, word: Str) -> BoundingBox {
+  tab.bounding_box(css(".frame span", text: word))
+}
+
+test "wherever the line is, each word is whole, over its own part, and clear of the slider" {
+  set_time_limit(180s)
+  (width, height) = each((1280, 720), (390, 800), (320, 568))
+  tab = open_split(width, height)
+  for is_zoomed in [false, true] {
+    if is_zoomed { tab.press_in("Zoom in", "enter") }
+    wait(1s)
+    for percent in [0, 1, 5, 10, 15, 20, 30, 50, 70, 80, 85, 90, 95, 99, 100] {
+      tab.type("Where the split is", "{percent}")
+      (photo, line, shown) = (tab.bounding_box(css(".photo")), split_line(tab), words(tab))
+      for (word, left, right) in [
+        ("Before", photo.x, line),
+        ("After", line, photo.x + photo.width),
+      ] {
+        if not shown.has(word) {
+          expect is_zoomed or right - left < 70.0
+          continue
+        }
+
+        box = word_box(tab, word)
+        expect left <= box.x and box.x + box.width <= right
+        expect photo.y <= box.y and box.y + box.height <= photo.y + photo.height
+        expect not box.overlaps(tab.bounding_box(css(".splitter")))
+      }
+    }
+  }
+}
+
+test "a pick goes through Split's words, to the pixel that's under them" {
+  set_time_limit(120s)
+  pointer = each(Pointer.all)
+  tab = open_scene("Test chart")
+  tab.click("Split")
+  photo = tab.bounding_box(css(".layers"))
+  for word in ["Before", "After"] {
+    box = word_box(tab, word)
+    x = ((box.x + box.width / 2.0 - photo.x) * 900.0 / photo.width).to_int_clamped(0, 899)
+    y = ((box.y + box.height / 2.0 - photo.y) * 600.0 / photo.height).to_int_clamped(0, 599)
+    tab.click("Pick a gray")
+    if pointer == :mouse { click_pixel(tab, x, y) } else { tap_pixel(tab, x, y) }
+    wait(1s)
+    expect miss(tab, tab.count(css(".marker")) - 1, x, y) < 0.5
+  }
 }
