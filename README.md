@@ -15,6 +15,7 @@ A page for learning what a curves adjustment costs. It paints five practice scen
 - **Pick a black, a gray or a white,** and click something that should be one, or move the ring with the arrow keys (Shift for tens) and press Enter. Each pick leaves a sample, with a marker on the photo. A scene keeps one black, one white and up to four grays, which are numbered darkest first. A new black or white replaces the old one.
 - **Watch the readings.** Each gives a sample's original levels, its levels through the lookup tables, and whether those are neutral, and has a button to remove it. Hand edits and presets leave the samples in place, and rebuild nothing. *Start over* and *Show me a fix* clear them.
 - **See the cost,** in the histograms and on the photo. Zoom in, compare with the original, or follow a pixel through the curve, by pointing at it, tapping it or moving the picker's ring to it.
+- **Split** shows the original to the left of a line, and the adjusted photo to its right, with "Before" and "After" written on them. A word is left out if its part is too narrow, and both are while the photo is zoomed.
 - **Take the lookup tables,** as CSV or as a one-dimensional `.cube` file. That format writes each level as a fraction of 255.
 
 Ctrl+Z undoes a step, and Ctrl+Shift+Z redoes it. A whole drag, a held arrow key, an entered number, a pick or a removal is one. The keys work in Input and Output too, unless the field has typing that hasn't been entered, or was turned down. Then Ctrl+Z only puts the point's number back, and Ctrl+Shift+Z does nothing.

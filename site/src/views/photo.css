@@ -14,8 +14,15 @@
 
 .frame { position: relative }
 .before { position: absolute; inset: 0; overflow: hidden; box-shadow: 1px 0 white }
-.splitter { position: absolute; top: .5rem; left: 50%; translate: -50%; display: flex; align-items: center; gap: .5rem; padding: .2rem .8rem; border-radius: 1rem; background: #000b; font-size: .75rem; white-space: nowrap }
+.splitter { position: absolute; top: .5rem; left: 50%; translate: -50%; display: flex; padding: .2rem .8rem; border-radius: 1rem; background: #000b }
 .splitter input { width: 9rem }
+
+/* Each word is beside the line, in a box that's as wide as its part, and goes if it wouldn't fit. */
+.parts { position: absolute; inset: 3rem 0 auto; display: flex; pointer-events: none; user-select: none }
+.parts div { container-type: inline-size; display: flex; overflow: hidden }
+.parts div:first-child { justify-content: end }
+.parts span { margin-inline: .35rem; padding: .1rem .4rem; border-radius: 3px; background: #000b; color: white; font-size: .75rem }
+@container (width < 4.25rem) { .parts span { display: none } }
 
 @media (width < 760px) and (orientation: portrait) {
   .frame { position: sticky; top: 0; z-index: 2 }

@@ -21,9 +21,7 @@ pub view Photo() {
     <ZoomedPhoto uncovered={@uncovered} key={editing.chosen_scene}/>
     if viewer.comparison == :split {
       <div class="splitter">
-        "Before"
         <input type="range" aria-label="Where the split is" min="0" max="100" value={edit @split}/>
-        "After"
       </div>
     }
   </div>
@@ -68,6 +66,12 @@ view Layers(uncovered: Int, scale: F64, on.aim: Place) {
     if uncovered > 0 {
       <div class="before" style.width="{uncovered}%">
         <Bitmap id="original" shown={darkroom.original} role="img" aria-label="The original"/>
+      </div>
+    }
+    if viewer.comparison == :split and scale == 1.0 {
+      <div class="parts">
+        <div style.width="{uncovered}%"><span>"Before"</span></div>
+        <div style.width="{100 - uncovered}%"><span>"After"</span></div>
       </div>
     }
     for index, sample in editing.shown.samples.all key index {

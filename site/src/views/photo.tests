@@ -1,4 +1,4 @@
-import test_tabs { BoundingBox, BrowserTab, css, role, wait }
+import test_tabs { BoundingBox, BrowserTab, css, open_blank_tab, role, wait }
 import ../scenes/scene { Scene }
 import ../steps {
   Pointer, click_pixel, open_page, open_scene, pick_at, pixel, point_at_pixel, points, pull, said,
@@ -322,9 +322,13 @@ fn split_line(tab: BrowserTab) -> F64 {
   original.x + original.width
 }
 
+// A narrow window is a phone's, with a touch screen.
 fn open_split(width: Int, height: Int) -> BrowserTab {
-  tab = open_page()
+  tab = open_blank_tab()
+  if width < 760 { tab.add_touch_screen() }
   tab.resize(width, height)
+  tab.visit("/")
+  wait(50ms)
   tab.click("Show me a fix")
   tab.click("Split")
   tab
@@ -348,6 +352,9 @@ test "Split names only the parts that show" {
   tab.click("Zoom in")
   wait(1s)
   expect split_line(tab) < tab.bounding_box(css(".photo")).x and not words(tab).has("Before")
+  for _ in 0..2 { tab.press_in("Zoom out", "enter") }
+  wait(1s)
+  expect words(tab) == ["Before", "After"]
 }
 
 fn word_box(tab: BrowserTab, word: Str) -> BoundingBox {
