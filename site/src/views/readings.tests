@@ -1,5 +1,5 @@
 import json
-import test_tabs { BrowserTab, css, role }
+import test_tabs { BrowserTab, css, role, wait }
 import ../steps { color_points, hold, open_page, open_scene, pick_at, points, readings, said }
 
 with test_tabs
@@ -212,4 +212,19 @@ test "saved samples are used only if they could have been picked" {
     tab.reload()
     expect readings(tab).size == if is_used { picks.size } else { 0 }
   }
+}
+
+test "a double click removes one sample, as one step, and a later click removes the next" {
+  set_time_limit(120s)
+  tab = picked_postcard()
+  tab.double_click("Remove Black")
+  expect readings(tab)
+    == ["Gray 1: 169 118 135 → 164 164 164, Neutral", "White: 240 198 190 → 255 255 255, Neutral"]
+  tab.click("Undo")
+  expect readings(tab) == postcard_readings
+  tab.click("Remove Black")
+  wait(1s)
+  tab.pointer_down()
+  tab.pointer_up()
+  expect readings(tab) == ["White: 240 198 190 → 255 255 255, Neutral"]
 }
