@@ -1,6 +1,8 @@
 import json
 import test_tabs { BrowserTab, css, role, wait }
-import ../steps { color_points, hold, open_page, open_scene, pick_at, points, readings, said }
+import ../steps {
+  color_points, hold, open_page, open_scene, pick_at, pick_six, points, readings, said,
+}
 
 with test_tabs
 
@@ -227,4 +229,43 @@ test "a double click removes one sample, as one step, and a later click removes 
   tab.pointer_down()
   tab.pointer_up()
   expect readings(tab) == ["White: 240 198 190 → 255 255 255, Neutral"]
+}
+
+type Presses = double_click | double_tap | two_clicks | two_enters
+
+test "on any sample's button, each press that's meant removes one sample, as one step" {
+  set_time_limit(180s)
+  tab = open_scene("Test chart")
+  tab.resize(each(1280, 390), 800)
+  pick_six(tab)
+  six = readings(tab)
+  for presses in Presses.all {
+    for at, name in ["Black", "Gray 1", "Gray 2", "Gray 3", "Gray 4"] {
+      button = css(".readings li:nth-child({at + 1}) button")
+      expect tab.name_of(button) == "Remove {name}"
+      wait(1s)
+      match presses {
+        :double_click => tab.double_click(button)
+        :double_tap => for _ in 0..2 { tab.tap(button) }
+        :two_clicks => for _ in 0..2 {
+          tab.click(button)
+          wait(1s)
+        }
+        :two_enters => {
+          tab.press_in(button, "enter")
+          tab.press("enter")
+        }
+      }
+
+      meant = if presses is (:double_click | :double_tap) { 1 } else { 2 }
+      expect originals(readings(tab)) == originals(six[..at] + six[at + meant..])
+      for _ in 0..meant { tab.press("ctrl+z") }
+      expect readings(tab) == six
+    }
+  }
+}
+
+// The grays' names, and all the adjusted levels, change with each removal.
+fn originals(shown: [Text]) -> List<Text> {
+  shown.map(reading => (reading.cut(':').1 else "").cut_text("→").0)
 }
