@@ -13,7 +13,7 @@ A page for learning what a curves adjustment costs. It paints five practice scen
 - **Bend a curve.** Press on the graph to add a point, and drag it, type its numbers or use the arrow keys (Shift for tens). Delete removes it, and Escape calls off a drag. A curve has 2 to 16 points. *Add a point* puts one on the curve, between its ends, at the input that's farthest from any point, or the lowest of several. If the curve is full, or no input there is free, it changes nothing and says why.
 - **Ease it off** with the Strength slider, from 100% down to 0. All that comes from the lookup tables follows it as it moves. The graph, and the histogram behind it, stay at full strength. Editing a point or pressing a preset leaves Strength alone, and *Start over* and *Show me a fix* put it back to 100. Escape calls off a drag here too.
 - **Pick a black, a gray or a white,** and click something that should be one, or move the ring with the arrow keys (Shift for tens) and press Enter. Each pick leaves a sample, with a marker on the photo. A scene keeps one black, one white and up to four grays, which are numbered darkest first. A new black or white replaces the old one.
-- **Watch the readings.** Each gives a sample's original levels, its levels through the lookup tables, and whether those are neutral, and has a button to remove it. Hand edits and presets leave the samples in place, and rebuild nothing. *Start over* and *Show me a fix* clear them.
+- **Watch the readings.** Each gives a sample's original levels, its levels through the lookup tables, and whether those are neutral, and has a button to remove it. A double click or tap on that removes just the one. Hand edits and presets leave the samples in place, and rebuild nothing. *Start over* and *Show me a fix* clear them.
 - **See the cost,** in the histograms and on the photo. Zoom in, compare with the original, or follow a pixel through the curve, by pointing at it, tapping it or moving the picker's ring to it.
 - **Split** shows the original to the left of a line, and the adjusted photo to its right, with "Before" and "After" written on them. A word is left out if its part is too narrow, and both are while the photo is zoomed.
 - **Take the lookup tables,** as CSV or as a one-dimensional `.cube` file. That format writes each level as a fraction of 255.

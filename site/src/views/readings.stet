@@ -8,17 +8,26 @@ import ../state/editing
 pub view Readings() {
   live held = editing.shown.samples
 
-  // This takes the focus when the button that had it is removed.
+  // The keys go on from the sample that takes its place.
+  fn remove(index: Size) {
+    editing.remove_sample(index)
+    if index < @held.all.size { Window.focus("remove-{index}") }
+  }
+
+  // This takes the focus when the last button is removed.
   <section class="readings" aria-label="Samples" tabindex="-1">
     if @held.all.is_empty() {
       <p>"Each spot that you pick is listed here, with its levels before and after your curves."</p>
     } else {
       <ol>
-        for index, sample in @held.all key index {
+        // No two samples have the same color. With a key of its own, the row that moves under the
+        // pointer isn't given the rest of a double click.
+        for index, sample in @held.all key sample.color {
           <Reading
+            index={index}
             name={@held.name(index)}
             original={sample.color}
-            on.remove={editing.remove_sample(index)}
+            on.remove={remove(index)}
           />
         }
       </ol>
@@ -26,7 +35,7 @@ pub view Readings() {
   </section>
 }
 
-view Reading(name: Str, original: Color, on.remove) {
+view Reading(index: Size, name: Str, original: Color, on.remove) {
   live adjusted = look_up(darkroom.tables, original)
 
   <li class.is-tinted={not is_neutral(@adjusted)}>
@@ -36,7 +45,12 @@ view Reading(name: Str, original: Color, on.remove) {
     <small>
       if is_neutral(@adjusted) { "Neutral" } else { "Not neutral" }
     </small>
-    <button class="ghost icon" aria-label="Remove {name}" on.click={on.remove()}>
+    <button
+      id="remove-{index}"
+      class="ghost icon"
+      aria-label="Remove {name}"
+      on.click={on.remove()}
+    >
       <Icon name={icons.x}/>
     </button>
   </li>
