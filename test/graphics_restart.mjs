@@ -106,16 +106,16 @@ const pictures = () => inPage(() => Object.fromEntries([...document.querySelecto
   return [canvas.id, bytes.some(byte => byte) ? bytes.reduce((hash, byte) => (hash * 31 + byte) | 0, 0) : "blank"]
 })))
 
-async function expectToSurviveRestart(count) {
+async function expectToSurviveRestart() {
   await drawn()
   const before = await pictures()
-  assert.equal(Object.values(before).filter(hash => hash !== "blank").length, count)
+  assert.deepEqual(Object.keys(before).filter(id => before[id] === "blank"), [])
   await inPage(() => {
     window.restored = new Set()
     document.addEventListener("contextrestored", event => window.restored.add(event.target), true)
   })
   await send("Browser.crashGpuProcess")
-  await expectSoon(() => inPage(() => window.restored.size), count)
+  await expectSoon(() => inPage(() => window.restored.size), Object.keys(before).length)
   await expectSoon(pictures, before)
 }
 
@@ -124,13 +124,22 @@ try {
   session = (await send("Target.attachToTarget", { targetId, flatten: true })).sessionId
   await painted()
 
-  // Misty lake, with lost shadows and blown highlights. There are three layers and six scenes.
+  // Misty lake, with lost shadows and blown highlights.
   await enterInput(0, 110)
   await enterInput(1, 180)
   await click("Split")
-  await expectToSurviveRestart(9)
+  await expectToSurviveRestart()
   await click("Undo")
   assert.deepEqual(await points(), ["110 to 0", "255 to 255"])
+
+  // Whatever canvases each view has, however late they were made, and at every restart.
+  await click("Pool hall")
+  await painted()
+  await enterInput(0, 60)
+  for (const label of ["Before", "After", "Lookup tables"]) {
+    await click(label)
+    await expectToSurviveRestart()
+  }
 } finally {
   browser.kill()
   await exited
