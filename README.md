@@ -3,7 +3,7 @@
 A page for learning what a curves adjustment costs. It paints five practice scenes, each spoiled in its own way, and a test chart. You bend a master curve and red, green and blue ones, and it counts what you lose. It has no server. It's written in Stet, whose pages are experimental, and has only been tried in Chromium.
 
     stet run --watch    # serves it at http://127.0.0.1:8080
-    stet test           # needs Node 22.15 or later, and Chromium
+    stet test --scripts # needs Node 22.15 or later, and Chromium
     stet prove
     stet release        # writes the site to site/dist
 
@@ -111,6 +111,7 @@ The proofs assume that memory and time don't run out. They stop at those functio
 - That a curve of three or more points is smooth between them.
 - The text of the two files, which is read back. No photo editor has been given the `.cube` file.
 - All that's drawn, including the overlay's colors, which of them is on top, and that the photo, six readings, the costs, the graph, the slider and the histograms fit a window of 1280 by 720.
+- That every picture is drawn again after the browser's graphics restart. test/graphics_restart.mjs forces that in Chromium.
 - Finding the pixel under a click or the ring, and so which color is picked. Finding the level under the pointer, and the point that a press takes or a number is typed for.
 - Touch, the keys, undo and saving, and that *Start over* and *Show me a fix* clear the samples and put Strength back to 100.
 - That the scenes have their flaws, and that their worked fixes give no lost shadows, blown highlights or crushed detail. That each scene's three rings can be picked together. How the scenes look was judged by eye.

@@ -10,7 +10,7 @@ import os from "node:os"
 import path from "node:path"
 import { setTimeout as sleep } from "node:timers/promises"
 
-const { SITE, PORT, URL: address, SKIP_FILE, CHROME, CHROME_PATH } = process.env
+const { SITE, SKIP_FILE, CHROME, CHROME_PATH } = process.env
 
 const chromium = [CHROME, CHROME_PATH, "chromium", "chromium-browser", "google-chrome"]
   .find(name => name && spawnSync(name, ["--version"]).status === 0)
@@ -25,14 +25,17 @@ const server = http.createServer((request, reply) => {
   if (!fs.existsSync(file)) return reply.writeHead(404).end()
   reply.writeHead(200, { "content-type": types[path.extname(file)] ?? "text/plain" })
   reply.end(fs.readFileSync(file))
-}).listen(PORT, "127.0.0.1")
+}).listen(0, "127.0.0.1")
+await once(server, "listening")
+const address = `http://127.0.0.1:${server.address().port}/`
 
 // These flags have canvases drawn on a GPU, which is itself in software.
 const profile = fs.mkdtempSync(path.join(os.tmpdir(), "graphics-restart-"))
 const browser = spawn(chromium, [
   "--headless", "--remote-debugging-pipe", `--user-data-dir=${profile}`, "--window-size=1280,900",
   "--enable-gpu", "--use-angle=swiftshader", "--enable-unsafe-swiftshader", "--ignore-gpu-blocklist",
-  "--enable-gpu-rasterization", ...(process.getuid() === 0 ? ["--no-sandbox"] : []),
+  "--enable-gpu-rasterization", "--disable-gpu-process-crash-limit",
+  ...(process.getuid() === 0 ? ["--no-sandbox"] : []),
 ], { stdio: ["ignore", "ignore", "ignore", "pipe", "pipe"], timeout: 240_000 })
 const exited = once(browser, "exit")
 
