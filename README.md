@@ -66,6 +66,10 @@ A histogram's bars go by the square root of their counts, and are cut off a litt
 - Easing off can trade one cost for another. Levels that were clipped come back squeezed together, and may count as crushed detail.
 - Undo doesn't outlast a reload.
 - A picker's ring always starts on the same spot, so for a second gray, click elsewhere or move it.
+- On a zoomed photo, a picker's ring and Split's line can be out of sight.
+- After a zoom by the keys, the readout waits for the mouse to move.
+- Tab selects each point that it passes, so it reaches Input with the last point selected.
+- A black sample can lower the restored meter, as on Snowy cabin.
 - One unreadable saved curve, sample or Strength sets all the scenes' saved work aside, with no notice. The next edit copies the old text to `curves.unread` in the browser's storage.
 
 ## The rules
@@ -78,7 +82,7 @@ Curves and tables:
 - **At Strength 100 a table is just what its curves give, and at 0 no level changes.** Every output lies between its input and its output at 100, either included. Lowering Strength never moves an output farther from its input.
 - **Between rising points the curve never dips,** and between falling ones it never climbs. It passes through every point, and is level beyond its ends. With just two points it's a straight line, to the nearest level. If all the points of a color's curve and of the master rise, that color's table never dips, at any Strength.
 - **A moved point gets the output that was asked for, and the nearest input that's between its neighbors.** Adding, moving, dragging or removing a point disturbs no other. A curve always has 2 to 16 points, in order of input. Replacing a curve leaves Strength and the samples as they were.
-- ***Add a point* never moves or replaces a curve's ends. On a curve of two points, it changes none of that curve's outputs by more than one level.** Its point is on the curve, at the input between the ends that's farthest from any point, and a tie goes to the lower. It's refused exactly when the curve is full or no input there is free.
+- **Add a point never moves or replaces a curve's ends. On a curve of two points, it changes none of that curve's outputs by more than one level.** Its point is on the curve, at the input between the ends that's farthest from any point, and a tie goes to the lower. It's refused exactly when the curve is full or no input there is free.
 
 Histograms:
 
@@ -113,6 +117,7 @@ The proofs assume that memory and time don't run out. They stop at those functio
 - All that's drawn, including the overlay's colors, which of them is on top, and that the photo, six readings, the costs, the graph, the slider and the histograms fit a window of 1280 by 720.
 - That every picture is drawn again after the browser's graphics restart. test/graphics_restart.mjs forces that in Chromium.
 - Finding the pixel under a click or the ring, and so which color is picked. Finding the level under the pointer, and the point that a press takes or a number is typed for.
+- That Ctrl+Z leaves Input and Output showing the selected point's numbers, that Split's words stay over their own parts, and that a double click removes one sample.
 - Touch, the keys, undo and saving, and that *Start over* and *Show me a fix* clear the samples and put Strength back to 100.
 - That the scenes have their flaws, and that their worked fixes give no lost shadows, blown highlights or crushed detail. That each scene's three rings can be picked together. How the scenes look was judged by eye.
 
@@ -127,7 +132,7 @@ These are **checked as the page runs**:
 |-|-|
 | rules/ | Curves, Strength, tables, histograms, damage, samples and the curves that they give, with no vars or views. The curve is a monotone cubic in whole numbers, so rounding can't put a dip in it. |
 | scenes/ | A painter for each scene, how it's spoiled, and how to mend it. |
-| state/ | The curves, samples and Strength being edited, the pictures that follow from them, and how they're being viewed. |
+| state/ | The curves, samples and Strength being edited, the pictures that follow from them, how they're being viewed, and the keys for Undo and Redo. |
 | views/ | The parts of the page, with their styles and page tests. |
 
 The loops over pixels run as Wasm, and a scene is painted in a worker.
