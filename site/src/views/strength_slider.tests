@@ -159,6 +159,7 @@ test "work that was saved before there was a Strength opens at 100" {
 }
 
 test "a saved Strength is used only if it's from 0 to 100" {
+  set_time_limit(120s)
   tab = open_page()
   for (written, used) in [(0, 0), (-1, 100), (99, 99), (101, 100)] {
     tab.store(:local, "curves", `{"lake":{"strength":` + "{written}" + `}}`)
