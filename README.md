@@ -10,7 +10,7 @@ A page for learning what a curves adjustment costs. It paints five practice scen
 ## Using it
 
 - **Choose a scene.** The line above it says what to try, and a meter says how much closer you are to the scene as it really looked. *Show me a fix* puts in a worked answer. A scene takes a moment to paint. Until then a small preview stands in for the photo, its overlays and the histograms' shapes, and the costs, the tone counts and the meter show a dash. You can edit meanwhile.
-- **Bend a curve.** Press on the graph to add a point, and drag it, type its numbers or use the arrow keys (Shift for tens). Delete removes it, and Escape calls off a drag. A curve has 2 to 16 points. *Add a point* puts one on the curve, between its ends, at the input that's farthest from any point, or the lowest of several. If the curve is full, or no input there is free, it changes nothing and says why.
+- **Bend a curve.** Press on the graph to add a point, and drag it, type its numbers or use the arrow keys (Shift for tens). Delete removes it, and so does each click on *Remove the point*. Escape calls off a drag. A curve has 2 to 16 points. *Add a point* puts one on the curve, between its ends, at the input that's farthest from any point, or the lowest of several. If the curve is full, or no input there is free, it changes nothing and says why.
 - **Ease it off** with the Strength slider, from 100% down to 0. All that comes from the lookup tables follows it as it moves. The graph, and the histogram behind it, stay at full strength. Editing a point or pressing a preset leaves Strength alone, and *Start over* and *Show me a fix* put it back to 100. Escape calls off a drag here too.
 - **Pick a black, a gray or a white,** and click something that should be one, or move the ring with the arrow keys (Shift for tens) and press Enter. Each pick leaves a sample, with a marker on the photo. A scene keeps one black, one white and up to four grays, which are numbered darkest first. A new black or white replaces the old one.
 - **Watch the readings.** Each gives a sample's original levels, its levels through the lookup tables, and whether those are neutral, and has a button to remove it. A double click or tap on that removes just the one. Hand edits and presets leave the samples in place, and rebuild nothing. *Start over* and *Show me a fix* clear them.
@@ -18,7 +18,7 @@ A page for learning what a curves adjustment costs. It paints five practice scen
 - **Split** shows the original to the left of a line, and the adjusted photo to its right, with "Before" and "After" written on them. A word is left out if its part is too narrow, and both are while the photo is zoomed.
 - **Take the lookup tables,** as CSV or as a one-dimensional `.cube` file. That format writes each level as a fraction of 255.
 
-Ctrl+Z undoes a step, and Ctrl+Shift+Z redoes it. A whole drag, a held arrow key, an entered number, a pick or a removal is one. The keys work in Input and Output too, unless the field has typing that hasn't been entered, or was turned down. Then Ctrl+Z only puts the point's number back, and Ctrl+Shift+Z does nothing.
+Ctrl+Z undoes a step, and Ctrl+Shift+Z redoes it. A whole drag, a held arrow key, an entered number, a pick or a removal is one. The keys work in Input and Output too, unless the field has typing that hasn't been entered, or was turned down. Then Ctrl+Z only puts the point's number back, and Ctrl+Shift+Z does nothing. Retyping the point's own number counts as typing.
 
 Each scene's curves, samples and Strength are saved in the browser, and undone, together. Curves that were saved before there were samples open with none, and those from before there was a Strength open at 100. If another tab changes a scene, this one follows it, and forgets its own steps for that scene alone.
 
