@@ -1,6 +1,6 @@
 import test_tabs { css, wait }
 import ./scenes/scene { Scene }
-import ./steps { graph, open_page, open_scene, pick_six, points, pull }
+import ./steps { diagonal, graph, open_page, open_scene, pick_six, points, pull }
 
 with test_tabs
 
@@ -126,7 +126,7 @@ test "a number that's left half typed goes to the point that it was typed for" {
   tab = open_page()
   tab.type("Output", "40")
   tab.click("Test chart")
-  expect points(tab) == [(0, 0), (255, 255)] and tab.value("Output") == "0"
+  expect points(tab) == diagonal and tab.value("Output") == "0"
   tab.click("Misty lake")
   expect points(tab) == [(0, 40), (255, 255)]
 }

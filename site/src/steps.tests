@@ -1,7 +1,5 @@
-// What the page tests do again and again.
+// What the page tests do and read again and again.
 import test_tabs { BrowserTab, css, open_tab, role, wait }
-
-pub fn graph() -> Text { css(".graph") }
 
 // Opens the page, and waits for its scene to be painted.
 pub fn open_page() -> BrowserTab {
@@ -16,6 +14,19 @@ pub fn open_scene(title: Str) -> BrowserTab {
   wait(50ms)
   tab
 }
+
+pub fn number(text: Text?) -> Int { text?.to_int() else panic("it's a number") }
+
+// The latest toast, without its button.
+pub fn said(tab: BrowserTab) -> Text {
+  (tab.texts(css(".toast")).first() else "").replace(" ×", "")
+}
+
+// The graph.
+
+pub fn graph() -> Text { css(".graph") }
+
+pub const diagonal: List<(Int, Int)> = [(0, 0), (255, 255)]
 
 pub fn point_to(tab: BrowserTab, input: Int, output: Int) {
   tab.point_at(graph(), F64(input), F64(255 - output))
@@ -33,20 +44,10 @@ pub fn pull(tab: BrowserTab, from: (Int, Int), to: (Int, Int)) {
   tab.pointer_up()
 }
 
-pub type Pointer = mouse | finger
-
-pub fn Pointer.press(self, tab: BrowserTab, at: (Int, Int)) {
-  match self {
-    :mouse => hold(tab, at, at)
-    :finger => tab.finger_down(graph(), F64(at.0), F64(255 - at.1))
-  }
-}
-
-pub fn Pointer.release(self, tab: BrowserTab) {
-  match self {
-    :mouse => tab.pointer_up()
-    :finger => tab.finger_up()
-  }
+// Pulls in the ends of a straight curve, so that it takes `low` to black and `high` to white.
+pub fn stretch(tab: BrowserTab, low: Int, high: Int) {
+  pull(tab, (0, 0), (low, 0))
+  pull(tab, (255, 255), (high, 255))
 }
 
 // The points of the curve that's showing, read from where they're drawn.
@@ -57,7 +58,46 @@ pub fn points(tab: BrowserTab) -> List<(Int, Int)> {
   })
 }
 
-pub fn number(text: Text?) -> Int { text?.to_int() else panic("it's a number") }
+// The red, green and blue curves' points. It leaves the blue one showing.
+pub fn color_points(tab: BrowserTab) -> List<List<(Int, Int)>> {
+  ["Red", "Green", "Blue"].map(name => {
+    tab.click(role(:tab, name))
+    points(tab)
+  })
+}
+
+pub fn fields(tab: BrowserTab) -> (Text, Text) { (tab.value("Input"), tab.value("Output")) }
+
+// The Strength slider.
+
+// The slider's value, which has to be the one that's written beside it.
+pub fn strength(tab: BrowserTab) -> Int {
+  expect tab.texts(css(".strength b")) == ["{tab.value("Strength")}%"]
+  number(tab.value("Strength"))
+}
+
+pub fn set_strength(tab: BrowserTab, percent: Int) { tab.type("Strength", "{percent}") }
+
+// How far along the slider its thumb's middle would be at that value. The thumb is 16 pixels wide.
+pub fn thumb_x(tab: BrowserTab, percent: Int) -> F64 {
+  8.0 + (tab.bounding_box("Strength").width - 16.0) * F64(percent) / 100.0
+}
+
+pub fn point_to_thumb(tab: BrowserTab, percent: Int) {
+  tab.point_at("Strength", thumb_x(tab, percent), 12.0)
+}
+
+// Drags the thumb by way of each value, and doesn't let go.
+pub fn hold_slider(tab: BrowserTab, stops: [Int]) {
+  point_to_thumb(tab, strength(tab))
+  tab.pointer_down()
+  for percent in stops {
+    point_to_thumb(tab, percent)
+    expect strength(tab) == percent
+  }
+}
+
+// The photo, and its samples.
 
 // The color of one of the 900 by 600 pixels of a canvas.
 pub fn pixel(tab: BrowserTab, id: Str, x: Int, y: Int) -> (Int, Int, Int) {
@@ -90,17 +130,11 @@ pub fn pick_at(tab: BrowserTab, kind: Str, x: Int, y: Int) {
   click_pixel(tab, x, y)
 }
 
-// The latest toast, without its button.
-pub fn said(tab: BrowserTab) -> Text {
-  (tab.texts(css(".toast")).first() else "").replace(" ×", "")
-}
-
-// The red, green and blue curves' points. It leaves the blue one showing.
-pub fn color_points(tab: BrowserTab) -> List<List<(Int, Int)>> {
-  ["Red", "Green", "Blue"].map(name => {
-    tab.click(role(:tab, name))
-    points(tab)
-  })
+// A black, four grays and a white on the test chart.
+pub fn pick_six(tab: BrowserTab) {
+  pick_at(tab, "black", 122, 200)
+  for x in [370, 450, 532, 615] { pick_at(tab, "gray", x, 200) }
+  pick_at(tab, "white", 860, 200)
 }
 
 // Each is like "Gray 1: 169 118 135 → 119 119 119, Neutral".
@@ -114,24 +148,59 @@ pub fn readings(tab: BrowserTab) -> List<Text> {
   )
 }
 
-// A black, four grays and a white on the test chart.
-pub fn pick_six(tab: BrowserTab) {
-  pick_at(tab, "black", 122, 200)
-  for x in [370, 450, 532, 615] { pick_at(tab, "gray", x, 200) }
-  pick_at(tab, "white", 860, 200)
+// For a test that tries both the mouse and a finger.
+pub type Pointer = mouse | finger
+
+pub fn Pointer.press(self, tab: BrowserTab, at: (Int, Int)) {
+  match self {
+    :mouse => hold(tab, at, at)
+    :finger => tab.finger_down(graph(), F64(at.0), F64(255 - at.1))
+  }
 }
 
-// The slider's value, which has to be the one that's written beside it.
-pub fn strength(tab: BrowserTab) -> Int {
-  expect tab.texts(css(".strength b")) == ["{tab.value("Strength")}%"]
-  number(tab.value("Strength"))
+pub fn Pointer.release(self, tab: BrowserTab) {
+  match self {
+    :mouse => tab.pointer_up()
+    :finger => tab.finger_up()
+  }
 }
 
-pub fn set_strength(tab: BrowserTab, percent: Int) { tab.type("Strength", "{percent}") }
+pub fn Pointer.click_pixel(self, tab: BrowserTab, x: Int, y: Int) {
+  match self {
+    :mouse => click_pixel(tab, x, y)
+    :finger => tap_pixel(tab, x, y)
+  }
+}
 
-pub fn restored(tab: BrowserTab) -> Text { tab.texts(css("#restored"))[0] }
+// What the adjustment comes to.
+
+// The meter's words, such as "97% restored".
+pub fn restored(tab: BrowserTab) -> Text {
+  [words] = tab.texts(css("#restored")) else panic("the scene has one meter")
+  words
+}
+
+// How much of the meter's bar is filled, in percent.
+pub fn restored_bar(tab: BrowserTab) -> Int { number(tab.attribute(css("progress"), "value")) }
+
+// The four costs as they're written, such as "0.5% 2,520 pixels".
+pub fn cost_figures(tab: BrowserTab) -> List<Text> { tab.texts(css(".costs .figure")) }
 
 // The four costs, in pixels.
 pub fn costs(tab: BrowserTab) -> List<Text> {
-  tab.texts(css(".costs .figure")).map(figure => figure.split(' ').list()[1])
+  cost_figures(tab).map(figure => figure.split(' ').list()[1])
+}
+
+// The tones that are left, crushed and skipped, as they're written over a channel's histogram.
+pub fn tone_counts(tab: BrowserTab, channel: Str) -> List<Text> {
+  tab.texts(css("#histogram-{channel} span"))
+}
+
+// Each input's red, green and blue outputs, from a CSV file that's saved now.
+pub fn saved_outputs(tab: BrowserTab) -> List<Text> {
+  tab.click("Lookup tables")
+  tab.click("Save CSV")
+  tab.click("Close")
+  file = tab.downloads().last() else panic("one was saved")
+  file.text().lines()[1..].map(line => line.cut(',').1 else "")
 }

@@ -1,18 +1,19 @@
 import test_tabs { css, wait }
-import ../steps { number, open_page, open_scene, pick_at, points, pull }
+import ../steps {
+  cost_figures, open_page, open_scene, pick_at, points, restored, restored_bar, stretch,
+}
 
 with test_tabs
 
 test "following the lake's advice restores it" {
   tab = open_page()
-  expect tab.texts(css("#restored")) == ["0% restored"]
-  pull(tab, (0, 0), (84, 0))
-  pull(tab, (255, 255), (200, 255))
-  expect tab.texts(css("#restored")) == ["100% restored"]
-  expect tab.attribute(css("progress"), "value") == "100"
+  expect restored(tab) == "0% restored"
+  stretch(tab, 84, 200)
+  expect restored(tab) == "100% restored"
+  expect restored_bar(tab) == 100
   tab.click("Invert")
-  expect tab.texts(css("#restored")) == ["Worse than before"]
-  expect tab.attribute(css("progress"), "value") == "0"
+  expect restored(tab) == "Worse than before"
+  expect restored_bar(tab) == 0
 }
 
 test "Pool hall's advice works without careful aim" {
@@ -21,7 +22,7 @@ test "Pool hall's advice works without careful aim" {
   expect tab.has_text(css(".brief"), "on the top of the 8 ball and on its white patch")
   for (x, y) in [(240, 400), (575, 250), (595, 345)] { pick_at(tab, "gray", x, y) }
   expect tab.count(css(".marker")) == 3
-  expect number(tab.attribute(css("progress"), "value")) >= 80
+  expect restored_bar(tab) >= 80
 }
 
 test "Old postcard's advice works without careful aim" {
@@ -33,29 +34,29 @@ test "Old postcard's advice works without careful aim" {
   }
 
   expect tab.count(css(".marker")) == 3
-  expect number(tab.attribute(css("progress"), "value")) >= 80
+  expect restored_bar(tab) >= 80
 }
 
 test "the lake's fix clips nothing, and can be undone" {
   tab = open_page()
   tab.click("Show me a fix")
   expect points(tab) == [(83, 0), (201, 255)]
-  expect tab.texts(css(".costs .figure"))[..2] == ["0% 0 pixels", "0% 0 pixels"]
+  expect cost_figures(tab)[..2] == ["0% 0 pixels", "0% 0 pixels"]
   tab.click("Undo")
-  expect tab.texts(css("#restored")) == ["0% restored"]
+  expect restored(tab) == "0% restored"
 }
 
 test "the cabin's fix blows no highlights, and restores 95% or more" {
   tab = open_scene("Snowy cabin")
   tab.click("Show me a fix")
-  expect tab.texts(css("#cost-highlights .figure")) == ["0% 0 pixels"]
-  expect number(tab.attribute(css("progress"), "value")) >= 95
+  expect cost_figures(tab)[1] == "0% 0 pixels"
+  expect restored_bar(tab) >= 95
 }
 
 test "the chart has nothing to restore, and its black and white aren't counted as clipped" {
   tab = open_scene("Test chart")
   expect tab.count(css("#restored")) == 0
-  expect tab.texts(css(".costs .figure")) == ["0% 0 pixels"; 4]
+  expect cost_figures(tab) == ["0% 0 pixels"; 4]
 }
 
 test "the meter explains itself to the keyboard too" {

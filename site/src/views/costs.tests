@@ -1,10 +1,8 @@
 import test_tabs { BrowserTab, css }
 import ../scenes/scene { photograph }
-import ../steps { hold, open_page, pixel, point_to, points, pull }
+import ../steps { cost_figures, hold, open_page, pixel, point_to, points, pull, stretch }
 
 with test_tabs
-
-fn figures(tab: BrowserTab) -> List<Text> { tab.texts(css(".costs .figure")) }
 
 // A plain model of what tripling the lake's levels from 100 to 185 does to each pixel.
 fn damaged_by_tripling(kind: Damage) -> List<Int> {
@@ -32,19 +30,18 @@ fn are_two_bands(run: [[Int; 3]]) -> Bool {
 test "each kind of damage is counted, and marked while its switch is on" {
   set_time_limit(120s)
   tab = open_page()
-  expect figures(tab) == ["0% 0 pixels"; 4]
-  pull(tab, (0, 0), (100, 0))
-  pull(tab, (255, 255), (185, 255))
+  expect cost_figures(tab) == ["0% 0 pixels"; 4]
+  stretch(tab, 100, 185)
   tab.click("Mark lost shadows")
   tab.click("Mark blown highlights")
 
-  expect figures(tab)[3] == "0% 0 pixels"
+  expect cost_figures(tab)[3] == "0% 0 pixels"
   switches = ["Mark lost shadows", "Mark blown highlights", "Mark banding"]
   inks = [(45, 110, 255), (255, 50, 50), (70, 255, 150)]
   for index, kind in [Damage.shadows, :highlights, :banding] {
     damaged = damaged_by_tripling(kind)
     share = (F64(damaged.size) / 5400.0).to_fixed(1)
-    expect figures(tab)[index] == "{share}% {damaged.size.with_commas()} pixels"
+    expect cost_figures(tab)[index] == "{share}% {damaged.size.with_commas()} pixels"
 
     at = damaged[damaged.size / 2]
     var spared = at
@@ -61,13 +58,13 @@ test "clipping is counted and marked when an end of the curve stops short of bla
   set_time_limit(120s)
   tab = open_page()
   pull(tab, (0, 0), (140, 1))
-  expect figures(tab)
+  expect cost_figures(tab)
     == ["58.0% 313,111 pixels", "0% 0 pixels", "3.0% 16,092 pixels", "0% 0 pixels"]
   expect overlay_at_extremes(tab) == [(45, 110, 255), (0, 0, 0)]
 
   tab.click("Straight")
   pull(tab, (255, 255), (170, 253))
-  expect figures(tab)[..2] == ["0% 0 pixels", "31.9% 172,074 pixels"]
+  expect cost_figures(tab)[..2] == ["0% 0 pixels", "31.9% 172,074 pixels"]
   expect overlay_at_extremes(tab) == [(0, 0, 0), (255, 50, 50)]
 }
 
@@ -84,11 +81,11 @@ test "what the red curve clipped is still counted after the master is lifted" {
   tab = open_page()
   tab.click("Red")
   pull(tab, (0, 0), (140, 0))
-  expect figures(tab)[0] == "57.4% 310,199 pixels"
+  expect cost_figures(tab)[0] == "57.4% 310,199 pixels"
   tab.click("Master")
   pull(tab, (0, 0), (0, 40))
   expect points(tab) == [(0, 40), (255, 255)]
-  expect figures(tab)[0] == "57.4% 310,199 pixels"
+  expect cost_figures(tab)[0] == "57.4% 310,199 pixels"
 }
 
 test "crushed detail is counted and marked as a drag goes, until its switch is turned off" {
@@ -96,16 +93,17 @@ test "crushed detail is counted and marked as a drag goes, until its switch is t
   tab = open_page()
   expect tab.texts(css(".costs .title"))[2..] == ["Banding", "Crushed detail"]
   hold(tab, (170, 170), (170, 253))
-  expect figures(tab) == ["0% 0 pixels", "0% 0 pixels", "0% 0 pixels", "46.5% 251,318 pixels"]
+  expect cost_figures(tab) == ["0% 0 pixels", "0% 0 pixels", "0% 0 pixels", "46.5% 251,318 pixels"]
   expect overlay_at_extremes(tab) == [(0, 0, 0), (255, 178, 87)]
 
   point_to(tab, 140, 3)
-  expect figures(tab) == ["0% 0 pixels", "0% 0 pixels", "0.1% 676 pixels", "61.7% 333,141 pixels"]
+  expect cost_figures(tab)
+    == ["0% 0 pixels", "0% 0 pixels", "0.1% 676 pixels", "61.7% 333,141 pixels"]
   expect overlay_at_extremes(tab) == [(255, 178, 87), (0, 0, 0)]
 
   tab.pointer_up()
   tab.click("Mark crushed detail")
-  expect figures(tab)[3] == "61.7% 333,141 pixels"
+  expect cost_figures(tab)[3] == "61.7% 333,141 pixels"
   expect overlay_at_extremes(tab) == [(0, 0, 0), (0, 0, 0)]
 }
 
@@ -113,9 +111,9 @@ test "lost shadows don't become crushed detail when their overlay is off" {
   set_time_limit(120s)
   tab = open_page()
   pull(tab, (0, 0), (140, 0))
-  expect figures(tab)[0] == "58.0% 313,111 pixels" and figures(tab)[3] == "0% 0 pixels"
+  expect cost_figures(tab)[0] == "58.0% 313,111 pixels" and cost_figures(tab)[3] == "0% 0 pixels"
   tab.click("Mark lost shadows")
-  expect figures(tab)[0] == "58.0% 313,111 pixels" and figures(tab)[3] == "0% 0 pixels"
+  expect cost_figures(tab)[0] == "58.0% 313,111 pixels" and cost_figures(tab)[3] == "0% 0 pixels"
   expect overlay_at_extremes(tab) == [(0, 0, 0), (0, 0, 0)]
 }
 

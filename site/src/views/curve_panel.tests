@@ -1,12 +1,11 @@
 import random
 import test_tabs { BrowserTab, css, role }
 import ../steps {
-  Pointer, costs, graph, hold, open_page, open_scene, pixel, point_to, points, pull, restored, said,
+  Pointer, costs, diagonal, fields, graph, hold, number, open_page, open_scene, pixel, point_to,
+  points, pull, restored, said, stretch,
 }
 
 with test_tabs
-
-const diagonal: List<(Int, Int)> = [(0, 0), (255, 255)]
 
 test "the curve and the photo follow a point while it's pulled" {
   tab = open_page()
@@ -225,8 +224,6 @@ test "Add a point keeps Misty lake's fix, and selects the new point" {
   expect points(tab) == [(83, 0), (201, 255)]
 }
 
-fn fields(tab: BrowserTab) -> (Text, Text) { (tab.value("Input"), tab.value("Output")) }
-
 test "Add a point keeps the fixes of Lighthouse and Old postcard" {
   set_time_limit(120s)
   (title, name, added, meter, banded) = each(
@@ -247,8 +244,7 @@ test "Add a point says why when no input between the ends is free, and makes no 
   for _ in 0..2 { tab.click("Add a point") }
   expect points(tab) == [(0, 0), (127, 127), (191, 191), (255, 255)]
   tab.click("Straight")
-  pull(tab, (0, 0), (100, 0))
-  pull(tab, (255, 255), (102, 255))
+  stretch(tab, 100, 102)
   for _ in 0..2 {
     tab.click("Add a point")
     expect points(tab) == [(100, 0), (101, 128), (102, 255)]

@@ -1,12 +1,8 @@
 import test_tabs { BrowserTab, css, role }
 import ../scenes/scene { photograph }
-import ../steps { open_page, open_scene, pull }
+import ../steps { open_page, open_scene, pull, stretch, tone_counts }
 
 with test_tabs
-
-fn figures(tab: BrowserTab, channel: Str) -> List<Text> {
-  tab.texts(css("#histogram-{channel} span"))
-}
 
 fn path(tab: BrowserTab, selector: Str) -> Text { tab.attribute(css(selector), "d") else "" }
 
@@ -20,12 +16,11 @@ fn counts_of(plane: [u8], change: fn(Int) -> Int) -> List<Int> {
 // a gap of two between each and the next.
 test "a stretch is counted and drawn, in its own channel alone" {
   tab = open_page()
-  expect figures(tab, "red") == ["115 of 115 tones left", "0 crushed", "0 skipped"]
+  expect tone_counts(tab, "red") == ["115 of 115 tones left", "0 crushed", "0 skipped"]
   tab.click(role(:tab, "Red"))
-  pull(tab, (0, 0), (100, 0))
-  pull(tab, (255, 255), (185, 255))
-  expect figures(tab, "red") == ["86 of 115 tones left", "29 crushed", "170 skipped"]
-  expect figures(tab, "green")[1..] == ["0 crushed", "0 skipped"]
+  stretch(tab, 100, 185)
+  expect tone_counts(tab, "red") == ["86 of 115 tones left", "29 crushed", "170 skipped"]
+  expect tone_counts(tab, "green")[1..] == ["0 crushed", "0 skipped"]
   expect tab.name_of(css("#histogram-red svg")) == "Red histogram of 540,000 pixels"
 
   plane = photograph(:lake, 600).planes.red
@@ -49,8 +44,7 @@ test "each channel's figures and bars come from its own pixels and table" {
   lows = [130, 70, 100]
   for index, channel in Channel.all {
     tab.click(role(:tab, channel.label))
-    pull(tab, (0, 0), (lows[index], 0))
-    pull(tab, (255, 255), (lows[index] + 85, 255))
+    stretch(tab, lows[index], lows[index] + 85)
   }
 
   planes = photograph(:balloons, 600).planes
@@ -64,7 +58,7 @@ test "each channel's figures and bars come from its own pixels and table" {
       if before[level] > 0 and before[level + 1] > 0 { skipped += 2 }
     }
 
-    expect figures(tab, channel.name)
+    expect tone_counts(tab, channel.name)
       == ["{left} of {had} tones left", "{had - left} crushed", "{skipped} skipped"]
     full = (before.max() else 0) * 5 / 4
     expect path(tab, "#histogram-{channel.name} .before") == skyline(before, full, 40.0)

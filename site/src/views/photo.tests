@@ -1,8 +1,8 @@
 import test_tabs { BoundingBox, BrowserTab, css, open_blank_tab, role, wait }
 import ../scenes/scene { Scene }
 import ../steps {
-  Pointer, click_pixel, open_page, open_scene, pick_at, pixel, point_at_pixel, points, pull, said,
-  tap_pixel,
+  Pointer, click_pixel, diagonal, open_page, open_scene, pick_at, pixel, point_at_pixel, points,
+  pull, said, tap_pixel,
 }
 
 with test_tabs
@@ -26,7 +26,7 @@ test "clicking the cue ball puts a point on each color curve, and makes it gray"
   }
 
   tab.click("Undo")
-  expect points(tab) == [(0, 0), (255, 255)]
+  expect points(tab) == diagonal
 }
 
 test "a pick keeps the master and the ends that were set, and goes by the original's color" {
@@ -123,7 +123,7 @@ test "a pick takes the very pixel that's pressed, wherever it is and however soo
     x = (ring.across * 900.0).to_int_clamped(0, 899) + across
     y = (ring.down * 600.0).to_int_clamped(0, 599) + down
     tab.click("Pick a gray")
-    if pointer == :mouse { click_pixel(tab, x, y) } else { tap_pixel(tab, x, y) }
+    pointer.click_pixel(tab, x, y)
     wait(1s)
     picked = pixel(tab, "adjusted", x, y)
     tab.click("Undo")
@@ -184,7 +184,7 @@ test "a pick goes through a marker and its label, to the pixel that's under them
   pick_at(tab, "gray", 370, 60)
   for (x, y) in [(374, 60), (400, 76)] {
     tab.click("Pick a gray")
-    if pointer == :mouse { click_pixel(tab, x, y) } else { tap_pixel(tab, x, y) }
+    pointer.click_pixel(tab, x, y)
     wait(1s)
     expect miss(tab, tab.count(css(".marker")) - 1, x, y) < 0.5
   }
@@ -400,7 +400,7 @@ test "a pick goes through Split's words, to the pixel that's under them" {
     x = ((box.x + box.width / 2.0 - photo.x) * 900.0 / photo.width).to_int_clamped(0, 899)
     y = ((box.y + box.height / 2.0 - photo.y) * 600.0 / photo.height).to_int_clamped(0, 599)
     tab.click("Pick a gray")
-    if pointer == :mouse { click_pixel(tab, x, y) } else { tap_pixel(tab, x, y) }
+    pointer.click_pixel(tab, x, y)
     wait(1s)
     expect miss(tab, tab.count(css(".marker")) - 1, x, y) < 0.5
   }

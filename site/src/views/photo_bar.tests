@@ -1,25 +1,21 @@
 import test_tabs { css, role }
-import ../steps { click_pixel, color_points, number, open_scene, pick_at, pull, said, tap_pixel }
+import ../steps { Pointer, color_points, open_scene, pick_at, pull, restored_bar, said }
 
 with test_tabs
 
-type Way = mouse | finger | keys
-
 test "a black and a white can each be picked by mouse, finger or keys" {
   set_time_limit(120s)
-  way = each(Way.all)
+  pointer: Pointer? = each(some(:mouse), some(:finger), none)
   tab = open_scene("Test chart")
 
   // The rings start at 40, 198 and 859, 198.
   for (kind, x, key) in [("black", 120, "shift+right"), ("white", 779, "shift+left")] {
     tab.press_in("Pick a {kind}", "enter")
-    match way {
-      :mouse => click_pixel(tab, x, 198)
-      :finger => tap_pixel(tab, x, 198)
-      :keys => {
-        for _ in 0..8 { tab.press(key) }
-        tab.press("enter")
-      }
+    if pointer is some(used) {
+      used.click_pixel(tab, x, 198)
+    } else {
+      for _ in 0..8 { tab.press(key) }
+      tab.press("enter")
     }
 
     expect tab.attribute("Pick a {kind}", "aria-pressed") == "false"
@@ -50,7 +46,7 @@ test "the three rings' own spots restore 90% of Old postcard or more" {
     tab.press("enter")
   }
 
-  expect number(tab.attribute(css("progress"), "value")) >= 90
+  expect restored_bar(tab) >= 90
 }
 
 test "an end that was set by hand stays, unless it's in the way of the black" {

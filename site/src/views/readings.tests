@@ -1,7 +1,8 @@
 import json
 import test_tabs { BrowserTab, css, role, wait }
 import ../steps {
-  color_points, hold, open_page, open_scene, pick_at, pick_six, points, readings, said,
+  color_points, cost_figures, diagonal, hold, open_page, open_scene, pick_at, pick_six, points,
+  readings, restored, said,
 }
 
 with test_tabs
@@ -35,8 +36,8 @@ test "a black, a gray and a white restore Old postcard, and the costs show what 
   set_time_limit(120s)
   tab = picked_postcard()
   expect_picked_postcard(tab)
-  expect tab.texts(css("#restored")) == ["93% restored"]
-  expect tab.texts(css(".costs .figure"))[..2] == ["0.5% 2,520 pixels", "0.9% 5,014 pixels"]
+  expect restored(tab) == "93% restored"
+  expect cost_figures(tab)[..2] == ["0.5% 2,520 pixels", "0.9% 5,014 pixels"]
 }
 
 test "a removal rebuilds the curves, and Undo and Redo bring back samples and curves together" {
@@ -87,7 +88,7 @@ test "Pool hall's grays work together, and a refused pick changes nothing" {
   set_time_limit(120s)
   tab = open_scene("Pool hall")
   pick_at(tab, "gray", 270, 414)
-  expect tab.texts(css("#restored")) == ["71% restored"]
+  expect restored(tab) == "71% restored"
   pick_at(tab, "gray", 619, 265)
   pick_at(tab, "gray", 601, 321)
   three: List<Text> = [
@@ -97,7 +98,7 @@ test "Pool hall's grays work together, and a refused pick changes nothing" {
   ]
 
   curves = color_points(tab)
-  expect readings(tab) == three and tab.texts(css("#restored")) == ["85% restored"]
+  expect readings(tab) == three and restored(tab) == "85% restored"
   expect curves[2] == [(0, 0), (2, 25), (58, 118), (136, 182), (255, 255)]
 
   pick_at(tab, "gray", 450, 560)
@@ -150,8 +151,8 @@ test "a black and a white that change no curve are still steps, and Start over c
   tab = open_scene("Test chart")
   pick_at(tab, "black", 40, 200)
   pick_at(tab, "white", 860, 200)
-  expect color_points(tab) == List.filled(3, [(0, 0), (255, 255)])
-  expect tab.texts(css(".costs .figure")) == ["0% 0 pixels"; 4]
+  expect color_points(tab) == List.filled(3, diagonal)
+  expect cost_figures(tab) == ["0% 0 pixels"; 4]
   tab.click("Start over")
   expect tab.is_disabled("Start over")
   for count in [0, 2, 1] {

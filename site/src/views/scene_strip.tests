@@ -1,5 +1,8 @@
 import test_tabs { BrowserTab, css, open_blank_tab, wait }
-import ../steps { open_page, open_scene, pixel, points, pull }
+import ../steps {
+  cost_figures, diagonal, open_page, open_scene, pixel, points, pull, restored, restored_bar,
+  tone_counts,
+}
 
 with test_tabs
 
@@ -7,7 +10,7 @@ test "each scene keeps its own curves" {
   tab = open_page()
   pull(tab, (100, 100), (100, 140))
   tab.click("Test chart")
-  expect points(tab) == [(0, 0), (255, 255)]
+  expect points(tab) == diagonal
   tab.click("Misty lake")
   expect points(tab) == [(0, 0), (100, 140), (255, 255)]
 }
@@ -34,17 +37,17 @@ test "the first figures for a scene with saved curves are those of its full-size
   tab = open_page()
   tab.click("Lighthouse")
   expect points(tab) == [(0, 0), (13, 52), (48, 141), (105, 255)]
-  expect tab.texts(css(".costs .figure")) == ["– pixels"; 4]
-  expect tab.texts(css("#histogram-blue span")) == ["– tones left", "– crushed", "– skipped"]
-  expect tab.texts(css("#restored")) == ["– restored"]
-  expect ["value", "aria-hidden"].map(name => tab.attribute(css("progress"), name)) == ["0", "true"]
+  expect cost_figures(tab) == ["– pixels"; 4]
+  expect tone_counts(tab, "blue") == ["– tones left", "– crushed", "– skipped"]
+  expect restored(tab) == "– restored"
+  expect restored_bar(tab) == 0 and tab.attribute(css("progress"), "aria-hidden") == "true"
 
   banding = css("#cost-banding .figure")
   counted = "6.6% 35,495 pixels"
   always(() => ["– pixels", counted].has(tab.texts(banding)[0]), () => wait(50ms))
   expect tab.texts(banding) == [counted]
-  expect tab.texts(css("#histogram-blue span"))[0] == "92 of 92 tones left"
-  expect tab.texts(css("#restored")) == ["98% restored"]
+  expect tone_counts(tab, "blue")[0] == "92 of 92 tones left"
+  expect restored(tab) == "98% restored"
 }
 
 // Each piece of text with a digit in it, whether it's shown or only read out.

@@ -1,36 +1,19 @@
 import test_tabs { BrowserTab, css, role, wait }
 import ../steps {
-  costs, hold, open_page, open_scene, pick_at, pixel, point_at_pixel, points, pull, readings,
-  restored, set_strength, strength,
+  costs, diagonal, hold, hold_slider, open_page, open_scene, pick_at, pixel, point_at_pixel,
+  point_to_thumb, points, pull, readings, restored, saved_outputs, set_strength, strength, stretch,
+  thumb_x, tone_counts,
 }
 
 with test_tabs
 
-fn tone_counts(tab: BrowserTab) -> List<Text> {
-  ["red", "green", "blue"].map(channel => tab.texts(css("#histogram-{channel} span")).join(", "))
-}
-
-// Each input's red, green and blue outputs, from a CSV file that's saved now.
-fn saved_outputs(tab: BrowserTab) -> List<Text> {
-  tab.click("Lookup tables")
-  tab.click("Save CSV")
-  tab.click("Close")
-  file = tab.downloads().last() else panic("one was saved")
-  file.text().lines()[1..].map(line => line.cut(',').1 else "")
-}
-
 fn all_three(level: Int) -> Text { "{level},{level},{level}" }
-
-fn stretch_master(tab: BrowserTab, low: Int, high: Int) {
-  pull(tab, (0, 0), (low, 0))
-  pull(tab, (255, 255), (high, 255))
-}
 
 test "easing off the lake changes its costs and its meter, and nothing on the graph" {
   set_time_limit(120s)
   tab = open_page()
   expect strength(tab) == 100
-  stretch_master(tab, 110, 180)
+  stretch(tab, 110, 180)
   expect restored(tab) == "17% restored" and costs(tab) == ["108,526", "31,679", "78,345", "0"]
   curve = tab.attribute(css(".graph .curve"), "points")
   behind = tab.attribute(css(".graph .arriving"), "d")
@@ -51,17 +34,22 @@ test "easing off the lake changes its costs and its meter, and nothing on the gr
 test "the chart's tones are counted at the Strength that's set" {
   set_time_limit(120s)
   tab = open_scene("Test chart")
-  stretch_master(tab, 51, 204)
+  stretch(tab, 51, 204)
   set_strength(tab, 50)
   outputs = saved_outputs(tab)
   expect [1, 51, 102, 153, 204, 254].map(level => outputs[level])
     == [1, 26, 94, 161, 229, 254].map(all_three)
-  expect tone_counts(tab) == ["206 of 256 tones left, 50 crushed, 50 skipped"; 3]
+  for channel in ["red", "green", "blue"] {
+    expect tone_counts(tab, channel) == ["206 of 256 tones left", "50 crushed", "50 skipped"]
+  }
+
   expect costs(tab) == ["0"; 4]
 
   set_strength(tab, 0)
   expect saved_outputs(tab) == List.filled_by(256, level => all_three(level))
-  expect tone_counts(tab) == ["256 of 256 tones left, 0 crushed, 0 skipped"; 3]
+  for channel in ["red", "green", "blue"] {
+    expect tone_counts(tab, channel) == ["256 of 256 tones left", "0 crushed", "0 skipped"]
+  }
 }
 
 test "presets and edits to a point leave Strength as it is" {
@@ -110,23 +98,6 @@ test "the table and both files follow Strength, and a fix puts it back to 100 in
   expect saved_outputs(tab)[128] == "46,139,106"
   tab.click("Undo")
   expect strength(tab) == 60 and restored(tab) == "58% restored"
-}
-
-// Points at the middle of the thumb as it would be at that value. It's 16 pixels wide.
-fn along(tab: BrowserTab, percent: Int) -> F64 {
-  8.0 + (tab.bounding_box("Strength").width - 16.0) * F64(percent) / 100.0
-}
-
-fn slide_to(tab: BrowserTab, percent: Int) { tab.point_at("Strength", along(tab, percent), 12.0) }
-
-// Drags the thumb by way of each value, and doesn't let go.
-fn hold_slider(tab: BrowserTab, stops: [Int]) {
-  slide_to(tab, strength(tab))
-  tab.pointer_down()
-  for percent in stops {
-    slide_to(tab, percent)
-    expect strength(tab) == percent
-  }
 }
 
 test "a whole drag is one step, and each scene's Strength is saved and followed by another tab" {
@@ -213,11 +184,11 @@ test "each press of a key is one step, however long it's held" {
 
 test "a finger's drag is one step, and so is each tap" {
   tab = open_page()
-  tab.finger_down("Strength", along(tab, 100), 12.0)
-  for percent in [20, 40] { tab.finger_move("Strength", along(tab, percent), 12.0) }
+  tab.finger_down("Strength", thumb_x(tab, 100), 12.0)
+  for percent in [20, 40] { tab.finger_move("Strength", thumb_x(tab, percent), 12.0) }
   tab.finger_up()
   for percent in [70, 10] {
-    tab.finger_down("Strength", along(tab, percent), 12.0)
+    tab.finger_down("Strength", thumb_x(tab, percent), 12.0)
     tab.finger_up()
   }
 
@@ -236,7 +207,7 @@ test "Escape or Undo calls off a drag, wherever it goes afterward" {
   hold_slider(tab, [20])
   tab.press(each("escape", "ctrl+z"))
   expect strength(tab) == 60
-  slide_to(tab, 40)
+  point_to_thumb(tab, 40)
   tab.pointer_up()
   expect strength(tab) == 60 and tab.is_focused("Strength")
   tab.click("Undo")
@@ -249,20 +220,20 @@ test "Redo in the middle of a drag does nothing" {
   tab.click("Undo")
   hold_slider(tab, [20])
   tab.press("ctrl+shift+z")
-  expect strength(tab) == 20 and points(tab) == [(0, 0), (255, 255)]
+  expect strength(tab) == 20 and points(tab) == diagonal
 }
 
 test "a finger's drag that's interrupted, or outlasts its scene, changes nothing" {
   set_time_limit(120s)
   tab = open_page()
-  tab.finger_down("Strength", along(tab, 100), 12.0)
-  tab.finger_move("Strength", along(tab, 20), 12.0)
+  tab.finger_down("Strength", thumb_x(tab, 100), 12.0)
+  tab.finger_move("Strength", thumb_x(tab, 20), 12.0)
   expect strength(tab) == 20
   if each(true, false) {
     tab.cancel_touch()
   } else {
     tab.click("Pool hall")
-    tab.finger_move("Strength", along(tab, 40), 12.0)
+    tab.finger_move("Strength", thumb_x(tab, 40), 12.0)
     tab.finger_up()
   }
 
@@ -275,7 +246,7 @@ test "another tab's change ends a drag here, but only if it's to this scene" {
   (other, tab) = (open_scene(edited), open_page())
   hold_slider(tab, [20])
   set_strength(other, 70)
-  slide_to(tab, 40)
+  point_to_thumb(tab, 40)
   tab.pointer_up()
   expect strength(other) == 70
   expect strength(tab) == if edited == "Misty lake" { 70 } else { 40 }
@@ -286,11 +257,11 @@ test "a point and the slider can be dragged at once, and neither is lost" {
   set_time_limit(120s)
   tab = open_page()
   hold(tab, (100, 100), (100, 140))
-  tab.finger_down("Strength", along(tab, 100), 12.0)
-  tab.finger_move("Strength", along(tab, 20), 12.0)
+  tab.finger_down("Strength", thumb_x(tab, 100), 12.0)
+  tab.finger_move("Strength", thumb_x(tab, 20), 12.0)
   is_point_first = each(true, false)
   if is_point_first { tab.pointer_up() }
-  tab.finger_move("Strength", along(tab, 40), 12.0)
+  tab.finger_move("Strength", thumb_x(tab, 40), 12.0)
   tab.finger_up()
   if not is_point_first { tab.pointer_up() }
   tab.reload()
@@ -300,9 +271,9 @@ test "a point and the slider can be dragged at once, and neither is lost" {
 test "a number that's left half typed is kept when the slider is pressed" {
   tab = open_page()
   tab.type("Output", "40")
-  slide_to(tab, 70)
+  point_to_thumb(tab, 70)
   tab.pointer_down()
-  slide_to(tab, 30)
+  point_to_thumb(tab, 30)
   tab.pointer_up()
   expect strength(tab) == 30 and points(tab) == [(0, 40), (255, 255)]
   tab.click("Undo")
@@ -351,8 +322,8 @@ test "a removal that would leave a sample tinted puts Strength back to 100 too" 
 test "a finger that starts on the slider and scrolls the page changes nothing" {
   tab = open_page()
   tab.resize(390, 800)
-  tab.finger_down("Strength", along(tab, 20), 12.0)
-  tab.finger_move("Strength", along(tab, 20), -150.0)
+  tab.finger_down("Strength", thumb_x(tab, 20), 12.0)
+  tab.finger_move("Strength", thumb_x(tab, 20), -150.0)
   tab.finger_up()
   expect strength(tab) == 100 and tab.is_disabled("Undo")
 }

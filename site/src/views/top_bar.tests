@@ -1,9 +1,8 @@
 import test_tabs { BrowserTab, role }
-import ../steps { hold, open_page, open_scene, points, pull }
+import ../steps { diagonal, hold, open_page, open_scene, points, pull }
 
 with test_tabs
 
-const diagonal: List<(Int, Int)> = [(0, 0), (255, 255)]
 const lifted: List<(Int, Int)> = [(0, 0), (100, 140), (255, 255)]
 
 test "a whole drag is one step, and a click on a point is none" {
