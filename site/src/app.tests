@@ -1,8 +1,30 @@
 import test_tabs { css, wait }
 import ./scenes/scene { Scene }
-import ./steps { diagonal, graph, open_page, open_scene, pick_six, points, pull }
+import ./steps {
+  costs, diagonal, graph, open_page, open_scene, pick_six, points, pull, restored, set_strength,
+  tone_counts,
+}
 
 with test_tabs
+
+test "README.md's example runs as shown, from choosing a scene to saving its tables" {
+  set_time_limit(120s)
+  tab = open_scene("Misty lake")
+  tab.type("Input", "95")
+  tab.press("enter")
+  pull(tab, (255, 255), (255, 255))
+  tab.type("Input", "190")
+  tab.press("enter")
+  expect restored(tab) == "65% restored" and costs(tab) == ["69,586", "7,492", "64,775", "0"]
+  expect tone_counts(tab, "red") == ["96 of 115 tones left", "19 crushed", "160 skipped"]
+
+  set_strength(tab, 80)
+  expect restored(tab) == "87% restored" and costs(tab) == ["0", "0", "38,182", "66,323"]
+  tab.click("Lookup tables")
+  tab.click("Save CSV")
+  [file] = tab.downloads() else panic("one was saved")
+  expect file.name == "lake-curves.csv" and file.text().lines().has("100,30,30,30")
+}
 
 test "the page fits a phone, a tablet and a laptop" {
   tab = open_page()

@@ -137,6 +137,13 @@ pub fn pick_six(tab: BrowserTab) {
   pick_at(tab, "white", 860, 200)
 }
 
+// How far the middle of a marker is from that of a pixel, on the screen.
+pub fn marker_miss(tab: BrowserTab, index: Size, x: Int, y: Int) -> F64 {
+  (marker, photo) = (tab.bounding_boxes(css(".marker"))[index], tab.bounding_box(css(".layers")))
+  across = marker.x + marker.width / 2.0 - photo.x - (F64(x) + 0.5) * photo.width / 900.0
+  across.hypot(marker.y + marker.height / 2.0 - photo.y - (F64(y) + 0.5) * photo.height / 600.0)
+}
+
 // Each is like "Gray 1: 169 118 135 → 119 119 119, Neutral".
 pub fn readings(tab: BrowserTab) -> List<Text> {
   [names, levels, verdicts] = ["strong", ".levels", "small"].map(

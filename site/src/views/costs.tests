@@ -1,6 +1,9 @@
-import test_tabs { BrowserTab, css }
+import test_tabs { BrowserTab, css, role }
 import ../scenes/scene { photograph }
-import ../steps { cost_figures, hold, open_page, pixel, point_to, points, pull, stretch }
+import ../steps {
+  color_points, cost_figures, costs, hold, open_page, open_scene, pixel, point_to, points, pull,
+  restored, set_strength, stretch,
+}
 
 with test_tabs
 
@@ -115,6 +118,24 @@ test "lost shadows don't become crushed detail when their overlay is off" {
   tab.click("Mark lost shadows")
   expect cost_figures(tab)[0] == "58.0% 313,111 pixels" and cost_figures(tab)[3] == "0% 0 pixels"
   expect overlay_at_extremes(tab) == [(0, 0, 0), (0, 0, 0)]
+}
+
+test "three color curves give all four kinds of damage at once, and easing off spares most of it" {
+  set_time_limit(120s)
+  tab = open_scene("Pool hall")
+  tab.click(role(:tab, "Red"))
+  pull(tab, (0, 0), (40, 0))
+  tab.click(role(:tab, "Green"))
+  pull(tab, (100, 100), (100, 100))
+  pull(tab, (140, 140), (140, 104))
+  tab.click(role(:tab, "Blue"))
+  pull(tab, (255, 255), (80, 255))
+  expect color_points(tab)
+    == [[(40, 0), (255, 255)], [(0, 0), (100, 100), (140, 104), (255, 255)], [(0, 0), (80, 255)]]
+  expect restored(tab) == "17% restored" and costs(tab) == ["61,643", "63,146", "14,893", "149,869"]
+
+  set_strength(tab, 70)
+  expect restored(tab) == "42% restored" and costs(tab) == ["0", "3", "7,094", "0"]
 }
 
 test "each figure says what it counts" {

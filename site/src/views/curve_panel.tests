@@ -2,7 +2,7 @@ import random
 import test_tabs { BrowserTab, css, role }
 import ../steps {
   Pointer, costs, diagonal, fields, graph, hold, number, open_page, open_scene, pixel, point_to,
-  points, pull, restored, said, stretch,
+  points, pull, restored, said, stretch, tone_counts,
 }
 
 with test_tabs
@@ -266,6 +266,28 @@ fn open_s_curve() -> BrowserTab {
   tab
 }
 
+test "Remove the point, or Backspace however long it's held, removes one and selects the one before" {
+  set_time_limit(120s)
+  tab = open_s_curve()
+  if each(true, false) {
+    tab.click("Remove the point")
+  } else {
+    tab.key_down("backspace")
+    for _ in 0..4 { tab.key_repeat("backspace") }
+    tab.key_up("backspace")
+  }
+
+  expect points(tab) == [(0, 0), (72, 42), (255, 255)] and fields(tab) == ("72", "42")
+}
+
+test "a double click on Remove the point removes two, as two steps" {
+  tab = open_s_curve()
+  tab.double_click("Remove the point")
+  expect points(tab) == diagonal
+  tab.click("Undo")
+  expect points(tab) == [(0, 0), (72, 42), (255, 255)]
+}
+
 test "with the cursor in a field, the keys undo and redo a number that was entered" {
   set_time_limit(120s)
   (field, typed, moved) = each(("Output", "150", (183, 150)), ("Input", "170", (170, 213)))
@@ -384,4 +406,23 @@ test "whatever is typed, entered, undone and redone, the fields and the point ag
     expect tab.is_enabled("Redo") == (at + 1 < versions.size)
     if typing == :nothing { expect fields(tab) == ("{input}", "{output}") }
   }
+}
+
+test "a preset shows as pressed, and fills its own tab's dot, which outlasts a change of scene" {
+  set_time_limit(120s)
+  tab = open_scene("Snowy cabin")
+  tab.click(role(:tab, "Blue"))
+  tab.click("Darken")
+  expect points(tab) == [(0, 0), (152, 104), (255, 255)]
+  expect tab.texts(css(".presets [aria-pressed=true]")) == ["Darken"]
+  dotted = css("[role=tab]:has(.bent)")
+  expect tab.texts(dotted) == ["Blue"]
+  expect restored(tab) == "21% restored" and costs(tab) == ["0"; 4]
+  expect tone_counts(tab, "blue") == ["162 of 176 tones left", "14 crushed", "48 skipped"]
+
+  tab.click("Test chart")
+  expect tab.count(dotted) == 0
+  tab.click("Snowy cabin")
+  expect tab.texts(css("[role=tab][aria-selected=true]")) == ["Master"]
+  expect tab.texts(dotted) == ["Blue"]
 }

@@ -1,8 +1,8 @@
 import test_tabs { BoundingBox, BrowserTab, css, open_blank_tab, role, wait }
 import ../scenes/scene { Scene }
 import ../steps {
-  Pointer, click_pixel, diagonal, open_page, open_scene, pick_at, pixel, point_at_pixel, points,
-  pull, said, tap_pixel,
+  Pointer, click_pixel, diagonal, marker_miss, open_page, open_scene, pick_at, pixel,
+  point_at_pixel, points, pull, said, tap_pixel,
 }
 
 with test_tabs
@@ -151,13 +151,6 @@ test "when zoomed in, a pan doesn't pick, and a click picks what's under it" {
   expect points(tab) == [(0, 0), (102, 102), (255, 255)]
 }
 
-// How far the middle of a marker is from that of a pixel, on the screen.
-fn miss(tab: BrowserTab, index: Size, x: Int, y: Int) -> F64 {
-  (marker, photo) = (tab.bounding_boxes(css(".marker"))[index], tab.bounding_box(css(".layers")))
-  across = marker.x + marker.width / 2.0 - photo.x - (F64(x) + 0.5) * photo.width / 900.0
-  across.hypot(marker.y + marker.height / 2.0 - photo.y - (F64(y) + 0.5) * photo.height / 600.0)
-}
-
 test "each sample's marker has its name, and keeps its pixel and its size when zoomed" {
   set_time_limit(120s)
   tab = open_scene("Test chart")
@@ -166,7 +159,7 @@ test "each sample's marker has its name, and keeps its pixel and its size when z
   pick_at(tab, "black", 40, 170)
   expect tab.texts(css(".marker")) == ["Black", "Gray 1", "Gray 2"]
   for _ in 0..4 {
-    expect miss(tab, 0, 40, 170) < 0.5 and miss(tab, 1, 370, 230) < 0.5
+    expect marker_miss(tab, 0, 40, 170) < 0.5 and marker_miss(tab, 1, 370, 230) < 0.5
     expect tab.bounding_boxes(css(".marker"))[2].width.is_near(10.0, 0.1)
     tab.press_in("Zoom in", "enter")
     wait(1s)
@@ -174,7 +167,7 @@ test "each sample's marker has its name, and keeps its pixel and its size when z
 
   expect tab.bounding_box(css(".layers")).width > 7.9 * tab.bounding_box(css(".photo")).width
   tab.click("Remove Gray 1")
-  expect tab.texts(css(".marker")) == ["Black", "Gray 1"] and miss(tab, 1, 532, 200) < 0.5
+  expect tab.texts(css(".marker")) == ["Black", "Gray 1"] and marker_miss(tab, 1, 532, 200) < 0.5
 }
 
 test "a pick goes through a marker and its label, to the pixel that's under them" {
@@ -186,7 +179,7 @@ test "a pick goes through a marker and its label, to the pixel that's under them
     tab.click("Pick a gray")
     pointer.click_pixel(tab, x, y)
     wait(1s)
-    expect miss(tab, tab.count(css(".marker")) - 1, x, y) < 0.5
+    expect marker_miss(tab, tab.count(css(".marker")) - 1, x, y) < 0.5
   }
 }
 
@@ -402,6 +395,6 @@ test "a pick goes through Split's words, to the pixel that's under them" {
     tab.click("Pick a gray")
     pointer.click_pixel(tab, x, y)
     wait(1s)
-    expect miss(tab, tab.count(css(".marker")) - 1, x, y) < 0.5
+    expect marker_miss(tab, tab.count(css(".marker")) - 1, x, y) < 0.5
   }
 }

@@ -83,3 +83,14 @@ test "a clash with the black or the white says which way the spot must go" {
   pick_at(tab, "white", 122, 200)
   expect said(tab).ends_with("Black (51, 51, 51). It must be brighter in all three channels.")
 }
+
+test "the page says what a black did, and that a spot was gray already" {
+  tab = open_scene("Test chart")
+  pick_at(tab, "gray", 370, 200)
+  expect said(tab)
+    == "That spot was already gray in the original. Each color curve now has a point to keep it so."
+  pick_at(tab, "black", 200, 200)
+  expect said(tab)
+    == "That spot was 51, 51, 51. Each color curve now starts there, and takes it to 0."
+  expect color_points(tab) == List.filled(3, [(51, 0), (102, 64), (255, 255)])
+}

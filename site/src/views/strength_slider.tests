@@ -1,8 +1,8 @@
 import test_tabs { BrowserTab, css, role, wait }
 import ../steps {
-  costs, diagonal, hold, hold_slider, open_page, open_scene, pick_at, pixel, point_at_pixel,
-  point_to_thumb, points, pull, readings, restored, saved_outputs, set_strength, strength, stretch,
-  thumb_x, tone_counts,
+  Pointer, color_points, costs, diagonal, hold, hold_slider, open_page, open_scene, pick_at, pixel,
+  point_at_pixel, point_to_thumb, points, pull, readings, restored, saved_outputs, set_strength,
+  strength, stretch, thumb_x, tone_counts,
 }
 
 with test_tabs
@@ -326,4 +326,49 @@ test "a finger that starts on the slider and scrolls the page changes nothing" {
   tab.finger_move("Strength", thumb_x(tab, 20), -150.0)
   tab.finger_up()
   expect strength(tab) == 100 and tab.is_disabled("Undo")
+}
+
+test "choosing another curve calls off a point's drag, but the slider's outlasts that and a preset" {
+  set_time_limit(120s)
+  tab = open_page()
+  Pointer.finger.press(tab, (100, 200))
+  expect points(tab) == [(0, 0), (100, 200), (255, 255)]
+  tab.click(role(:tab, "Red"))
+  tab.finger_up()
+  expect color_points(tab) == List.filled(3, diagonal)
+  tab.click(role(:tab, "Master"))
+  expect points(tab) == diagonal and tab.is_disabled("Undo")
+
+  tab.finger_down("Strength", thumb_x(tab, 100), 12.0)
+  tab.finger_move("Strength", thumb_x(tab, 40), 12.0)
+  tab.click(role(:tab, "Green"))
+  tab.click("Invert")
+  tab.finger_up()
+  expect points(tab) == [(0, 255), (255, 0)] and strength(tab) == 40
+  tab.click("Undo")
+  expect points(tab) == [(0, 255), (255, 0)] and strength(tab) == 100
+  tab.click("Undo")
+  expect points(tab) == diagonal and tab.is_disabled("Undo")
+}
+
+test "Add a point leaves Strength and the samples, and a removal then resets Strength in one step" {
+  set_time_limit(120s)
+  tab = open_scene("Old postcard")
+  for kind in ["black", "gray", "white"] {
+    tab.press_in("Pick a {kind}", "enter")
+    tab.press("enter")
+  }
+
+  set_strength(tab, 60)
+  tab.click(role(:tab, "Red"))
+  tab.click("Add a point")
+  four: List<(Int, Int)> = [(109, 0), (169, 119), (204, 186), (240, 255)]
+  expect points(tab) == four and strength(tab) == 60 and not was_told_of_reset(tab)
+  expect readings(tab)[1] == "Gray 1: 169 118 135 → 139 119 125, Not neutral"
+
+  tab.click("Remove White")
+  expect points(tab) == [(109, 0), (169, 91), (255, 255)]
+  expect strength(tab) == 100 and was_told_of_reset(tab)
+  tab.click("Undo")
+  expect points(tab) == four and readings(tab).size == 3 and strength(tab) == 60
 }
