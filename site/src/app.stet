@@ -1,6 +1,7 @@
 import site
 import widgets/toasts
 import widgets/tooltips
+import ./state/drags
 import ./state/editing
 import ./state/keys
 import ./state/viewer
@@ -23,7 +24,7 @@ const config = site.Config {
 view Page() {
   fn press(event: KeyEvent) {
     if event.key == "Escape" {
-      editing.cancel_drag()
+      drags.call_off_both()
       viewer.set_picking(none)
     }
 

@@ -28,6 +28,9 @@ pub fn graph() -> Text { css(".graph") }
 
 pub const diagonal: List<(Int, Int)> = [(0, 0), (255, 255)]
 
+// The diagonal, once (100, 100) has been pulled to (100, 140).
+pub const lifted: List<(Int, Int)> = [(0, 0), (100, 140), (255, 255)]
+
 pub fn point_to(tab: BrowserTab, input: Int, output: Int) {
   tab.point_at(graph(), F64(input), F64(255 - output))
 }

@@ -6,9 +6,9 @@ import ../rules/adjustment { Adjustment, CurveName }
 import ../rules/color { Level, nearest_level }
 import ../rules/correction
 import ../rules/curve { Curve, NoRoom, Point, max_points }
-import ../rules/drag { Drag, Spot }
-import ../rules/strength { Strength }
+import ../rules/drag { Spot }
 import ../scenes/scene { Scene }
+import ./drags { PointDrag }
 
 live last_scene = storage.slot("scene", Scene.lake, area: :tab)
 pub live chosen_scene: Scene = @last_scene.value
@@ -29,31 +29,15 @@ pub live can_redo = @histories[Int(@chosen_scene)].can_redo()
 // Whether the latest step is that of an arrow key that's still down.
 var is_step_open = false
 
-// A drag changes nothing until it's let go, so to call one off is just to forget it.
-data Hold { pointer: Int, drag: Drag }
-var hold: Hold? = none
+pub live shown = drags.laid_over(@settled)
+pub live shown_curve: Curve = @shown.curve(@curve_name)
 
-// Where the Strength slider has been dragged to, until that too is let go.
-var slide: Strength? = none
-
-// The browser goes on dragging a slider until it's replaced, so this is the slider's key.
-pub var slides_called_off = 0
-
-live is_dragging = @hold is not none or @slide is not none
-
-pub live shown_curve: Curve = @hold?.drag.curve else @settled.curve(@curve_name)
-
-pub live shown = Adjustment {
-  ..@settled.with_curve(@curve_name, @shown_curve),
-  strength: @slide else @settled.strength,
-}
-
-pub live selected: Size = @hold?.drag.index else min(@selection, @shown_curve.points.size - 1)
+pub live selected: Size = drags.point?.drag.index else min(@selection, @shown_curve.points.size - 1)
 pub live selected_point: Point = @shown_curve.points[@selected]
 
 // Makes a change as one step that can be undone. All the nudges of a held key share a step.
 pub fn settle(next: Adjustment, is_nudge: Bool = false) {
-  @hold = none
+  drags.call_off_point()
   if next == @settled { return }
   if not (is_nudge and @is_step_open) { @histories[Int(@chosen_scene)].record(@settled) }
   save(next)
@@ -70,13 +54,13 @@ fn save(next: Adjustment) {
 }
 
 pub fn undo_step() {
-  if @is_dragging { return cancel_drag() }
+  if drags.is_any_held { return drags.call_off_both() }
   var earlier = copy @settled
   if @histories[Int(@chosen_scene)].undo(edit earlier) { save(earlier) }
 }
 
 pub fn redo_step() {
-  if @is_dragging { return }
+  if drags.is_any_held { return }
   var later = copy @settled
   if @histories[Int(@chosen_scene)].redo(edit later) { save(later) }
 }
@@ -86,7 +70,7 @@ fn follow_other_tab() {
   for changed in Scene.all.filter(it => @saved.value.get(it.name) != @last_seen.get(it.name)) {
     @histories[Int(changed)].clear()
     if changed == @chosen_scene {
-      cancel_drag()
+      drags.call_off_both()
       end_step()
     }
   }
@@ -100,13 +84,13 @@ fn settle_curve(next: Curve, index: Size, is_nudge: Bool = false) {
 }
 
 pub fn choose_scene(next: Scene) {
-  cancel_slide()
+  drags.call_off_slider()
   @last_scene.set(next)
   choose_curve(:master)
 }
 
 pub fn choose_curve(name: CurveName) {
-  @hold = none
+  drags.call_off_point()
   end_step()
   @curve_name = name
   @selection = 0
@@ -115,45 +99,24 @@ pub fn choose_curve(name: CurveName) {
 pub fn select(index: Size) { @selection = index }
 
 pub fn grab(pointer: Int, spot: Spot, reach: F64) {
-  if @hold is some(held) and held.pointer != pointer { return }
+  if drags.point is some(held) and held.pointer != pointer { return }
   begun = drag.begin(@settled.curve(@curve_name), spot, reach) else {
     if spot.is_on_graph() { say_no_room(:full) }
     return
   }
 
-  @hold = Hold { pointer, drag: begun }
-}
-
-pub fn pull(pointer: Int, spot: Spot) {
-  if edit @hold is some(held) and held.pointer == pointer { held.drag.follow(spot) }
+  drags.hold_point(PointDrag { pointer, curve_name: @curve_name, drag: begun })
 }
 
 pub fn let_go(pointer: Int) {
-  held = @hold else return
-  if held.pointer == pointer { settle_curve(held.drag.curve, held.drag.index) }
+  ended = drags.release_point(pointer) else return
+  settle_curve(ended.curve, ended.index)
 }
 
-pub fn lose_pointer(pointer: Int) {
-  if @hold?.pointer == pointer { @hold = none }
-}
-
-pub fn cancel_drag() {
-  @hold = none
-  cancel_slide()
-}
-
-pub fn slide_to(next: Strength) { @slide = next }
-
+// This saves all that shows, so a point that's being dragged too stays where it has got to.
 pub fn end_slide(is_nudge: Bool = false) {
-  if @slide is none { return }
-  settle(@shown, is_nudge: is_nudge)
-  @slide = none
-}
-
-pub fn cancel_slide() {
-  if @slide is none { return }
-  @slide = none
-  @slides_called_off += 1
+  next = @shown
+  if drags.release_slider() { settle(next, is_nudge: is_nudge) }
 }
 
 pub fn replace_curve(next: Curve) { settle_curve(next, 0) }
@@ -194,7 +157,7 @@ pub fn settle_samples(next: Adjustment) {
     toasts.show("Strength is back at {next.strength}%, so that every sample comes out neutral.")
   }
 
-  cancel_slide()
+  drags.call_off_slider()
   settle(next)
 }
 

@@ -7,6 +7,7 @@ import ../rules/curve { Curve, Point }
 import ../rules/drag { Spot }
 import ../rules/histogram
 import ../state/darkroom
+import ../state/drags
 import ../state/editing
 import ../state/viewer
 import ./skyline { skyline }
@@ -29,9 +30,9 @@ pub view CurveGraph() {
     role="group"
     aria-label="{editing.curve_name.label} curve"
     on.pointerdown={await press(event)}
-    on.pointermove={editing.pull(event.id, spot_of(event))}
+    on.pointermove={drags.pull_point(event.id, spot_of(event))}
     on.pointerup={release(event)}
-    on.pointercancel={editing.lose_pointer(event.id)}
+    on.pointercancel={_ = drags.release_point(event.id)}
   >
     <Paper/>
     <path

@@ -1,8 +1,8 @@
 import random
 import test_tabs { BrowserTab, css, role }
 import ../steps {
-  Pointer, costs, diagonal, fields, graph, hold, number, open_page, open_scene, pixel, point_to,
-  points, pull, restored, said, stretch, tone_counts,
+  Pointer, costs, diagonal, fields, graph, hold, number, open_page, open_scene, pixel, points, pull,
+  restored, said, stretch, tone_counts,
 }
 
 with test_tabs
@@ -28,36 +28,6 @@ test "a color's curve changes only that color" {
   expect points(tab) == diagonal
   expect tab.count(css(".other-curve")) == 1 and tab.count(css(".other-curve.ink-green")) == 1
   expect tab.attribute(css(".other-curve"), "points")?.contains(" {green},55 ") == true
-}
-
-test "Escape calls off a drag" {
-  tab = open_page()
-  hold(tab, (100, 100), (100, 180))
-  expect points(tab) == [(0, 0), (100, 180), (255, 255)]
-  tab.press("escape")
-  point_to(tab, 100, 200)
-  tab.pointer_up()
-  expect points(tab) == diagonal
-}
-
-test "a second finger is ignored, and an interrupted touch changes nothing" {
-  tab = open_page()
-  tab.finger_down(graph(), 100.0, 55.0)
-  tab.finger_down(graph(), 200.0, 200.0, finger: 2)
-  tab.finger_move(graph(), 180.0, 180.0, finger: 2)
-  tab.finger_up(finger: 2)
-  expect points(tab) == [(0, 0), (100, 200), (255, 255)]
-  tab.cancel_touch()
-  expect points(tab) == diagonal
-}
-
-test "a stray touch that's interrupted doesn't call off the mouse's drag" {
-  tab = open_page()
-  hold(tab, (100, 100), (100, 140))
-  tab.finger_down(graph(), 200.0, 200.0)
-  tab.cancel_touch()
-  tab.pointer_up()
-  expect points(tab) == [(0, 0), (100, 140), (255, 255)]
 }
 
 test "the keys move and remove points, but never the last two" {
@@ -185,28 +155,6 @@ test "an arrow key moves only the point that's held, by one level, wherever the 
       expected[held].1 += 1
       expect points(tab) == expected
     }
-  }
-}
-
-type TouchEnd = lifted | interrupted | still_down
-
-test "nothing that a stray finger does makes a difference to a drag" {
-  set_time_limit(120s)
-  ending = each(TouchEnd.all)
-  tab = open_page()
-  for touched in [(0, 0), (100, 140), (200, 50), (128, -14)] {
-    tab.click("Straight")
-    hold(tab, (100, 100), (100, 140))
-    Pointer.finger.press(tab, touched)
-    tab.finger_move(graph(), 30.0, 30.0)
-    if ending == :lifted { tab.finger_up() }
-    if ending == :interrupted { tab.cancel_touch() }
-    expect points(tab) == [(0, 0), (100, 140), (255, 255)]
-
-    point_to(tab, 110, 170)
-    tab.pointer_up()
-    if ending == :still_down { tab.finger_up() }
-    expect points(tab) == [(0, 0), (110, 170), (255, 255)]
   }
 }
 

@@ -1,5 +1,6 @@
 // The slider that eases off the whole adjustment.
 import ../rules/strength { full_strength }
+import ../state/drags
 import ../state/editing
 
 pub view StrengthSlider() {
@@ -21,18 +22,18 @@ pub view StrengthSlider() {
     <label for="strength">"Strength"</label>
     <input
       id="strength"
-      key={editing.slides_called_off}
-      autofocus={editing.slides_called_off > 0}
+      key={drags.sliders_called_off}
+      autofocus={drags.sliders_called_off > 0}
       type="range"
       min="0"
       max={full_strength}
       value={editing.shown.strength}
       aria-valuetext="{editing.shown.strength}%"
-      on.input={editing.slide_to(value)}
+      on.input={drags.pull_slider(value)}
       on.change={editing.end_slide(is_nudge: @is_key_down)}
       // A drag that ends where it began isn't reported as a change.
       on.pointerup={editing.end_slide()}
-      on.pointercancel={editing.cancel_slide()}
+      on.pointercancel={drags.call_off_slider()}
       on.keydown={press(event)}
       on.keyup={if moves_slider(event.key) { release_key() }}
       on.blur={release_key()}

@@ -1,8 +1,7 @@
 import test_tabs { BrowserTab, css, role, wait }
 import ../steps {
-  Pointer, color_points, costs, diagonal, hold, hold_slider, open_page, open_scene, pick_at, pixel,
-  point_at_pixel, point_to_thumb, points, pull, readings, restored, saved_outputs, set_strength,
-  strength, stretch, thumb_x, tone_counts,
+  costs, hold_slider, open_page, open_scene, pick_at, pixel, point_at_pixel, point_to_thumb, points,
+  pull, readings, restored, saved_outputs, set_strength, strength, stretch, thumb_x, tone_counts,
 }
 
 with test_tabs
@@ -200,46 +199,6 @@ test "a finger's drag is one step, and so is each tap" {
   expect strength(tab) == 100 and tab.is_disabled("Undo")
 }
 
-test "Escape or Undo calls off a drag, wherever it goes afterward" {
-  set_time_limit(120s)
-  tab = open_page()
-  set_strength(tab, 60)
-  hold_slider(tab, [20])
-  tab.press(each("escape", "ctrl+z"))
-  expect strength(tab) == 60
-  point_to_thumb(tab, 40)
-  tab.pointer_up()
-  expect strength(tab) == 60 and tab.is_focused("Strength")
-  tab.click("Undo")
-  expect strength(tab) == 100 and tab.is_disabled("Undo")
-}
-
-test "Redo in the middle of a drag does nothing" {
-  tab = open_page()
-  tab.click("Invert")
-  tab.click("Undo")
-  hold_slider(tab, [20])
-  tab.press("ctrl+shift+z")
-  expect strength(tab) == 20 and points(tab) == diagonal
-}
-
-test "a finger's drag that's interrupted, or outlasts its scene, changes nothing" {
-  set_time_limit(120s)
-  tab = open_page()
-  tab.finger_down("Strength", thumb_x(tab, 100), 12.0)
-  tab.finger_move("Strength", thumb_x(tab, 20), 12.0)
-  expect strength(tab) == 20
-  if each(true, false) {
-    tab.cancel_touch()
-  } else {
-    tab.click("Pool hall")
-    tab.finger_move("Strength", thumb_x(tab, 40), 12.0)
-    tab.finger_up()
-  }
-
-  expect strength(tab) == 100 and tab.stored(:local, "curves") is none
-}
-
 test "another tab's change ends a drag here, but only if it's to this scene" {
   set_time_limit(120s)
   edited = each("Misty lake", "Test chart")
@@ -251,21 +210,6 @@ test "another tab's change ends a drag here, but only if it's to this scene" {
   expect strength(other) == 70
   expect strength(tab) == if edited == "Misty lake" { 70 } else { 40 }
   expect tab.is_disabled("Undo") == (edited == "Misty lake")
-}
-
-test "a point and the slider can be dragged at once, and neither is lost" {
-  set_time_limit(120s)
-  tab = open_page()
-  hold(tab, (100, 100), (100, 140))
-  tab.finger_down("Strength", thumb_x(tab, 100), 12.0)
-  tab.finger_move("Strength", thumb_x(tab, 20), 12.0)
-  is_point_first = each(true, false)
-  if is_point_first { tab.pointer_up() }
-  tab.finger_move("Strength", thumb_x(tab, 40), 12.0)
-  tab.finger_up()
-  if not is_point_first { tab.pointer_up() }
-  tab.reload()
-  expect strength(tab) == 40 and points(tab) == [(0, 0), (100, 140), (255, 255)]
 }
 
 test "a number that's left half typed is kept when the slider is pressed" {
@@ -326,29 +270,6 @@ test "a finger that starts on the slider and scrolls the page changes nothing" {
   tab.finger_move("Strength", thumb_x(tab, 20), -150.0)
   tab.finger_up()
   expect strength(tab) == 100 and tab.is_disabled("Undo")
-}
-
-test "choosing another curve calls off a point's drag, but the slider's outlasts that and a preset" {
-  set_time_limit(120s)
-  tab = open_page()
-  Pointer.finger.press(tab, (100, 200))
-  expect points(tab) == [(0, 0), (100, 200), (255, 255)]
-  tab.click(role(:tab, "Red"))
-  tab.finger_up()
-  expect color_points(tab) == List.filled(3, diagonal)
-  tab.click(role(:tab, "Master"))
-  expect points(tab) == diagonal and tab.is_disabled("Undo")
-
-  tab.finger_down("Strength", thumb_x(tab, 100), 12.0)
-  tab.finger_move("Strength", thumb_x(tab, 40), 12.0)
-  tab.click(role(:tab, "Green"))
-  tab.click("Invert")
-  tab.finger_up()
-  expect points(tab) == [(0, 255), (255, 0)] and strength(tab) == 40
-  tab.click("Undo")
-  expect points(tab) == [(0, 255), (255, 0)] and strength(tab) == 100
-  tab.click("Undo")
-  expect points(tab) == diagonal and tab.is_disabled("Undo")
 }
 
 test "Add a point leaves Strength and the samples, and a removal then resets Strength in one step" {

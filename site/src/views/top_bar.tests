@@ -1,9 +1,7 @@
 import test_tabs { BrowserTab, role }
-import ../steps { diagonal, hold, open_page, open_scene, points, pull }
+import ../steps { diagonal, hold, lifted, open_page, open_scene, points, pull }
 
 with test_tabs
-
-const lifted: List<(Int, Int)> = [(0, 0), (100, 140), (255, 255)]
 
 test "a whole drag is one step, and a click on a point is none" {
   tab = open_page()
@@ -84,28 +82,6 @@ test "Undo and Redo agree with a plain list of versions, after each move and pai
   }
 
   expect tab.is_disabled("Undo")
-}
-
-test "Undo in the middle of a drag only calls off the drag" {
-  tab = open_page()
-  pull(tab, (100, 100), (100, 140))
-  hold(tab, (200, 100), (200, 50))
-  tab.press("ctrl+z")
-  tab.pointer_up()
-  expect points(tab) == lifted
-}
-
-test "Redo in the middle of a drag does nothing" {
-  tab = open_page()
-  pull(tab, (100, 100), (100, 140))
-  tab.press("ctrl+z")
-  hold(tab, (200, 100), (200, 50))
-  tab.press("ctrl+shift+z")
-  tab.press("escape")
-  tab.pointer_up()
-  expect points(tab) == diagonal
-  tab.click("Redo")
-  expect points(tab) == lifted
 }
 
 test "a preset replaces one curve, and starting over can be undone" {
