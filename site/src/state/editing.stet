@@ -1,6 +1,5 @@
 // The curves that are being edited, and every way of changing them.
 import storage
-import extra/undo { History }
 import widgets/toasts
 import ../rules/adjustment { Adjustment, CurveName }
 import ../rules/color { Level, nearest_level }
@@ -9,6 +8,7 @@ import ../rules/curve { Curve, NoRoom, Point, max_points }
 import ../rules/drag { Spot }
 import ../scenes/scene { Scene }
 import ./drags { PointDrag }
+import ./history { Cause }
 
 live last_scene = storage.slot("scene", Scene.lake, area: :tab)
 pub live chosen_scene: Scene = @last_scene.value
@@ -22,12 +22,8 @@ live settled: Adjustment = @saved.value.get(@chosen_scene.name) else Adjustment 
 // This is kept to tell which scenes another tab has changed.
 var last_seen: Map<Text, Adjustment> = @saved.value
 
-var histories = Scene.all.map(_ => History<Adjustment>.new())
-pub live can_undo = @histories[Int(@chosen_scene)].can_undo()
-pub live can_redo = @histories[Int(@chosen_scene)].can_redo()
-
-// Whether the latest step is that of an arrow key that's still down.
-var is_step_open = false
+pub live can_undo = history.can_undo(@chosen_scene)
+pub live can_redo = history.can_redo(@chosen_scene)
 
 pub live shown = drags.laid_over(@settled)
 pub live shown_curve: Curve = @shown.curve(@curve_name)
@@ -35,19 +31,15 @@ pub live shown_curve: Curve = @shown.curve(@curve_name)
 pub live selected: Size = drags.point?.drag.index else min(@selection, @shown_curve.points.size - 1)
 pub live selected_point: Point = @shown_curve.points[@selected]
 
-// Makes a change as one step that can be undone. All the nudges of a held key share a step.
-pub fn settle(next: Adjustment, is_nudge: Bool = false) {
+// Makes a change as one step that can be undone.
+pub fn settle(next: Adjustment, cause: Cause = :other) {
   drags.call_off_point()
   if next == @settled { return }
-  if not (is_nudge and @is_step_open) { @histories[Int(@chosen_scene)].record(@settled) }
+  history.record(@chosen_scene, @settled, cause)
   save(next)
-  @is_step_open = is_nudge
 }
 
-pub fn end_step() { @is_step_open = false }
-
 fn save(next: Adjustment) {
-  end_step()
   name = @chosen_scene.name
   @last_seen[name] = next
   @saved.change(it => it[name] = next)
@@ -55,31 +47,26 @@ fn save(next: Adjustment) {
 
 pub fn undo_step() {
   if drags.is_any_held { return drags.call_off_both() }
-  var earlier = copy @settled
-  if @histories[Int(@chosen_scene)].undo(edit earlier) { save(earlier) }
+  if history.step_back(@chosen_scene, @settled) is some(earlier) { save(earlier) }
 }
 
 pub fn redo_step() {
   if drags.is_any_held { return }
-  var later = copy @settled
-  if @histories[Int(@chosen_scene)].redo(edit later) { save(later) }
+  if history.step_forward(@chosen_scene, @settled) is some(later) { save(later) }
 }
 
 // Going on with a drag, or undoing a step, would erase what the other tab did to that scene.
 fn follow_other_tab() {
   for changed in Scene.all.filter(it => @saved.value.get(it.name) != @last_seen.get(it.name)) {
-    @histories[Int(changed)].clear()
-    if changed == @chosen_scene {
-      drags.call_off_both()
-      end_step()
-    }
+    history.forget(changed)
+    if changed == @chosen_scene { drags.call_off_both() }
   }
 
   @last_seen = @saved.value
 }
 
-fn settle_curve(next: Curve, index: Size, is_nudge: Bool = false) {
-  settle(@settled.with_curve(@curve_name, next), is_nudge: is_nudge)
+fn settle_curve(next: Curve, index: Size, cause: Cause = :other) {
+  settle(@settled.with_curve(@curve_name, next), cause: cause)
   @selection = index
 }
 
@@ -91,7 +78,7 @@ pub fn choose_scene(next: Scene) {
 
 pub fn choose_curve(name: CurveName) {
   drags.call_off_point()
-  end_step()
+  history.close_step()
   @curve_name = name
   @selection = 0
 }
@@ -114,9 +101,9 @@ pub fn let_go(pointer: Int) {
 }
 
 // This saves all that shows, so a point that's being dragged too stays where it has got to.
-pub fn end_slide(is_nudge: Bool = false) {
+pub fn end_slide(cause: Cause = :other) {
   next = @shown
-  if drags.release_slider() { settle(next, is_nudge: is_nudge) }
+  if drags.release_slider() { settle(next, cause: cause) }
 }
 
 pub fn replace_curve(next: Curve) { settle_curve(next, 0) }
@@ -124,17 +111,16 @@ pub fn replace_curve(next: Curve) { settle_curve(next, 0) }
 pub fn set_input(input: Level) { move_selected(Point(input, @selected_point.output)) }
 pub fn set_output(output: Level) { move_selected(Point(@selected_point.input, output)) }
 
-pub fn nudge(across: Int, up: Int, is_repeat: Bool) {
-  if not is_repeat { end_step() }
+pub fn nudge(across: Int, up: Int) {
   input = nearest_level(F64(@selected_point.input + across))
   output = nearest_level(F64(@selected_point.output + up))
-  move_selected(Point(input, output), is_nudge: true)
+  move_selected(Point(input, output), cause: :key)
 }
 
-fn move_selected(to: Point, is_nudge: Bool = false) {
+fn move_selected(to: Point, cause: Cause = :other) {
   var next = copy @shown_curve
   next.move(@selected, to)
-  settle_curve(next, @selected, is_nudge: is_nudge)
+  settle_curve(next, @selected, cause: cause)
 }
 
 pub fn add_point() {

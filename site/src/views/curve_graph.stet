@@ -9,6 +9,7 @@ import ../rules/histogram
 import ../state/darkroom
 import ../state/drags
 import ../state/editing
+import ../state/history
 import ../state/viewer
 import ./skyline { skyline }
 
@@ -105,7 +106,7 @@ view Handle(index: Size, point: Point) {
     aria-valuetext="{point.input} to {point.output}"
     on.focus={editing.select(index)}
     on.keydown={steer(event, index)}
-    on.keyup={if event.key.starts_with("Arrow") { editing.end_step() }}
+    on.keyup={if event.key.starts_with("Arrow") { history.key_up() }}
   />
 }
 
@@ -142,12 +143,13 @@ pub fn focus_selected() { Window.focus("point-{editing.selected}") }
 fn steer(event: KeyEvent, index: Size) {
   if event.ctrl or event.meta or event.alt { return }
   editing.select(index)
+  if event.key.starts_with("Arrow") { history.key_down(event) }
   step = if event.shift { 10 } else { 1 }
   match event.key {
-    "ArrowLeft" => editing.nudge(-step, 0, event.repeat)
-    "ArrowRight" => editing.nudge(step, 0, event.repeat)
-    "ArrowDown" => editing.nudge(0, -step, event.repeat)
-    "ArrowUp" => editing.nudge(0, step, event.repeat)
+    "ArrowLeft" => editing.nudge(-step, 0)
+    "ArrowRight" => editing.nudge(step, 0)
+    "ArrowDown" => editing.nudge(0, -step)
+    "ArrowUp" => editing.nudge(0, step)
     "Delete" | "Backspace" => if not event.repeat { editing.remove_selected() }
     else => return
   }

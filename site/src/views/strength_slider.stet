@@ -2,20 +2,22 @@
 import ../rules/strength { full_strength }
 import ../state/drags
 import ../state/editing
+import ../state/history { Cause }
 
 pub view StrengthSlider() {
-  // The browser reports each repeat of a held key as a change that's finished.
-  var is_key_down = false
+  // The browser reports each repeat of a held key as a change that's finished, and doesn't say
+  // what made it.
+  var cause = Cause.other
 
   fn press(event: KeyEvent) {
     if not moves_slider(event.key) { return }
-    if not event.repeat { editing.end_step() }
-    @is_key_down = true
+    history.key_down(event)
+    @cause = :key
   }
 
   fn release_key() {
-    editing.end_step()
-    @is_key_down = false
+    history.key_up()
+    @cause = :other
   }
 
   <div class="strength">
@@ -30,7 +32,7 @@ pub view StrengthSlider() {
       value={editing.shown.strength}
       aria-valuetext="{editing.shown.strength}%"
       on.input={drags.pull_slider(value)}
-      on.change={editing.end_slide(is_nudge: @is_key_down)}
+      on.change={editing.end_slide(cause: @cause)}
       // A drag that ends where it began isn't reported as a change.
       on.pointerup={editing.end_slide()}
       on.pointercancel={drags.call_off_slider()}

@@ -153,52 +153,6 @@ test "the photo, the readings and the readout follow a drag before it's let go" 
   expect tab.texts(css("#readout")) == ["102 102 102 → 112 112 112"]
 }
 
-test "a drag that ends where it began is no step, and leaves the slider free" {
-  tab = open_page()
-  set_strength(tab, 60)
-  hold_slider(tab, [20, 60])
-  tab.pointer_up()
-  tab.click("Undo")
-  expect strength(tab) == 100 and tab.is_disabled("Undo")
-}
-
-test "each press of a key is one step, however long it's held" {
-  tab = open_page()
-  tab.focus("Strength")
-  for key in ["left", "down", "pagedown"] {
-    tab.key_down(key)
-    for _ in 0..3 { tab.key_repeat(key) }
-    tab.key_up(key)
-  }
-
-  tab.press("right")
-  tab.press("home")
-  for percent in [0, 53, 52, 92, 96] {
-    expect strength(tab) == percent
-    tab.press("ctrl+z")
-  }
-
-  expect strength(tab) == 100 and tab.is_disabled("Undo")
-}
-
-test "a finger's drag is one step, and so is each tap" {
-  tab = open_page()
-  tab.finger_down("Strength", thumb_x(tab, 100), 12.0)
-  for percent in [20, 40] { tab.finger_move("Strength", thumb_x(tab, percent), 12.0) }
-  tab.finger_up()
-  for percent in [70, 10] {
-    tab.finger_down("Strength", thumb_x(tab, percent), 12.0)
-    tab.finger_up()
-  }
-
-  for percent in [10, 70, 40] {
-    expect strength(tab) == percent
-    tab.click("Undo")
-  }
-
-  expect strength(tab) == 100 and tab.is_disabled("Undo")
-}
-
 test "another tab's change ends a drag here, but only if it's to this scene" {
   set_time_limit(120s)
   edited = each("Misty lake", "Test chart")

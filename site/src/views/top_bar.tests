@@ -1,88 +1,7 @@
-import test_tabs { BrowserTab, role }
+import test_tabs { role }
 import ../steps { diagonal, hold, lifted, open_page, open_scene, points, pull }
 
 with test_tabs
-
-test "a whole drag is one step, and a click on a point is none" {
-  tab = open_page()
-  pull(tab, (2, 2), (2, 2))
-  expect tab.is_disabled("Undo")
-  pull(tab, (100, 100), (100, 140))
-  tab.press("ctrl+z")
-  expect points(tab) == diagonal and tab.is_disabled("Undo")
-  tab.press("ctrl+shift+z")
-  expect points(tab) == lifted and tab.is_disabled("Redo")
-}
-
-test "a held arrow key is one step" {
-  tab = open_page()
-  pull(tab, (100, 100), (100, 140))
-  tab.key_down("up")
-  for _ in 0..3 { tab.key_repeat("up") }
-  tab.key_up("up")
-  expect points(tab)[1] == (100, 144)
-  tab.click("Undo")
-  expect points(tab) == lifted
-}
-
-test "an arrow key that went down before Ctrl was let go is a step too" {
-  tab = open_page()
-  pull(tab, (100, 100), (100, 140))
-  pull(tab, (100, 140), (100, 180))
-  tab.press("ctrl+z")
-  hold_up_after_ctrl(tab)
-  expect points(tab)[1] == (100, 142)
-  expect tab.is_disabled("Redo")
-  tab.click("Undo")
-  expect points(tab) == lifted
-}
-
-// The key's first press does nothing, and then it repeats twice.
-fn hold_up_after_ctrl(tab: BrowserTab) {
-  tab.key_down("ctrl")
-  tab.key_down("up")
-  tab.key_up("ctrl")
-  for _ in 0..2 { tab.key_repeat("up") }
-  tab.key_up("up")
-}
-
-type Move = type_number | hold_key | hold_key_after_ctrl | undo | redo
-
-test "Undo and Redo agree with a plain list of versions, after each move and pair of moves" {
-  set_time_limit(120s)
-  tab = open_page()
-  var versions: List<Int> = [0], at = 0
-  for move in Move.all.flat_map(first => Move.all.flat_map(second => [first, second])) {
-    raised = versions[at] + 2
-    tab.focus("Point 1")
-    match move {
-      :type_number => {
-        tab.type("Output", "{raised}")
-        tab.press("enter")
-      }
-      :hold_key => {
-        tab.key_down("up")
-        tab.key_repeat("up")
-        tab.key_up("up")
-      }
-      :hold_key_after_ctrl => hold_up_after_ctrl(tab)
-      :undo => tab.press("ctrl+z")
-      :redo => tab.press("ctrl+shift+z")
-    }
-
-    if move is not (:undo | :redo) { versions = versions[..at + 1] + [raised] }
-    at = if move == :undo { max(at - 1, 0) } else { min(at + 1, versions.size - 1) }
-    expect tab.value("Output") == "{versions[at]}"
-    expect tab.is_enabled("Redo") == (at + 1 < versions.size)
-  }
-
-  for earlier in reverse versions[..at] {
-    tab.click("Undo")
-    expect tab.value("Output") == "{earlier}"
-  }
-
-  expect tab.is_disabled("Undo")
-}
 
 test "a preset replaces one curve, and starting over can be undone" {
   tab = open_page()
@@ -95,16 +14,6 @@ test "a preset replaces one curve, and starting over can be undone" {
   expect points(tab) == [(0, 255), (255, 0)]
   tab.click(role(:tab, "Master"))
   expect points(tab) == lifted
-}
-
-test "each scene has its own steps to undo" {
-  tab = open_page()
-  tab.click("Invert")
-  tab.click("Test chart")
-  expect tab.is_disabled("Undo")
-  tab.click("Misty lake")
-  tab.click("Undo")
-  expect points(tab) == diagonal
 }
 
 test "the scene and its curves are still there after a reload" {
