@@ -2,9 +2,9 @@ import site
 import widgets/toasts
 import widgets/tooltips
 import ./state/drags
-import ./state/editing
 import ./state/keys
 import ./state/viewer
+import ./state/work
 import ./views/brief { Brief }
 import ./views/costs { Costs }
 import ./views/curve_panel { CurvePanel }
@@ -30,8 +30,8 @@ view Page() {
 
     shortcut = keys.shortcut_of(event) else return
     match shortcut {
-      :undo => editing.undo_step()
-      :redo => editing.redo_step()
+      :undo => work.undo_step()
+      :redo => work.redo_step()
     }
   }
 

@@ -158,6 +158,31 @@ pub fn readings(tab: BrowserTab) -> List<Text> {
   )
 }
 
+const postcard_curves: List<List<(Int, Int)>> = [
+  [(109, 0), (169, 119), (240, 255)],
+  [(47, 0), (118, 119), (198, 255)],
+  [(85, 0), (135, 119), (190, 255)],
+]
+
+pub const postcard_readings: List<Text> = [
+  "Black: 109 47 85 → 0 0 0, Neutral",
+  "Gray 1: 169 118 135 → 119 119 119, Neutral",
+  "White: 240 198 190 → 255 255 255, Neutral",
+]
+
+pub fn picked_postcard() -> BrowserTab {
+  tab = open_scene("Old postcard")
+  pick_at(tab, "gray", 441, 552)
+  pick_at(tab, "black", 281, 365)
+  pick_at(tab, "white", 387, 133)
+  tab
+}
+
+pub fn expect_picked_postcard(tab: BrowserTab) {
+  expect readings(tab) == postcard_readings
+  expect color_points(tab) == postcard_curves
+}
+
 // For a test that tries both the mouse and a finger.
 pub type Pointer = mouse | finger
 

@@ -1,5 +1,4 @@
 // The curves that are being edited, and every way of changing them.
-import storage
 import widgets/toasts
 import ../rules/adjustment { Adjustment, CurveName }
 import ../rules/color { Level, nearest_level }
@@ -9,70 +8,23 @@ import ../rules/drag { Spot }
 import ../scenes/scene { Scene }
 import ./drags { PointDrag }
 import ./history { Cause }
+import ./work
 
-live last_scene = storage.slot("scene", Scene.lake, area: :tab)
-pub live chosen_scene: Scene = @last_scene.value
 pub var curve_name = CurveName.master
 var selection: Size = 0
 
-// Each scene's curves, samples and Strength are saved under its name.
-live saved = storage.slot("curves", Map<Text, Adjustment>(), on.outside_change: follow_other_tab())
-live settled: Adjustment = @saved.value.get(@chosen_scene.name) else Adjustment {}
-
-// This is kept to tell which scenes another tab has changed.
-var last_seen: Map<Text, Adjustment> = @saved.value
-
-pub live can_undo = history.can_undo(@chosen_scene)
-pub live can_redo = history.can_redo(@chosen_scene)
-
-pub live shown = drags.laid_over(@settled)
-pub live shown_curve: Curve = @shown.curve(@curve_name)
+pub live shown_curve: Curve = work.shown.curve(@curve_name)
 
 pub live selected: Size = drags.point?.drag.index else min(@selection, @shown_curve.points.size - 1)
 pub live selected_point: Point = @shown_curve.points[@selected]
 
-// Makes a change as one step that can be undone.
-pub fn settle(next: Adjustment, cause: Cause = :other) {
-  drags.call_off_point()
-  if next == @settled { return }
-  history.record(@chosen_scene, @settled, cause)
-  save(next)
-}
-
-fn save(next: Adjustment) {
-  name = @chosen_scene.name
-  @last_seen[name] = next
-  @saved.change(it => it[name] = next)
-}
-
-pub fn undo_step() {
-  if drags.is_any_held { return drags.call_off_both() }
-  if history.step_back(@chosen_scene, @settled) is some(earlier) { save(earlier) }
-}
-
-pub fn redo_step() {
-  if drags.is_any_held { return }
-  if history.step_forward(@chosen_scene, @settled) is some(later) { save(later) }
-}
-
-// Going on with a drag, or undoing a step, would erase what the other tab did to that scene.
-fn follow_other_tab() {
-  for changed in Scene.all.filter(it => @saved.value.get(it.name) != @last_seen.get(it.name)) {
-    history.forget(changed)
-    if changed == @chosen_scene { drags.call_off_both() }
-  }
-
-  @last_seen = @saved.value
-}
-
 fn settle_curve(next: Curve, index: Size, cause: Cause = :other) {
-  settle(@settled.with_curve(@curve_name, next), cause: cause)
+  work.settle(work.settled.with_curve(@curve_name, next), cause: cause)
   @selection = index
 }
 
 pub fn choose_scene(next: Scene) {
-  drags.call_off_slider()
-  @last_scene.set(next)
+  work.open(next)
   choose_curve(:master)
 }
 
@@ -87,7 +39,7 @@ pub fn select(index: Size) { @selection = index }
 
 pub fn grab(pointer: Int, spot: Spot, reach: F64) {
   if drags.point is some(held) and held.pointer != pointer { return }
-  begun = drag.begin(@settled.curve(@curve_name), spot, reach) else {
+  begun = drag.begin(work.settled.curve(@curve_name), spot, reach) else {
     if spot.is_on_graph() { say_no_room(:full) }
     return
   }
@@ -98,12 +50,6 @@ pub fn grab(pointer: Int, spot: Spot, reach: F64) {
 pub fn let_go(pointer: Int) {
   ended = drags.release_point(pointer) else return
   settle_curve(ended.curve, ended.index)
-}
-
-// This saves all that shows, so a point that's being dragged too stays where it has got to.
-pub fn end_slide(cause: Cause = :other) {
-  next = @shown
-  if drags.release_slider() { settle(next, cause: cause) }
 }
 
 pub fn replace_curve(next: Curve) { settle_curve(next, 0) }
@@ -136,15 +82,15 @@ pub fn remove_selected() {
   settle_curve(next, max(@selected, 1) - 1)
 }
 
-pub fn remove_sample(index: Size) { settle_samples(correction.without_sample(@shown, index)) }
+pub fn remove_sample(index: Size) { settle_samples(correction.without_sample(work.shown, index)) }
 
 pub fn settle_samples(next: Adjustment) {
-  if next.strength != @shown.strength {
+  if next.strength != work.shown.strength {
     toasts.show("Strength is back at {next.strength}%, so that every sample comes out neutral.")
   }
 
   drags.call_off_slider()
-  settle(next)
+  work.settle(next)
 }
 
 fn say_no_room(reason: NoRoom) {

@@ -7,6 +7,7 @@ import ../rules/picture { Place }
 import ../rules/samples { Kind, Refusal, Sample, max_grays }
 import ../scenes/scene
 import ./editing
+import ./work
 
 pub table Comparison | label: Str {
   before             | "Before"
@@ -20,11 +21,11 @@ pub var picking: Kind? = none
 pub var pointed: Place? = none
 
 // The original color under the pointer, in the full-size picture.
-pub live pointed_color: Color? = @pointed.map(place => scene.color_at(editing.chosen_scene, place))
+pub live pointed_color: Color? = @pointed.map(place => scene.color_at(work.chosen_scene, place))
 
 // An edit would seem to do nothing while only the original was showing.
 task show_each_edit {
-  restart on editing.shown
+  restart on work.shown
 
   if @comparison == :before { @comparison = :after }
 }
@@ -49,8 +50,8 @@ pub fn pick(place: Place) {
   kind = @picking else return
 
   // The picture that's showing may still be the preview, whose pixels differ.
-  sample = scene.sample_at(editing.chosen_scene, kind, place)
-  fixed = correction.with_sample(editing.shown, sample) catch reason {
+  sample = scene.sample_at(work.chosen_scene, kind, place)
+  fixed = correction.with_sample(work.shown, sample) catch reason {
     return toasts.show(why_refused(sample, reason))
   }
 
@@ -71,7 +72,7 @@ fn what_was_done(sample: Sample) -> Text {
 }
 
 fn why_refused(sample: Sample, reason: Refusal) -> Text {
-  held = editing.shown.samples
+  held = work.shown.samples
   match reason {
     :fifth_gray => "A scene holds {max_grays} grays. Remove one to make room."
     :clipped => why_clipped(sample.kind)

@@ -3,13 +3,13 @@ import icons { Icon }
 import ../scenes/lesson
 import ../scenes/repair
 import ../state/darkroom
-import ../state/editing
+import ../state/work
 
 pub view Brief() {
-  live camera = editing.chosen_scene.flaw()
+  live camera = work.chosen_scene.flaw()
 
   <section class="brief" aria-label="What to try">
-    <p><strong>"{editing.chosen_scene.title}. "</strong>{lesson.advice(editing.chosen_scene)}</p>
+    <p><strong>"{work.chosen_scene.title}. "</strong>{lesson.advice(work.chosen_scene)}</p>
     if repair.percent_restored(@camera, darkroom.before, darkroom.tables) is some(percent) {
       <div class="goal">
         <label tabindex="0" data-tip="How much closer this is to the scene as it really looked">
@@ -28,7 +28,7 @@ pub view Brief() {
             aria-hidden={not darkroom.is_painted}
           ></progress>
         </label>
-        <button class="link" on.click={editing.settle(repair.fix_for(@camera))}>
+        <button class="link" on.click={work.settle(repair.fix_for(@camera))}>
           <Icon name={icons.wand_sparkles}/>
           "Show me a fix"
         </button>

@@ -11,6 +11,7 @@ import ../state/drags
 import ../state/editing
 import ../state/history
 import ../state/viewer
+import ../state/work
 import ./skyline { skyline }
 
 // The margins hold the two ramps, and the halves of points that are at an edge.
@@ -23,7 +24,7 @@ const mouse_reach = 14.0
 const finger_reach = 26.0
 
 pub view CurveGraph() {
-  live arriving = histogram.arriving_at(editing.curve_name, editing.shown, darkroom.before)
+  live arriving = histogram.arriving_at(editing.curve_name, work.shown, darkroom.before)
 
   <svg
     class="graph"
@@ -42,7 +43,7 @@ pub view CurveGraph() {
       d={skyline(@arriving, @arriving.max() else 0, 170.0)}
     />
     for name in CurveName.all {
-      other = editing.shown.curve(name)
+      other = work.shown.curve(name)
       if name != editing.curve_name and other != Curve() {
         <polyline class="other-curve ink-{name.name}" points={line_of(other)}/>
       }
@@ -80,7 +81,7 @@ view Probes(original: Color) {
     is_master = editing.curve_name == :master
     if not is_master and editing.curve_name != own { continue }
     level = original.get(channel)
-    input = if is_master { editing.shown.curve(own).output(level) } else { level }
+    input = if is_master { work.shown.curve(own).output(level) } else { level }
     y = white - editing.shown_curve.output(input)
     <g class="probe ink-{channel.name}">
       <line x1={input} x2={input} y1="255" y2={y}/>

@@ -9,6 +9,7 @@ import ../rules/curve { Curve, Point }
 import ../rules/presets { Preset }
 import ../state/editing
 import ../state/keys
+import ../state/work
 import ./curve_graph { CurveGraph, focus_selected }
 
 pub view CurvePanel() {
@@ -21,7 +22,7 @@ pub view CurvePanel() {
       on.select={editing.choose_curve(value)}
     >
       view label(name) {
-        <span class="dot ink-{name.name}" class.bent={editing.shown.curve(name) != Curve()}></span>
+        <span class="dot ink-{name.name}" class.bent={work.shown.curve(name) != Curve()}></span>
         {name.label}
       }
     </tabs.Tabs>

@@ -5,8 +5,8 @@ import ../rules/samples { Kind, Sample }
 import ../scenes/lesson
 import ../scenes/scene { full_height, full_width }
 import ../state/darkroom
-import ../state/editing
 import ../state/viewer
+import ../state/work
 import ./bitmap { Bitmap, MarkedPrint }
 
 pub view Photo() {
@@ -18,7 +18,7 @@ pub view Photo() {
   }
 
   <div class="frame">
-    <ZoomedPhoto uncovered={@uncovered} key={editing.chosen_scene}/>
+    <ZoomedPhoto uncovered={@uncovered} key={work.chosen_scene}/>
     if viewer.comparison == :split {
       <div class="splitter">
         <input type="range" aria-label="Where the split is" min="0" max="100" value={edit @split}/>
@@ -61,7 +61,7 @@ view Layers(uncovered: Int, scale: F64, on.aim: Place) {
     <MarkedPrint
       print={darkroom.print}
       kinds={viewer.overlays}
-      label="{editing.chosen_scene.title}, with your curves"
+      label="{work.chosen_scene.title}, with your curves"
     />
     if uncovered > 0 {
       <div class="before" style.width="{uncovered}%">
@@ -74,8 +74,8 @@ view Layers(uncovered: Int, scale: F64, on.aim: Place) {
         <div style.width="{100 - uncovered}%"><span>"After"</span></div>
       </div>
     }
-    for index, sample in editing.shown.samples.all key index {
-      <Marker sample={sample} name={editing.shown.samples.name(index)} scale={scale}/>
+    for index, sample in work.shown.samples.all key index {
+      <Marker sample={sample} name={work.shown.samples.name(index)} scale={scale}/>
     }
     if viewer.picking is some(kind) {
       <Suggestion kind={kind} key={kind} on.aim={on.aim(value)}/>
@@ -104,7 +104,7 @@ view Marker(sample: Sample, name: Str, scale: F64) {
 
 // A ring round something to pick. It's also the keyboard's pointer, which the arrow keys move.
 view Suggestion(kind: Kind, on.aim: Place) {
-  live suggested = lesson.suggestion(editing.chosen_scene, kind)
+  live suggested = lesson.suggestion(work.chosen_scene, kind)
   var moved_to: Place? = none
   live place: Place = @moved_to else @suggested.place
 

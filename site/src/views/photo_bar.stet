@@ -5,8 +5,8 @@ import ../rules/color { Channel, Color }
 import ../rules/samples { Kind }
 import ../scenes/lesson
 import ../state/darkroom
-import ../state/editing
 import ../state/viewer { Comparison }
+import ../state/work
 
 table effect_of(kind: Kind) -> Str {
   :black => "Sets where the red, green and blue curves start, and rebuilds them"
@@ -35,7 +35,7 @@ pub view PhotoBar() {
         " → "
         <Swatch shown={look_up(darkroom.tables, original)}/>
       } else if viewer.picking is some(kind) {
-        suggested = lesson.suggestion(editing.chosen_scene, kind)
+        suggested = lesson.suggestion(work.chosen_scene, kind)
         "Click something that should be {kind.name}, like {suggested.name}. "
         "The arrow keys move the ring."
       } else {

@@ -4,9 +4,10 @@ import ../rules/adjustment { look_up }
 import ../rules/color { Channel, Color, is_neutral }
 import ../state/darkroom
 import ../state/editing
+import ../state/work
 
 pub view Readings() {
-  live held = editing.shown.samples
+  live held = work.shown.samples
 
   // The keys go on from the sample that takes its place.
   fn remove(index: Size) {

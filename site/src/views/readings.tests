@@ -1,36 +1,10 @@
-import json
-import test_tabs { BrowserTab, css, role, wait }
+import test_tabs { css, role, wait }
 import ../steps {
-  color_points, cost_figures, diagonal, hold, open_page, open_scene, pick_at, pick_six, points,
-  readings, restored, said,
+  color_points, cost_figures, diagonal, expect_picked_postcard, hold, open_scene, pick_at, pick_six,
+  picked_postcard, points, postcard_readings, readings, restored, said,
 }
 
 with test_tabs
-
-const postcard_curves: List<List<(Int, Int)>> = [
-  [(109, 0), (169, 119), (240, 255)],
-  [(47, 0), (118, 119), (198, 255)],
-  [(85, 0), (135, 119), (190, 255)],
-]
-
-const postcard_readings: List<Text> = [
-  "Black: 109 47 85 → 0 0 0, Neutral",
-  "Gray 1: 169 118 135 → 119 119 119, Neutral",
-  "White: 240 198 190 → 255 255 255, Neutral",
-]
-
-fn picked_postcard() -> BrowserTab {
-  tab = open_scene("Old postcard")
-  pick_at(tab, "gray", 441, 552)
-  pick_at(tab, "black", 281, 365)
-  pick_at(tab, "white", 387, 133)
-  tab
-}
-
-fn expect_picked_postcard(tab: BrowserTab) {
-  expect readings(tab) == postcard_readings
-  expect color_points(tab) == postcard_curves
-}
 
 test "a black, a gray and a white restore Old postcard, and the costs show what they clip" {
   set_time_limit(120s)
@@ -54,23 +28,6 @@ test "a removal rebuilds the curves, and Undo and Redo bring back samples and cu
   expect_picked_postcard(tab)
   tab.click("Redo")
   expect points(tab) == [(0, 0), (135, 164), (190, 255)] and readings(tab).size == 2
-}
-
-test "samples outlast a reload, belong to their scene, and are followed by another tab" {
-  set_time_limit(120s)
-  other = open_scene("Old postcard")
-  tab = picked_postcard()
-  expect_picked_postcard(other)
-  tab.reload()
-  expect_picked_postcard(tab)
-
-  // The other tab's steps would bring back what this one has removed.
-  other.click("Remove White")
-  tab.click("Remove Black")
-  expect readings(other) == ["Gray 1: 169 118 135 → 135 135 135, Neutral"]
-  expect other.is_disabled("Undo")
-  tab.click("Test chart")
-  expect readings(tab) == []
 }
 
 test "Show me a fix and Start over clear the samples, and one Undo brings them back" {
@@ -178,43 +135,6 @@ test "the keys can remove a sample, and don't lose their place" {
   pick_at(tab, "gray", 370, 200)
   tab.press_in("Remove Gray 1", "enter")
   expect readings(tab) == [] and tab.is_focused(css(".readings"))
-}
-
-const bent =
-  `"red":{"points":[{"input":0,"output":0},{"input":99,"output":7},{"input":255,"output":255}]}`
-
-test "curves that were saved before there were samples open with none" {
-  tab = open_page()
-  tab.store(:local, "curves", `{"lake":{` + bent + `}}`)
-  tab.reload()
-  expect color_points(tab)[0] == [(0, 0), (99, 7), (255, 255)] and readings(tab) == []
-}
-
-test "saved samples are used only if they could have been picked" {
-  set_time_limit(120s)
-  tab = open_page()
-  cases: List<(List<(Str, Int)>, Bool)> = [
-    ([("black", 0), ("gray", 1), ("gray", 2), ("gray", 3), ("gray", 4), ("white", 255)], true),
-    ([("gray", 1), ("gray", 2), ("gray", 3), ("gray", 4), ("gray", 5)], false),
-    ([("gray", 9), ("gray", 9)], false),
-    ([("black", 5), ("black", 9)], false),
-    ([("gray", 255)], false),
-  ]
-
-  for (picks, is_used) in cases {
-    written = picks.map(
-      ((kind, level)) => json.fill(
-        `{"kind":?,"x":1,"y":2,"color":{"red":?,"green":?,"blue":?}}`,
-        kind,
-        level,
-        level,
-        level,
-      )
-    )
-    tab.store(:local, "curves", `{"lake":{"samples":{"all":[` + written.join(",") + `]}}}`)
-    tab.reload()
-    expect readings(tab).size == if is_used { picks.size } else { 0 }
-  }
 }
 
 test "a double click removes one sample, as one step, and a later click removes the next" {

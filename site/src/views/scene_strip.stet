@@ -2,6 +2,7 @@
 import ../scenes/scene { Scene }
 import ../state/darkroom
 import ../state/editing
+import ../state/work
 import ./bitmap { Bitmap }
 
 pub view SceneStrip() {
@@ -10,7 +11,7 @@ pub view SceneStrip() {
       <button
         class="plain"
         aria-label={choice.title}
-        aria-pressed={choice == editing.chosen_scene}
+        aria-pressed={choice == work.chosen_scene}
         on.click={editing.choose_scene(choice)}
       >
         <Bitmap id="preview-{choice.name}" class="preview" shown={darkroom.previews[Int(choice)]}/>

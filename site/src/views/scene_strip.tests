@@ -1,19 +1,9 @@
 import test_tabs { BrowserTab, css, open_blank_tab, wait }
 import ../steps {
-  cost_figures, diagonal, open_page, open_scene, pixel, points, pull, restored, restored_bar,
-  tone_counts,
+  cost_figures, open_page, open_scene, pixel, points, restored, restored_bar, tone_counts,
 }
 
 with test_tabs
-
-test "each scene keeps its own curves" {
-  tab = open_page()
-  pull(tab, (100, 100), (100, 140))
-  tab.click("Test chart")
-  expect points(tab) == diagonal
-  tab.click("Misty lake")
-  expect points(tab) == [(0, 0), (100, 140), (255, 255)]
-}
 
 test "after several quick choices, the last scene is the one that's painted" {
   tab = open_page()

@@ -1,8 +1,8 @@
 // The slider that eases off the whole adjustment.
 import ../rules/strength { full_strength }
 import ../state/drags
-import ../state/editing
 import ../state/history { Cause }
+import ../state/work
 
 pub view StrengthSlider() {
   // The browser reports each repeat of a held key as a change that's finished, and doesn't say
@@ -29,18 +29,18 @@ pub view StrengthSlider() {
       type="range"
       min="0"
       max={full_strength}
-      value={editing.shown.strength}
-      aria-valuetext="{editing.shown.strength}%"
+      value={work.shown.strength}
+      aria-valuetext="{work.shown.strength}%"
       on.input={drags.pull_slider(value)}
-      on.change={editing.end_slide(cause: @cause)}
+      on.change={work.end_slide(cause: @cause)}
       // A drag that ends where it began isn't reported as a change.
-      on.pointerup={editing.end_slide()}
+      on.pointerup={work.end_slide()}
       on.pointercancel={drags.call_off_slider()}
       on.keydown={press(event)}
       on.keyup={if moves_slider(event.key) { release_key() }}
       on.blur={release_key()}
     />
-    <b aria-hidden="true">"{editing.shown.strength}%"</b>
+    <b aria-hidden="true">"{work.shown.strength}%"</b>
   </div>
 }
 

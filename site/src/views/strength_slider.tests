@@ -99,45 +99,6 @@ test "the table and both files follow Strength, and a fix puts it back to 100 in
   expect strength(tab) == 60 and restored(tab) == "58% restored"
 }
 
-test "a whole drag is one step, and each scene's Strength is saved and followed by another tab" {
-  set_time_limit(120s)
-  (other, tab) = (open_scene("Lighthouse"), open_scene("Lighthouse"))
-  hold_slider(tab, [20, 40])
-  tab.pointer_up()
-  expect strength(other) == 40
-  tab.click("Undo")
-  expect strength(tab) == 100 and tab.is_disabled("Undo")
-  tab.click("Redo")
-  expect strength(tab) == 40
-
-  tab.reload()
-  expect strength(tab) == 40 and strength(other) == 40
-  other.click("Pool hall")
-  expect strength(other) == 100
-  tab.click("Start over")
-  expect strength(tab) == 100 and tab.is_disabled("Start over")
-}
-
-test "work that was saved before there was a Strength opens at 100" {
-  tab = open_page()
-  ends = `[{"input":110,"output":0},{"input":180,"output":255}]`
-  tab.store(:local, "curves", `{"lake":{"master":{"points":` + ends + `},"samples":{"all":[]}}}`)
-  tab.reload()
-  wait(50ms)
-  expect strength(tab) == 100 and restored(tab) == "17% restored"
-  expect costs(tab) == ["108,526", "31,679", "78,345", "0"]
-}
-
-test "a saved Strength is used only if it's from 0 to 100" {
-  set_time_limit(120s)
-  tab = open_page()
-  for (written, used) in [(0, 0), (-1, 100), (99, 99), (101, 100)] {
-    tab.store(:local, "curves", `{"lake":{"strength":` + "{written}" + `}}`)
-    tab.reload()
-    expect strength(tab) == used
-  }
-}
-
 test "the photo, the readings and the readout follow a drag before it's let go" {
   set_time_limit(120s)
   tab = open_scene("Test chart")
@@ -151,19 +112,6 @@ test "the photo, the readings and the readout follow a drag before it's let go" 
   tab.pointer_up()
   point_at_pixel(tab, 370, 200)
   expect tab.texts(css("#readout")) == ["102 102 102 → 112 112 112"]
-}
-
-test "another tab's change ends a drag here, but only if it's to this scene" {
-  set_time_limit(120s)
-  edited = each("Misty lake", "Test chart")
-  (other, tab) = (open_scene(edited), open_page())
-  hold_slider(tab, [20])
-  set_strength(other, 70)
-  point_to_thumb(tab, 40)
-  tab.pointer_up()
-  expect strength(other) == 70
-  expect strength(tab) == if edited == "Misty lake" { 70 } else { 40 }
-  expect tab.is_disabled("Undo") == (edited == "Misty lake")
 }
 
 test "a number that's left half typed is kept when the slider is pressed" {

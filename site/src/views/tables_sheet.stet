@@ -6,7 +6,7 @@ import widgets/dialog
 import widgets/toasts
 import ../rules/lookup_files
 import ../state/darkroom
-import ../state/editing
+import ../state/work
 
 const columns = [
   level_column("input", "Input", "ink-master"),
@@ -33,7 +33,7 @@ pub view TablesSheet(on.close) {
       </header>
       <p class="muted">
         "This is all that your curves do. Each input level goes through its color's curve and then "
-        "the master, is faded to your Strength of {editing.shown.strength}%, and comes out as one "
+        "the master, is faded to your Strength of {work.shown.strength}%, and comes out as one "
         "whole number."
       </p>
       <div class="row">
@@ -41,10 +41,7 @@ pub view TablesSheet(on.close) {
           "Save CSV"
         </button>
         <button
-          on.click={download(
-            "cube",
-            lookup_files.cube(darkroom.tables, editing.chosen_scene.title),
-          )}
+          on.click={download("cube", lookup_files.cube(darkroom.tables, work.chosen_scene.title))}
         >
           "Save .cube"
         </button>
@@ -56,7 +53,7 @@ pub view TablesSheet(on.close) {
 }
 
 fn download(extension: Str, contents: Text) {
-  Files.download(File([contents], "{editing.chosen_scene.name}-curves.{extension}"))
+  Files.download(File([contents], "{work.chosen_scene.name}-curves.{extension}"))
 }
 
 action copy_csv() {

@@ -1,7 +1,7 @@
 // The page's title and the commands that act on the whole adjustment.
 import icons { Icon }
 import ../rules/adjustment { Adjustment }
-import ../state/editing
+import ../state/work
 import ./tables_sheet { TablesSheet }
 
 pub view TopBar() {
@@ -14,8 +14,8 @@ pub view TopBar() {
         class="ghost icon small"
         aria-label="Undo"
         data-tip="Undo"
-        disabled={not editing.can_undo}
-        on.click={editing.undo_step()}
+        disabled={not work.can_undo}
+        on.click={work.undo_step()}
       >
         <Icon name={icons.undo_2}/>
       </button>
@@ -23,15 +23,15 @@ pub view TopBar() {
         class="ghost icon small"
         aria-label="Redo"
         data-tip="Redo"
-        disabled={not editing.can_redo}
-        on.click={editing.redo_step()}
+        disabled={not work.can_redo}
+        on.click={work.redo_step()}
       >
         <Icon name={icons.redo_2}/>
       </button>
       <button
         class="ghost small"
-        disabled={editing.shown == Adjustment {}}
-        on.click={editing.settle(Adjustment {})}
+        disabled={work.shown == Adjustment {}}
+        on.click={work.settle(Adjustment {})}
       >
         <Icon name={icons.rotate_ccw}/>
         "Start over"
