@@ -3,7 +3,7 @@ import widgets/toasts
 import widgets/tooltips
 import ./state/drags
 import ./state/keys
-import ./state/viewer
+import ./state/picking
 import ./state/work
 import ./views/brief { Brief }
 import ./views/costs { Costs }
@@ -25,7 +25,7 @@ view Page() {
   fn press(event: KeyEvent) {
     if event.key == "Escape" {
       drags.call_off_both()
-      viewer.set_picking(none)
+      picking.choose_picker(none)
     }
 
     shortcut = keys.shortcut_of(event) else return

@@ -1,5 +1,5 @@
 // What the page tests do and read again and again.
-import test_tabs { BrowserTab, css, open_tab, role, wait }
+import test_tabs { BoundingBox, BrowserTab, css, open_tab, role, wait }
 
 // Opens the page, and waits for its scene to be painted.
 pub fn open_page() -> BrowserTab {
@@ -67,6 +67,11 @@ pub fn color_points(tab: BrowserTab) -> List<List<(Int, Int)>> {
     tab.click(role(:tab, name))
     points(tab)
   })
+}
+
+// Where a channel of the pixel that's pointed at meets the curve.
+pub fn probe(tab: BrowserTab, channel: Str) -> List<Text?> {
+  ["cx", "cy"].map(name => tab.attribute(css(".probe.ink-{channel} circle"), name))
 }
 
 pub fn fields(tab: BrowserTab) -> (Text, Text) { (tab.value("Input"), tab.value("Output")) }
@@ -145,6 +150,11 @@ pub fn marker_miss(tab: BrowserTab, index: Size, x: Int, y: Int) -> F64 {
   (marker, photo) = (tab.bounding_boxes(css(".marker"))[index], tab.bounding_box(css(".layers")))
   across = marker.x + marker.width / 2.0 - photo.x - (F64(x) + 0.5) * photo.width / 900.0
   across.hypot(marker.y + marker.height / 2.0 - photo.y - (F64(y) + 0.5) * photo.height / 600.0)
+}
+
+// Where Split has written "Before" or "After".
+pub fn word_box(tab: BrowserTab, word: Str) -> BoundingBox {
+  tab.bounding_box(css(".frame span", text: word))
 }
 
 // Each is like "Gray 1: 169 118 135 → 119 119 119, Neutral".

@@ -1,8 +1,7 @@
-// The curves that are being edited, and every way of changing them.
+// The curve that's on the graph, its selected point, and every way of changing them.
 import widgets/toasts
-import ../rules/adjustment { Adjustment, CurveName }
+import ../rules/adjustment { CurveName }
 import ../rules/color { Level, nearest_level }
-import ../rules/correction
 import ../rules/curve { Curve, NoRoom, Point, max_points }
 import ../rules/drag { Spot }
 import ../scenes/scene { Scene }
@@ -14,14 +13,8 @@ pub var curve_name = CurveName.master
 var selection: Size = 0
 
 pub live shown_curve: Curve = work.shown.curve(@curve_name)
-
 pub live selected: Size = drags.point?.drag.index else min(@selection, @shown_curve.points.size - 1)
 pub live selected_point: Point = @shown_curve.points[@selected]
-
-fn settle_curve(next: Curve, index: Size, cause: Cause = :other) {
-  work.settle(work.settled.with_curve(@curve_name, next), cause: cause)
-  @selection = index
-}
 
 pub fn choose_scene(next: Scene) {
   work.open(next)
@@ -82,15 +75,9 @@ pub fn remove_selected() {
   settle_curve(next, max(@selected, 1) - 1)
 }
 
-pub fn remove_sample(index: Size) { settle_samples(correction.without_sample(work.shown, index)) }
-
-pub fn settle_samples(next: Adjustment) {
-  if next.strength != work.shown.strength {
-    toasts.show("Strength is back at {next.strength}%, so that every sample comes out neutral.")
-  }
-
-  drags.call_off_slider()
-  work.settle(next)
+fn settle_curve(next: Curve, index: Size, cause: Cause = :other) {
+  work.settle(work.settled.with_curve(@curve_name, next), cause: cause)
+  @selection = index
 }
 
 fn say_no_room(reason: NoRoom) {

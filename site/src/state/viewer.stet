@@ -1,12 +1,8 @@
-// How the photo is being looked at, and what the pointer is doing on it.
-import widgets/toasts
-import ../rules/color { Color, is_neutral }
-import ../rules/correction
+// How the photo is being looked at, and where the pointer is on it.
+import ../rules/color { Color }
 import ../rules/damage { Damage }
 import ../rules/picture { Place }
-import ../rules/samples { Kind, Refusal, Sample, max_grays }
 import ../scenes/scene
-import ./editing
 import ./work
 
 pub table Comparison | label: Str {
@@ -17,7 +13,6 @@ pub table Comparison | label: Str {
 
 pub var comparison = Comparison.after
 pub var overlays: List<Damage> = [:shadows, :highlights, :crushed]
-pub var picking: Kind? = none
 pub var pointed: Place? = none
 
 // The original color under the pointer, in the full-size picture.
@@ -38,60 +33,3 @@ pub fn show_overlay(kind: Damage, is_on: Bool) {
   @overlays.retain(other => other != kind)
   if is_on { @overlays.push(kind) }
 }
-
-pub fn set_picking(kind: Kind?) {
-  @picking = kind
-
-  // A spot that a finger or the keys left would hide the picker's instructions.
-  if kind is not none { @pointed = none }
-}
-
-pub fn pick(place: Place) {
-  kind = @picking else return
-
-  // The picture that's showing may still be the preview, whose pixels differ.
-  sample = scene.sample_at(work.chosen_scene, kind, place)
-  fixed = correction.with_sample(work.shown, sample) catch reason {
-    return toasts.show(why_refused(sample, reason))
-  }
-
-  @picking = none
-  editing.settle_samples(fixed)
-  toasts.show(what_was_done(sample))
-}
-
-fn what_was_done(sample: Sample) -> Text {
-  levels = levels_of(sample.color)
-  match sample.kind {
-    :black => "That spot was {levels}. Each color curve now starts there, and takes it to 0."
-    :white => "That spot was {levels}. Each color curve now ends there, and takes it to 255."
-    :gray if is_neutral(sample.color) => "That spot was already gray in the original. Each color "
-      + "curve now has a point to keep it so."
-    :gray => "That spot was {levels}. A point on each color curve now makes it gray."
-  }
-}
-
-fn why_refused(sample: Sample, reason: Refusal) -> Text {
-  held = work.shown.samples
-  match reason {
-    :fifth_gray => "A scene holds {max_grays} grays. Remove one to make room."
-    :clipped => why_clipped(sample.kind)
-    :clash(index) => "That spot ({levels_of(sample.color)}) clashes with {held.name(index)} "
-      + "({levels_of(held.all[index].color)}). It must be {needed(sample.kind, held.all[index].kind)}."
-  }
-}
-
-table why_clipped(kind: Kind) -> Str {
-  :black => "That spot has a channel at 255, so it can't be the black. Try a shadow."
-  :gray  => "That spot was already clipped, so its real color is unknown. Try a midtone."
-  :white => "That spot has a channel at 0, so it can't be the white. Try a highlight."
-}
-
-table needed(picked: Kind, other: Kind) -> Str {
-  :gray  | :gray  => "darker in all three channels, or brighter in all three"
-  :black | _      => "darker in all three channels"
-  _      | :white => "darker in all three channels"
-  _      | _      => "brighter in all three channels"
-}
-
-fn levels_of(shown: Color) -> Text { "{shown.red}, {shown.green}, {shown.blue}" }

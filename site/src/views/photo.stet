@@ -5,6 +5,7 @@ import ../rules/samples { Kind, Sample }
 import ../scenes/lesson
 import ../scenes/scene { full_height, full_width }
 import ../state/darkroom
+import ../state/picking
 import ../state/viewer
 import ../state/work
 import ./bitmap { Bitmap, MarkedPrint }
@@ -52,7 +53,7 @@ fn centered_on(place: Place, scale: F64) -> Zoom {
 view Layers(uncovered: Int, scale: F64, on.aim: Place) {
   <div
     class="layers"
-    class.picking={viewer.picking is not none}
+    class.picking={picking.picker is not none}
     role="presentation"
     on.pointermove={viewer.point_at(place_of(event))}
     on.pointerleave={if not event.touch { viewer.point_at(none) }}
@@ -77,7 +78,7 @@ view Layers(uncovered: Int, scale: F64, on.aim: Place) {
     for index, sample in work.shown.samples.all key index {
       <Marker sample={sample} name={work.shown.samples.name(index)} scale={scale}/>
     }
-    if viewer.picking is some(kind) {
+    if picking.picker is some(kind) {
       <Suggestion kind={kind} key={kind} on.aim={on.aim(value)}/>
     }
   </div>
@@ -129,7 +130,7 @@ view Suggestion(kind: Kind, on.aim: Place) {
   fn pick_middle(click: PointerEvent) {
     // If this spot is refused, the photo mustn't go on to pick the one under the mouse.
     click.stop_propagation()
-    viewer.pick(@place)
+    picking.pick(@place)
   }
 
   <button
@@ -144,7 +145,7 @@ view Suggestion(kind: Kind, on.aim: Place) {
 }
 
 // A click's own position is rounded to the screen's pixels, so the pointer's is more exact.
-fn pick(click: PointerEvent) { viewer.pick(viewer.pointed else place_of(click)) }
+fn pick(click: PointerEvent) { picking.pick(viewer.pointed else place_of(click)) }
 
 fn place_of(event: PointerEvent) -> Place {
   Place { across: event.x / event.width, down: event.y / event.height }

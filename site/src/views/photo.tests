@@ -1,155 +1,7 @@
-import test_tabs { BoundingBox, BrowserTab, css, open_blank_tab, role, wait }
-import ../scenes/scene { Scene }
-import ../steps {
-  Pointer, click_pixel, diagonal, marker_miss, open_page, open_scene, pick_at, pixel,
-  point_at_pixel, points, pull, said, tap_pixel,
-}
+import test_tabs { BrowserTab, css, open_blank_tab, wait }
+import ../steps { marker_miss, open_scene, pick_at, pixel, point_at_pixel, word_box }
 
 with test_tabs
-
-fn is_gray(found: (Int, Int, Int)) -> Bool { found.0 == found.1 == found.2 }
-
-test "clicking the cue ball puts a point on each color curve, and makes it gray" {
-  tab = open_scene("Pool hall")
-  (red, green, blue) = pixel(tab, "adjusted", 200, 400)
-  expect red > blue + 40
-  tab.click("Lighten")
-  tab.click("Pick a gray")
-  click_pixel(tab, 200, 400)
-  expect is_gray(pixel(tab, "adjusted", 200, 400))
-  expect tab.has_text(css(".toast"), "was {red}, {green}, {blue}.")
-
-  target = (299 * red + 587 * green + 114 * blue + 500) / 1000
-  for (name, level) in [("Red", red), ("Green", green), ("Blue", blue)] {
-    tab.click(role(:tab, name))
-    expect points(tab) == [(0, 0), (level, target), (255, 255)]
-  }
-
-  tab.click("Undo")
-  expect points(tab) == diagonal
-}
-
-test "a pick keeps the master and the ends that were set, and goes by the original's color" {
-  tab = open_scene("Test chart")
-  tab.click("Lighten")
-  tab.click(role(:tab, "Red"))
-  pull(tab, (255, 255), (170, 255))
-  tab.click("Pick a gray")
-  click_pixel(tab, 370, 220)
-
-  // That step is 102, and its red has become 153, which adds 0.299 of 51 to its brightness.
-  expect points(tab) == [(0, 0), (102, 117), (170, 255)]
-  tab.click(role(:tab, "Master"))
-  expect points(tab) == [(0, 0), (104, 152), (255, 255)]
-}
-
-test "a second gray joins the first, and one that's out of order is refused" {
-  set_time_limit(120s)
-  tab = open_scene("Test chart")
-  tab.click(role(:tab, "Red"))
-  pull(tab, (255, 255), (170, 255))
-  pick_at(tab, "gray", 200, 200)
-  pick_at(tab, "gray", 370, 200)
-  both: List<(Int, Int)> = [(0, 0), (51, 59), (102, 117), (170, 255)]
-  expect points(tab) == both
-
-  tab.reload()
-  tab.click(role(:tab, "Red"))
-  pick_at(tab, "gray", 360, 220)
-  expect said(tab)
-    == "That spot (102, 102, 102) clashes with Gray 2 (102, 102, 102). It must be "
-      + "darker in all three channels, or brighter in all three."
-  expect tab.attribute("Pick a gray", "aria-pressed") == "true"
-  expect points(tab) == both and tab.is_disabled("Undo")
-}
-
-test "a clipped spot is refused, and Escape puts the picker away" {
-  tab = open_scene("Test chart")
-  tab.click("Pick a gray")
-  click_pixel(tab, 870, 200)
-  expect tab.has_text(css(".toast"), "already clipped")
-  expect tab.attribute("Pick a gray", "aria-pressed") == "true"
-  tab.press("escape")
-  click_pixel(tab, 300, 420)
-  expect tab.is_disabled("Undo")
-}
-
-test "the suggested gray can be picked from the keyboard" {
-  tab = open_scene("Snowy cabin")
-  expect not is_gray(pixel(tab, "adjusted", 504, 510))
-  tab.press_in("Pick a gray", "enter")
-  expect tab.is_focused("Pick the snow")
-  tab.press("enter")
-  expect is_gray(pixel(tab, "adjusted", 504, 510))
-}
-
-test "a gray of one's own choosing can be traced and picked from the keyboard" {
-  tab = open_scene("Test chart")
-  tab.press_in("Pick a gray", "enter")
-  for _ in 0..8 { tab.press("shift+left") }
-  expect tab.texts(css("#readout")) == ["102 102 102 → 102 102 102"]
-  tab.press("enter")
-  tab.click(role(:tab, "Red"))
-  expect points(tab) == [(0, 0), (102, 102), (255, 255)]
-}
-
-test "a click inside the ring makes that spot gray, and not the ring's middle" {
-  tab = open_scene("Pool hall")
-  tab.click("Pick a gray")
-  click_pixel(tab, 279, 423)
-  expect pixel(tab, "adjusted", 279, 423) == (97, 97, 97)
-}
-
-test "a spot that's picked while the scene is still being painted comes out gray" {
-  tab = open_page()
-  tab.click("Pick a gray")
-  tab.click("Snowy cabin")
-  click_pixel(tab, 600, 500)
-  expect tab.attribute(css("#adjusted"), "width") == "180"
-  wait(50ms)
-  expect is_gray(pixel(tab, "adjusted", 600, 500))
-}
-
-test "a pick takes the very pixel that's pressed, wherever it is and however soon" {
-  set_time_limit(120s)
-  subject = each(Scene.pool, Scene.cabin)
-  pointer = each(Pointer.all)
-  ring = lesson.suggestion(subject, :gray).place
-  tab = open_page()
-  tab.click(subject.title)
-
-  // The first is pressed while the preview is showing, and the middle two are inside the ring.
-  for (across, down) in [(60, -15), (-8, 8), (9, -7), (0, 18)] {
-    x = (ring.across * 900.0).to_int_clamped(0, 899) + across
-    y = (ring.down * 600.0).to_int_clamped(0, 599) + down
-    tab.click("Pick a gray")
-    pointer.click_pixel(tab, x, y)
-    wait(1s)
-    picked = pixel(tab, "adjusted", x, y)
-    tab.click("Undo")
-
-    (red, green, blue) = pixel(tab, "adjusted", x, y)
-    gray = (299 * red + 587 * green + 114 * blue + 500) / 1000
-    expect picked == (gray, gray, gray)
-  }
-}
-
-test "when zoomed in, a pan doesn't pick, and a click picks what's under it" {
-  tab = open_scene("Test chart")
-  tab.click("Pick a gray")
-  tab.click("Zoom in")
-  wait(1s)
-  point_at_pixel(tab, 350, 300)
-  tab.pointer_down()
-  point_at_pixel(tab, 400, 330)
-  tab.pointer_up()
-  wait(1s)
-  expect tab.is_disabled("Undo")
-
-  click_pixel(tab, 370, 220)
-  tab.click(role(:tab, "Red"))
-  expect points(tab) == [(0, 0), (102, 102), (255, 255)]
-}
 
 test "each sample's marker has its name, and keeps its pixel and its size when zoomed" {
   set_time_limit(120s)
@@ -170,19 +22,6 @@ test "each sample's marker has its name, and keeps its pixel and its size when z
   expect tab.texts(css(".marker")) == ["Black", "Gray 1"] and marker_miss(tab, 1, 532, 200) < 0.5
 }
 
-test "a pick goes through a marker and its label, to the pixel that's under them" {
-  set_time_limit(120s)
-  pointer = each(Pointer.all)
-  tab = open_scene("Test chart")
-  pick_at(tab, "gray", 370, 60)
-  for (x, y) in [(374, 60), (400, 76)] {
-    tab.click("Pick a gray")
-    pointer.click_pixel(tab, x, y)
-    wait(1s)
-    expect marker_miss(tab, tab.count(css(".marker")) - 1, x, y) < 0.5
-  }
-}
-
 test "a marker's label stays on the photo, even in a corner of a phone's" {
   set_time_limit(120s)
   tab = open_scene("Misty lake")
@@ -196,96 +35,6 @@ test "a marker's label stays on the photo, even in a corner of a phone's" {
     expect photo.x <= label.x and label.x + label.width <= photo.x + photo.width
     expect photo.y <= label.y and label.y + label.height <= photo.y + photo.height
   }
-}
-
-fn probe(tab: BrowserTab, channel: Str) -> List<Text?> {
-  ["cx", "cy"].map(name => tab.attribute(css(".probe.ink-{channel} circle"), name))
-}
-
-test "pointing at the photo gives its levels before and after, and their place on the curve" {
-  tab = open_scene("Test chart")
-  pull(tab, (255, 255), (255, 85))
-  tab.click(role(:tab, "Blue"))
-  tab.click("Invert")
-  point_at_pixel(tab, 200, 200)
-  expect tab.texts(css("#readout")) == ["51 51 51 → 17 17 68"]
-  expect tab.count(css(".probe")) == 1 and probe(tab, "blue") == ["51", "51"]
-
-  tab.click(role(:tab, "Master"))
-  expect tab.count(css(".probe")) == 0
-  point_at_pixel(tab, 200, 200)
-  expect probe(tab, "red") == ["51", "238"] and probe(tab, "blue") == ["204", "187"]
-}
-
-// What the page says of the pixel that's pointed at, and of the last pick.
-fn findings(tab: BrowserTab) -> (List<Text>, List<Text?>, Text?) {
-  (tab.texts(css("#readout")), probe(tab, "red"), tab.texts(css(".toast")).last())
-}
-
-test "the keys reach, trace and pick the same pixel as the mouse, and keep it in sight" {
-  set_time_limit(120s)
-
-  // The ring starts at 504, 510. The last two paths run into an edge.
-  (path, x, y) = each(
-    ([("left", 3), ("shift+right", 2), ("up", 4), ("down", 1)], 521, 507),
-    ([("shift+down", 10), ("down", 1), ("up", 2), ("shift+left", 3)], 474, 597),
-    ([("shift+up", 52), ("up", 1), ("right", 1), ("down", 1)], 505, 1),
-  )
-  tab = open_scene("Snowy cabin")
-  tab.click("Pick a gray")
-  point_at_pixel(tab, x, y)
-  aimed = findings(tab)
-  click_pixel(tab, x, y)
-  picked = findings(tab)
-  tab.press("ctrl+z")
-
-  tab.reload()
-  for _ in 0..2 { tab.press_in("Zoom in", "enter") }
-  tab.press_in("Pick a gray", "enter")
-  for (key, times) in path {
-    for _ in 0..times { tab.press(key) }
-  }
-
-  wait(1s)
-  expect tab.count(css(".probe")) == 3
-  expect findings(tab) == aimed
-  (ring, frame) = (tab.bounding_box(css(".suggestion")), tab.bounding_box(css(".photo")))
-  expect 0.0 <= ring.x + ring.width / 2.0 - frame.x <= frame.width
-  expect 0.0 <= ring.y + ring.height / 2.0 - frame.y <= frame.height
-  tab.press("enter")
-  expect findings(tab) == picked
-}
-
-test "the ring doesn't move a photo that all shows, and a clipped spot under it picks nothing" {
-  tab = open_scene("Test chart")
-  point_at_pixel(tab, 200, 200)
-  tab.press_in("Pick a gray", "enter")
-  for _ in 0..6 { tab.press("shift+down") }
-  wait(1s)
-  expect tab.bounding_box(css(".layers")) == tab.bounding_box(css(".photo"))
-  point_at_pixel(tab, 210, 200)
-  tab.press("enter")
-  expect tab.has_text(css(".toast"), "already clipped") and tab.is_disabled("Undo")
-}
-
-test "a tap traces or picks its own spot, and not one that was pointed at before" {
-  set_time_limit(120s)
-  tab = open_scene("Test chart")
-  tab.click("Pick a gray")
-  match each(Pointer.all) {
-    :mouse => point_at_pixel(tab, 200, 200)
-    :finger => {
-      tab.finger_down(css(".layers"), 150.0, 165.0)
-      tab.finger_move(css(".layers"), 190.0, 165.0)
-      tab.finger_up()
-    }
-  }
-
-  wait(1s)
-  tap_pixel(tab, 370, 220)
-  expect tab.texts(css("#readout")) == ["102 102 102 → 102 102 102"]
-  tab.click(role(:tab, "Red"))
-  expect points(tab) == [(0, 0), (102, 102), (255, 255)]
 }
 
 test "the original can be shown beside the result or alone, until the next edit" {
@@ -350,10 +99,6 @@ test "Split names only the parts that show" {
   expect words(tab) == ["Before", "After"]
 }
 
-fn word_box(tab: BrowserTab, word: Str) -> BoundingBox {
-  tab.bounding_box(css(".frame span", text: word))
-}
-
 test "wherever the line is, each word is whole, over its own part, and clear of the slider" {
   set_time_limit(180s)
   (width, height) = each((1280, 720), (390, 800), (320, 568))
@@ -379,22 +124,5 @@ test "wherever the line is, each word is whole, over its own part, and clear of 
         expect not box.overlaps(tab.bounding_box(css(".splitter")))
       }
     }
-  }
-}
-
-test "a pick goes through Split's words, to the pixel that's under them" {
-  set_time_limit(120s)
-  pointer = each(Pointer.all)
-  tab = open_scene("Test chart")
-  tab.click("Split")
-  photo = tab.bounding_box(css(".layers"))
-  for word in ["Before", "After"] {
-    box = word_box(tab, word)
-    x = ((box.x + box.width / 2.0 - photo.x) * 900.0 / photo.width).to_int_clamped(0, 899)
-    y = ((box.y + box.height / 2.0 - photo.y) * 600.0 / photo.height).to_int_clamped(0, 599)
-    tab.click("Pick a gray")
-    pointer.click_pixel(tab, x, y)
-    wait(1s)
-    expect marker_miss(tab, tab.count(css(".marker")) - 1, x, y) < 0.5
   }
 }

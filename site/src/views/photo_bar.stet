@@ -5,6 +5,7 @@ import ../rules/color { Channel, Color }
 import ../rules/samples { Kind }
 import ../scenes/lesson
 import ../state/darkroom
+import ../state/picking
 import ../state/viewer { Comparison }
 import ../state/work
 
@@ -20,9 +21,9 @@ pub view PhotoBar() {
       for kind in Kind.all {
         <button
           class="small picker"
-          aria-pressed={viewer.picking == kind}
+          aria-pressed={picking.picker == kind}
           data-tip={effect_of(kind)}
-          on.click={viewer.set_picking(if viewer.picking == kind { none } else { kind })}
+          on.click={picking.choose_picker(if picking.picker == kind { none } else { kind })}
         >
           <Icon name={icons.pipette}/>
           "Pick a {kind.name}"
@@ -34,7 +35,7 @@ pub view PhotoBar() {
         <Swatch shown={original}/>
         " → "
         <Swatch shown={look_up(darkroom.tables, original)}/>
-      } else if viewer.picking is some(kind) {
+      } else if picking.picker is some(kind) {
         suggested = lesson.suggestion(work.chosen_scene, kind)
         "Click something that should be {kind.name}, like {suggested.name}. "
         "The arrow keys move the ring."

@@ -3,7 +3,7 @@ import icons { Icon }
 import ../rules/adjustment { look_up }
 import ../rules/color { Channel, Color, is_neutral }
 import ../state/darkroom
-import ../state/editing
+import ../state/picking
 import ../state/work
 
 pub view Readings() {
@@ -11,7 +11,7 @@ pub view Readings() {
 
   // The keys go on from the sample that takes its place.
   fn remove(index: Size) {
-    editing.remove_sample(index)
+    picking.remove_sample(index)
     if index < @held.all.size { Window.focus("remove-{index}") }
   }
 

@@ -1,124 +1,9 @@
 import test_tabs { css, role, wait }
 import ../steps {
-  color_points, cost_figures, diagonal, expect_picked_postcard, hold, open_scene, pick_at, pick_six,
-  picked_postcard, points, postcard_readings, readings, restored, said,
+  hold, open_scene, pick_at, pick_six, picked_postcard, postcard_readings, readings,
 }
 
 with test_tabs
-
-test "a black, a gray and a white restore Old postcard, and the costs show what they clip" {
-  set_time_limit(120s)
-  tab = picked_postcard()
-  expect_picked_postcard(tab)
-  expect restored(tab) == "93% restored"
-  expect cost_figures(tab)[..2] == ["0.5% 2,520 pixels", "0.9% 5,014 pixels"]
-}
-
-test "a removal rebuilds the curves, and Undo and Redo bring back samples and curves together" {
-  set_time_limit(120s)
-  tab = picked_postcard()
-  tab.click(role(:tab, "Red"))
-  tab.click("Remove Black")
-  expect points(tab) == [(0, 0), (169, 164), (240, 255)]
-  tab.click("Remove White")
-  expect points(tab) == [(0, 0), (169, 135), (255, 255)]
-  expect readings(tab) == ["Gray 1: 169 118 135 → 135 135 135, Neutral"]
-
-  for _ in 0..2 { tab.click("Undo") }
-  expect_picked_postcard(tab)
-  tab.click("Redo")
-  expect points(tab) == [(0, 0), (135, 164), (190, 255)] and readings(tab).size == 2
-}
-
-test "Show me a fix and Start over clear the samples, and one Undo brings them back" {
-  set_time_limit(120s)
-  tab = picked_postcard()
-  for clearing in ["Show me a fix", "Start over"] {
-    tab.click(clearing)
-    expect readings(tab) == [] and tab.has_text(css(".readings"), "is listed here")
-    tab.click("Undo")
-    expect_picked_postcard(tab)
-  }
-}
-
-test "Pool hall's grays work together, and a refused pick changes nothing" {
-  set_time_limit(120s)
-  tab = open_scene("Pool hall")
-  pick_at(tab, "gray", 270, 414)
-  expect restored(tab) == "71% restored"
-  pick_at(tab, "gray", 619, 265)
-  pick_at(tab, "gray", 601, 321)
-  three: List<Text> = [
-    "Gray 1: 48 18 2 → 25 25 25, Neutral",
-    "Gray 2: 151 112 58 → 118 118 118, Neutral",
-    "Gray 3: 205 180 136 → 182 182 182, Neutral",
-  ]
-
-  curves = color_points(tab)
-  expect readings(tab) == three and restored(tab) == "85% restored"
-  expect curves[2] == [(0, 0), (2, 25), (58, 118), (136, 182), (255, 255)]
-
-  pick_at(tab, "gray", 450, 560)
-  expect said(tab).contains("(67, 111, 70) clashes with Gray 2")
-  pick_at(tab, "gray", 143, 435)
-  expect said(tab).contains("(150, 112, 58) clashes with Gray 2")
-  pick_at(tab, "black", 195, 475)
-  expect said(tab).contains("(98, 58, 18) clashes with Gray 1 (48, 18, 2). It must be darker in")
-  expect readings(tab) == three and color_points(tab) == curves
-  tab.click("Undo")
-  expect readings(tab) == three[..2]
-  tab.click("Redo")
-
-  pick_at(tab, "gray", 195, 475)
-  expect readings(tab)[1] == "Gray 2: 98 58 18 → 65 65 65, Neutral"
-  pick_at(tab, "gray", 305, 367)
-  expect said(tab) == "A scene holds 4 grays. Remove one to make room."
-  expect readings(tab).size == 4 and tab.attribute("Pick a gray", "aria-pressed") == "true"
-}
-
-test "picks leave the master alone, readings go through it, and a new black replaces the old" {
-  set_time_limit(120s)
-  tab = open_scene("Test chart")
-  tab.click("Lighten")
-  pick_at(tab, "black", 200, 200)
-  pick_at(tab, "gray", 370, 200)
-  pick_at(tab, "white", 700, 200)
-  expect points(tab) == [(0, 0), (104, 152), (255, 255)]
-  expect color_points(tab) == List.filled(3, [(51, 0), (102, 85), (204, 255)])
-  expect readings(tab)[1] == "Gray 1: 102 102 102 → 131 131 131, Neutral"
-
-  pick_at(tab, "black", 122, 200)
-  expect color_points(tab) == List.filled(3, [(26, 0), (102, 109), (204, 255)])
-  expect readings(tab).size == 3 and readings(tab)[0] == "Black: 26 26 26 → 0 0 0, Neutral"
-}
-
-test "a preset leaves the samples and rebuilds nothing, and the next removal mends the curves" {
-  set_time_limit(120s)
-  tab = open_scene("Test chart")
-  for x in [200, 370, 532] { pick_at(tab, "gray", x, 200) }
-  tab.click(role(:tab, "Green"))
-  tab.click("Invert")
-  expect readings(tab).size == 3 and readings(tab)[0] == "Gray 1: 51 51 51 → 51 204 51, Not neutral"
-  tab.click("Remove Gray 3")
-  expect color_points(tab) == List.filled(3, [(0, 0), (51, 51), (102, 102), (255, 255)])
-}
-
-test "a black and a white that change no curve are still steps, and Start over clears them" {
-  set_time_limit(120s)
-  tab = open_scene("Test chart")
-  pick_at(tab, "black", 40, 200)
-  pick_at(tab, "white", 860, 200)
-  expect color_points(tab) == List.filled(3, diagonal)
-  expect cost_figures(tab) == ["0% 0 pixels"; 4]
-  tab.click("Start over")
-  expect tab.is_disabled("Start over")
-  for count in [0, 2, 1] {
-    expect readings(tab).size == count
-    tab.click("Undo")
-  }
-
-  expect readings(tab) == [] and tab.is_disabled("Undo")
-}
 
 test "a reading follows a drag, and goes back if that's called off" {
   tab = open_scene("Test chart")

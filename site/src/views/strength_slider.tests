@@ -1,4 +1,4 @@
-import test_tabs { BrowserTab, css, role, wait }
+import test_tabs { css, role, wait }
 import ../steps {
   costs, hold_slider, open_page, open_scene, pick_at, pixel, point_at_pixel, point_to_thumb, points,
   pull, readings, restored, saved_outputs, set_strength, strength, stretch, thumb_x, tone_counts,
@@ -126,45 +126,6 @@ test "a number that's left half typed is kept when the slider is pressed" {
   expect strength(tab) == 100 and points(tab) == [(0, 40), (255, 255)]
 }
 
-fn was_told_of_reset(tab: BrowserTab) -> Bool {
-  tab.texts(css(".toast"))
-    .has("Strength is back at 100%, so that every sample comes out neutral. ×")
-}
-
-test "a pick that Strength would tint puts it back to 100 in the same step, and says so" {
-  set_time_limit(120s)
-  tab = open_scene("Pool hall")
-  set_strength(tab, 50)
-  pick_at(tab, "gray", 270, 414)
-  expect strength(tab) == 100 and was_told_of_reset(tab)
-  expect readings(tab) == ["Gray 1: 151 112 58 → 118 118 118, Neutral"]
-  tab.click("Undo")
-  expect strength(tab) == 50 and readings(tab) == []
-}
-
-test "easing off tints a sample, and Strength then outlasts a refused pick and the last removal" {
-  set_time_limit(120s)
-  tab = open_scene("Pool hall")
-  pick_at(tab, "gray", 270, 414)
-  set_strength(tab, 50)
-  expect readings(tab) == ["Gray 1: 151 112 58 → 135 115 88, Not neutral"]
-  pick_at(tab, "gray", 270, 414)
-  expect strength(tab) == 50
-  tab.click("Remove Gray 1")
-  expect strength(tab) == 50 and readings(tab) == [] and not was_told_of_reset(tab)
-}
-
-test "a removal that would leave a sample tinted puts Strength back to 100 too" {
-  set_time_limit(120s)
-  tab = open_scene("Pool hall")
-  pick_at(tab, "gray", 270, 414)
-  pick_at(tab, "gray", 619, 265)
-  set_strength(tab, 50)
-  tab.click("Remove Gray 1")
-  expect strength(tab) == 100 and was_told_of_reset(tab)
-  expect readings(tab) == ["Gray 1: 151 112 58 → 118 118 118, Neutral"]
-}
-
 test "a finger that starts on the slider and scrolls the page changes nothing" {
   tab = open_page()
   tab.resize(390, 800)
@@ -172,26 +133,4 @@ test "a finger that starts on the slider and scrolls the page changes nothing" {
   tab.finger_move("Strength", thumb_x(tab, 20), -150.0)
   tab.finger_up()
   expect strength(tab) == 100 and tab.is_disabled("Undo")
-}
-
-test "Add a point leaves Strength and the samples, and a removal then resets Strength in one step" {
-  set_time_limit(120s)
-  tab = open_scene("Old postcard")
-  for kind in ["black", "gray", "white"] {
-    tab.press_in("Pick a {kind}", "enter")
-    tab.press("enter")
-  }
-
-  set_strength(tab, 60)
-  tab.click(role(:tab, "Red"))
-  tab.click("Add a point")
-  four: List<(Int, Int)> = [(109, 0), (169, 119), (204, 186), (240, 255)]
-  expect points(tab) == four and strength(tab) == 60 and not was_told_of_reset(tab)
-  expect readings(tab)[1] == "Gray 1: 169 118 135 → 139 119 125, Not neutral"
-
-  tab.click("Remove White")
-  expect points(tab) == [(109, 0), (169, 91), (255, 255)]
-  expect strength(tab) == 100 and was_told_of_reset(tab)
-  tab.click("Undo")
-  expect points(tab) == four and readings(tab).size == 3 and strength(tab) == 60
 }
