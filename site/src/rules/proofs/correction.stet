@@ -1,10 +1,10 @@
 part of correction
 
 // What a color's curve is to make of a sample.
-spec fn target_of(sample: Sample, held: Samples, was: ByChannel<Ends>) -> Int {
+spec fn expected_output(sample: Sample, held: Samples, old_ends: ByChannel<Ends>) -> Int {
   match sample.kind {
     :black => 0
-    :gray => matching_gray(all_set_ends(held, was), sample.color)
+    :gray => expected_gray(all_expected_ends(held, old_ends), sample.color)
     :white => 255
   }
 }
@@ -27,46 +27,46 @@ proof fn grays_are_inside(held: Samples, channel: Channel) {
   }
 }
 
-proof fn reaches_its_target(
+proof fn gives_expected_output(
   own: Curve,
   held: Samples,
-  was: ByChannel<Ends>,
+  old_ends: ByChannel<Ends>,
   channel: Channel,
   sample: Sample,
 ) {
-  require is_pinned(own.points, held, was, channel) and held.all.has(sample)
-  claim own.output(sample.color.get(channel)) == target_of(sample, held, was)
+  require are_expected_points(own.points, held, old_ends, channel) and held.all.has(sample)
+  claim own.output(sample.color.get(channel)) == expected_output(sample, held, old_ends)
 
   grays_are_inside(held, channel)
   if sample.kind == :gray { prove held.grays().has(sample) }
 }
 
-proof fn comes_out_neutral(curves: Adjustment, was: ByChannel<Ends>) {
+proof fn comes_out_neutral(curves: Adjustment, old_ends: ByChannel<Ends>) {
   require curves.strength == full_strength
-  require is_pinned(curves.red.points, curves.samples, was, :red)
-  require is_pinned(curves.green.points, curves.samples, was, :green)
-  require is_pinned(curves.blue.points, curves.samples, was, :blue)
+  require are_expected_points(curves.red.points, curves.samples, old_ends, :red)
+  require are_expected_points(curves.green.points, curves.samples, old_ends, :green)
+  require are_expected_points(curves.blue.points, curves.samples, old_ends, :blue)
   claim every sample in curves.samples.all { is_neutral_in(curves, sample) }
 
   prove every sample in curves.samples.all { is_neutral_in(curves, sample) } by {
-    reaches_its_target(curves.red, curves.samples, was, :red, sample)
-    reaches_its_target(curves.green, curves.samples, was, :green, sample)
-    reaches_its_target(curves.blue, curves.samples, was, :blue, sample)
+    gives_expected_output(curves.red, curves.samples, old_ends, :red, sample)
+    gives_expected_output(curves.green, curves.samples, old_ends, :green, sample)
+    gives_expected_output(curves.blue, curves.samples, old_ends, :blue, sample)
   }
 }
 
 proof fn only_grays_can_fall(
   points: [Point],
   held: Samples,
-  was: ByChannel<Ends>,
+  old_ends: ByChannel<Ends>,
   channel: Channel,
 ) {
-  require is_pinned(points, held, was, channel)
+  require are_expected_points(points, held, old_ends, channel)
   claim all_rise(points)
     == if held.all.is_empty() {
-      was.get(channel).start.output < was.get(channel).end.output
+      old_ends.get(channel).start.output < old_ends.get(channel).end.output
     } else {
-      would_rise(held, was)
+      would_rise(held, old_ends)
     }
 
   grays_are_inside(held, channel)
@@ -86,9 +86,9 @@ proof fn only_grays_can_fall(
 proof fn corners_always_rise(held: Samples) {
   claim would_rise(held, all_corners)
 
-  (grays, ends) = (held.grays(), all_set_ends(held, all_corners))
+  (grays, ends) = (held.grays(), all_expected_ends(held, all_corners))
   prove every at in 1..grays.size {
-    matching_gray(ends, grays[at - 1].color) < matching_gray(ends, grays[at].color)
+    expected_gray(ends, grays[at - 1].color) < expected_gray(ends, grays[at].color)
   } by {
     keeps_grays_apart(held, at, :red)
     keeps_grays_apart(held, at, :green)
@@ -99,7 +99,7 @@ proof fn corners_always_rise(held: Samples) {
 proof fn keeps_grays_apart(held: Samples, at: Size, channel: Channel) {
   require 1 <= at < held.grays().size
 
-  spec ends = set_ends(held, corners, channel)
+  spec ends = expected_ends(held, corners, channel)
   spec darker = held.grays()[at - 1].color.get(channel)
   spec lighter = held.grays()[at].color.get(channel)
   claim 0 < on_line(ends.start, ends.end, darker) < on_line(ends.start, ends.end, lighter) < 255
@@ -114,9 +114,9 @@ proof fn climbs_at_each_level(ends: Ends, darker: Level, lighter: Level) {
   claim 0 <= on_line(ends.start, ends.end, darker) < on_line(ends.start, ends.end, lighter) <= 255
 }
 
-proof fn is_pinned_one_way(one: [Point], other: [Point], held: Samples, channel: Channel) {
-  require is_pinned(one, held, all_corners, channel)
-    and is_pinned(other, held, all_corners, channel)
+proof fn expected_points_are_unique(one: [Point], other: [Point], held: Samples, channel: Channel) {
+  require are_expected_points(one, held, all_corners, channel)
+    and are_expected_points(other, held, all_corners, channel)
   claim one == other
 }
 
@@ -149,12 +149,11 @@ proof fn pick_keeps_corners(earlier: Adjustment, picked: Sample) {
 
   if earlier.samples.refuses(picked) { return }
   fixed = with_sample(earlier, picked)
-  (was, now) = (earlier.samples, fixed.samples)
   ends_are_corners(earlier)
 
   // A pick leaves no end without a sample that had one.
-  prove was.black() is none or now.black() is not none
-  prove was.white() is none or now.white() is not none
+  prove earlier.samples.black() is none or fixed.samples.black() is not none
+  prove earlier.samples.white() is none or fixed.samples.white() is not none
   as_from_corners(fixed, ends_of(earlier))
 }
 
@@ -179,9 +178,10 @@ proof fn ends_are_corners(curves: Adjustment) {
   claim has_free_ends_in_corners(curves.samples, ends_of(curves))
 }
 
-proof fn as_from_corners(curves: Adjustment, was: ByChannel<Ends>) {
-  require is_rebuilt(curves, was) and has_free_ends_in_corners(curves.samples, was)
+proof fn as_from_corners(curves: Adjustment, old_ends: ByChannel<Ends>) {
+  require is_rebuilt(curves, old_ends) and has_free_ends_in_corners(curves.samples, old_ends)
   claim is_rebuilt(curves, all_corners)
 
-  prove all_set_ends(curves.samples, was) == all_set_ends(curves.samples, all_corners)
+  prove all_expected_ends(curves.samples, old_ends)
+    == all_expected_ends(curves.samples, all_corners)
 }
