@@ -118,7 +118,7 @@ test "in a window of any width, the costs are all as wide as each other, and hol
     tab.resize(width, 800)
     boxes = tab.bounding_boxes(css(".costs label"))
     expect boxes.all(box => box.width.is_near(boxes[0].width, 0.1))
-    for kind in ["shadows", "highlights", "banding", "crushed"] {
+    for kind in ["shadows", "highlights", "banding", "crushed_detail"] {
       expect not tab.overflows_horizontally(css("#cost-{kind}"))
     }
   }

@@ -98,7 +98,7 @@ fn merging(levels: [Level]) -> Table {
 }
 
 fn crushed_by(scene: Picture, tables: Tables) -> List<Bool> {
-  mark(scene, tables, scene.adjusted(tables)).listed(:crushed)
+  mark(scene, tables, scene.adjusted(tables)).listed(:crushed_detail)
 }
 
 test "the five can be far apart, and include black, white and a level that didn't change" {

@@ -14,7 +14,7 @@ fn Print.clipped(self) -> (Int, Int) {
   (@damaged[Int(Damage.shadows)], @damaged[Int(Damage.highlights)])
 }
 
-fn Print.crushed(self) -> Int { @damaged[Int(Damage.crushed)] }
+fn Print.crushed_detail(self) -> Int { @damaged[Int(Damage.crushed_detail)] }
 
 fn mark_alike(kind: Damage, one: Print, other: Print) -> Bool {
   one.marks.bits.map(bits => bits & kind.bit) == other.marks.bits.map(bits => bits & kind.bit)
@@ -69,30 +69,30 @@ test "a stretch that's nearly flat crushes detail, and clips nothing" {
 
 test "shadows that are lost aren't also crushed" {
   clipped = printed(:lake, stretch(140, 255))
-  expect clipped.clipped() == (313_111, 0) and clipped.crushed() == 0
+  expect clipped.clipped() == (313_111, 0) and clipped.crushed_detail() == 0
 }
 
 test "what a color's curve flattened is crushed, where a dip in the master leaves it unclipped" {
   dipped = printed(:lake, through([(0, 41), (10, 40), (255, 255)]), red: stretch(140, 255))
-  expect dipped.clipped() == (53_030, 0) and dipped.crushed() == 340_569
+  expect dipped.clipped() == (53_030, 0) and dipped.crushed_detail() == 340_569
 }
 
 test "five merged levels are crushed detail, and four aren't" {
   (last, expected) = each((104, 19_206), (103, 0))
   shelf =
     through([(0, 0), (99, 99), (100, 100), (u8(last), 100), (105, 105), (106, 106), (255, 255)])
-  expect printed(:chart, shelf).crushed() == expected
+  expect printed(:chart, shelf).crushed_detail() == expected
 }
 
 test "black makes up the five, but marks no pixel itself" {
   shelf = through([(0, 20), (4, 20), (5, 10), (6, 21), (7, 22), (8, 23), (255, 255)])
-  expect printed(:chart, shelf).crushed() == 33_402
+  expect printed(:chart, shelf).crushed_detail() == 33_402
 }
 
 test "no preset crushes detail in any scene" {
   set_time_limit(120s)
   painted = photograph(each(Scene.all), 600)
   for preset in Preset.all {
-    expect print_of(painted, Adjustment { master: preset.curve() }.tables()).crushed() == 0
+    expect print_of(painted, Adjustment { master: preset.curve() }.tables()).crushed_detail() == 0
   }
 }

@@ -36,7 +36,7 @@ test "at full size, no scene's fix clips or crushes a pixel, or restores less to
   painted = photograph(subject, full_height)
   tables = fix_for(subject.flaw()).tables()
   damaged = print_of(painted, tables).damaged
-  expect [Damage.shadows, :highlights, :crushed].map(kind => damaged[Int(kind)]) == [0, 0, 0]
+  expect [Damage.shadows, :highlights, :crushed_detail].map(kind => damaged[Int(kind)]) == [0, 0, 0]
 
   least = least_restored(subject) else return
   expect (percent_restored(subject.flaw(), histogram.of_picture(painted), tables) else 0) >= least

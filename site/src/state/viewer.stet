@@ -12,7 +12,7 @@ pub table Comparison | label: Str {
 }
 
 pub var comparison = Comparison.after
-pub var overlays: List<Damage> = [:shadows, :highlights, :crushed]
+pub var overlays: List<Damage> = [:shadows, :highlights, :crushed_detail]
 pub var pointed: Place? = none
 
 // The original color under the pointer, in the full-size picture.

@@ -4,7 +4,7 @@
 #cost-shadows { --swatch: rgb(45 110 255) }
 #cost-highlights { --swatch: rgb(255 50 50) }
 #cost-banding { --swatch: rgb(70 255 150) }
-#cost-crushed { --swatch: var(--crushed) }
+#cost-crushed_detail { --swatch: var(--crushed) }
 
 label { flex: 1 1 11rem; display: grid; grid-template-columns: 1fr auto; gap: 0; align-items: center; align-content: start; min-width: 0; margin: 0; padding: .5rem .7rem; border-radius: 8px; background: var(--panel); font-size: .85rem; cursor: pointer }
 input { grid-area: 1 / 2; margin: 0 }

@@ -4,17 +4,17 @@ import ../state/darkroom
 import ../state/viewer
 
 table title_of(kind: Damage) -> Str {
-  :shadows    => "Lost shadows"
-  :highlights => "Blown highlights"
-  :banding    => "Banding"
-  :crushed    => "Crushed detail"
+  :shadows        => "Lost shadows"
+  :highlights     => "Blown highlights"
+  :banding        => "Banding"
+  :crushed_detail => "Crushed detail"
 }
 
 table meaning_of(kind: Damage) -> Str {
-  :shadows    => "A channel hit 0, or went flat at its darkest."
-  :highlights => "A channel hit 255, or went flat at its brightest."
-  :banding    => "A smooth blend broke into steps."
-  :crushed    => "Five or more tones merged into one."
+  :shadows        => "A channel hit 0, or went flat at its darkest."
+  :highlights     => "A channel hit 255, or went flat at its brightest."
+  :banding        => "A smooth blend broke into steps."
+  :crushed_detail => "Five or more tones merged into one."
 }
 
 pub view Costs() {

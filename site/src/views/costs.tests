@@ -18,7 +18,7 @@ fn damaged_by_tripling(kind: Damage) -> List<Int> {
         and are_two_bands([-1, 0, 1, 2].map(step => pixels[at + step])))
       or (1 <= at / 900 <= 597
         and are_two_bands([-1, 0, 1, 2].map(step => pixels[at + 900 * step])))
-    :crushed => false  // The only levels that merge are those that are clipped.
+    :crushed_detail => false  // The only levels that merge are those that are clipped.
   })
 }
 

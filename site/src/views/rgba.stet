@@ -5,10 +5,10 @@ import ../rules/picture { Picture }
 
 // These match the swatches in costs.css.
 table ink_for(kind: Damage) -> Color {
-  :shadows    => ByChannel { red: 45, green: 110, blue: 255 }
-  :highlights => ByChannel { red: 255, green: 50, blue: 50 }
-  :banding    => ByChannel { red: 70, green: 255, blue: 150 }
-  :crushed    => ByChannel { red: 255, green: 178, blue: 87 }
+  :shadows        => ByChannel { red: 45, green: 110, blue: 255 }
+  :highlights     => ByChannel { red: 255, green: 50, blue: 50 }
+  :banding        => ByChannel { red: 70, green: 255, blue: 150 }
+  :crushed_detail => ByChannel { red: 255, green: 178, blue: 87 }
 }
 
 export fn of_picture(shown: Picture) -> List<u8> {
@@ -37,7 +37,7 @@ export fn of_marks(marks: Marks, kinds: [Damage]) -> List<u8> {
 
   // Banding goes on first, so that it doesn't hide the others.
   if kinds.has(:banding) { add_ink(edit bytes, marks, :banding) }
-  if kinds.has(:crushed) { add_ink(edit bytes, marks, :crushed) }
+  if kinds.has(:crushed_detail) { add_ink(edit bytes, marks, :crushed_detail) }
   if kinds.has(:highlights) { add_ink(edit bytes, marks, :highlights) }
   if kinds.has(:shadows) { add_ink(edit bytes, marks, :shadows) }
   bytes

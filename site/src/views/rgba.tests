@@ -11,7 +11,7 @@ test "a pixel gets the ink of its first kind of damage that's switched on" {
     [45, 110, 255, 255]
   } else if has_highlights and kinds.has(:highlights) {
     [255, 50, 50, 255]
-  } else if is_crushed and kinds.has(:crushed) {
+  } else if is_crushed and kinds.has(:crushed_detail) {
     [255, 178, 87, 255]
   } else if has_banding and kinds.has(:banding) {
     [70, 255, 150, 255]
