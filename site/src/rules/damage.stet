@@ -24,20 +24,29 @@ pub table Damage | bit: u8 {
   crushed_detail | 8
 }
 
-// For each pixel, or each input of a table, the bits of the damage that it has.
-pub data Marks { bits: List<u8> }
+// Some kinds of damage, as their bits.
+type DamageSet = u8
+
+fn includes(found: DamageSet, kind: Damage) -> Bool { (found & kind.bit) != 0 }
+
+fn only_if(is_damaged: Bool, kind: Damage) -> DamageSet {
+  if is_damaged { kind.bit } else { 0 }
+}
+
+// The damage that each of a picture's pixels has.
+pub data Marks { bits: List<DamageSet> }
 
 pub fn Marks.has(self, kind: Damage, index: Size) -> Bool {
   require index < @bits.size
   claim never panics
 
-  (@bits[index] & kind.bit) != 0
+  includes(@bits[index], kind)
 }
 
 pub fn Marks.count(self, kind: Damage) -> Int {
   claim result == range_list(0, @bits.size).count(index => @has(kind, index))
 
-  @bits.count(bits => (bits & kind.bit) != 0)
+  @bits.count(found => includes(found, kind))
 }
 
 pub fn mark(before: Picture, tables: Tables, after: Picture) -> Marks {
@@ -56,31 +65,77 @@ pub fn mark(before: Picture, tables: Tables, after: Picture) -> Marks {
     is_banded(before, after, index) == is_on_band_edge(before, tables, index)
   }
 
-  levels = by_channel(channel => damaged_levels(before.planes.get(channel), tables.get(channel)))
-  Marks {
-    bits: List.filled_by(before.pixel_count(), index => bits_at(levels, before, after, index)),
-  }
-}
-
-// Clipping and crushing are decided once for each level, and only looked up for each pixel.
-fn damaged_levels(plane: [Level], table: Table) -> Marks {
-  claim result.bits.size == level_count
-  claim every was: Level { result.has(:shadows, was) == loses_shadows(table, was) }
-  claim every was: Level { result.has(:highlights, was) == blows_highlights(table, was) }
-  claim every was: Level { not result.has(:banding, was) }
-  claim every was: Level {
-    result.has(:crushed_detail, was) == crushes_detail(plane, table, was)
-  }
-
-  clipped = clipped_levels(table)
-  is_used = used_levels(plane)
-  bits = List.filled_by(level_count, was => {
-    now = table.outputs[was]
-    merged = all_levels.count(level => is_used[level] and table.outputs[level] == now)
-    clipped.bits[was] | bit_if(black < was < white and merged >= crushing_merge, :crushed_detail)
+  levels = by_channel(channel => damage_by_level(before.planes.get(channel), tables.get(channel)))
+  bits = List.filled_by(before.pixel_count(), index => {
+    red = levels.red[before.planes.red[index]]
+    green = levels.green[before.planes.green[index]]
+    blue = levels.blue[before.planes.blue[index]]
+    pixel_damage(red, green, blue, is_banded(before, after, index))
   })
 
   Marks { bits }
+}
+
+// A pixel has the damage of all three of its levels, but if it's clipped it isn't also crushed.
+inline fn pixel_damage(
+  red: DamageSet,
+  green: DamageSet,
+  blue: DamageSet,
+  has_banding: Bool,
+) -> DamageSet {
+  claim every kind: Damage {
+    is_found = includes(red, kind) or includes(green, kind) or includes(blue, kind)
+    includes(result, kind) == match kind {
+      :shadows | :highlights => is_found
+      :banding => is_found or has_banding
+      :crushed_detail =>
+        is_found and not includes(result, :shadows) and not includes(result, :highlights)
+    }
+  }
+
+  found = red | green | blue | only_if(has_banding, :banding)
+  is_clipped = includes(found, :shadows) or includes(found, :highlights)
+  found & ~only_if(is_clipped, :crushed_detail)
+}
+
+// Clipping and crushing are decided once for each level, and only looked up for each pixel.
+fn damage_by_level(plane: [Level], table: Table) -> List<DamageSet> {
+  claim result.size == level_count
+  claim every was: Level { includes(result[was], :shadows) == loses_shadows(table, was) }
+  claim every was: Level {
+    includes(result[was], :highlights) == blows_highlights(table, was)
+  }
+
+  claim every was: Level { not includes(result[was], :banding) }
+  claim every was: Level {
+    includes(result[was], :crushed_detail) == crushes_detail(plane, table, was)
+  }
+
+  (floor, ceiling) = clipping_outputs(table)
+  is_used = used_levels(plane)
+  List.filled_by(level_count, was => {
+    now = table.outputs[was]
+    has_detail = black < was < white
+    merged = all_levels.count(level => is_used[level] and table.outputs[level] == now)
+    only_if(has_detail and now != was and now == floor, :shadows)
+      | only_if(has_detail and now != was and now == ceiling, :highlights)
+      | only_if(has_detail and merged >= crushing_merge, :crushed_detail)
+  })
+}
+
+// The outputs at which shadows are lost and highlights are blown. They're black and white, unless
+// the table has gone flat short of those.
+fn clipping_outputs(table: Table) -> (Level, Level) {
+  lowest = table.outputs.min() else panic("a table has 256 outputs")
+  highest = table.outputs.max() else panic("a table has 256 outputs")
+  flattens_shadows = is_shared(table, lowest) and (lowest < highest or lowest < middle_gray)
+  flattens_highlights = is_shared(table, highest) and (lowest < highest or highest >= middle_gray)
+  (if flattens_shadows { lowest } else { black }, if flattens_highlights { highest } else { white })
+}
+
+// Whether two or more inputs give that output.
+fn is_shared(table: Table, output: Level) -> Bool {
+  table.outputs.find(output) != table.outputs.find_last(output)
 }
 
 // This runs on every frame of a drag, and is quicker than a histogram.
@@ -90,70 +145,6 @@ fn used_levels(plane: [Level]) -> [Bool; level_count] {
   var is_used = [false; level_count]
   for level in plane { is_used[level] = true }
   is_used
-}
-
-fn clipped_levels(table: Table) -> Marks {
-  claim result.bits.size == level_count
-  claim every was: Level { result.has(:shadows, was) == loses_shadows(table, was) }
-  claim every was: Level { result.has(:highlights, was) == blows_highlights(table, was) }
-  claim every was: Level {
-    not result.has(:banding, was) and not result.has(:crushed_detail, was)
-  }
-
-  lowest = table.outputs.min() else panic("a table has 256 outputs")
-  highest = table.outputs.max() else panic("a table has 256 outputs")
-  flattens_shadows = is_shared(table, lowest) and (lowest < highest or lowest < middle_gray)
-  flattens_highlights = is_shared(table, highest) and (lowest < highest or highest >= middle_gray)
-  floor = if flattens_shadows { lowest } else { black }
-  ceiling = if flattens_highlights { highest } else { white }
-
-  bits = List.filled_by(level_count, was => {
-    now = table.outputs[was]
-    can_clip = black < was < white and now != was
-    bit_if(can_clip and now == floor, :shadows) | bit_if(can_clip and now == ceiling, :highlights)
-  })
-
-  Marks { bits }
-}
-
-// Whether two or more inputs give that output.
-fn is_shared(table: Table, output: Level) -> Bool {
-  table.outputs.find(output) != table.outputs.find_last(output)
-}
-
-inline fn bits_at(levels: ByChannel<Marks>, before: Picture, after: Picture, index: Size) -> u8 {
-  red = levels.red.bits[before.planes.red[index]]
-  green = levels.green.bits[before.planes.green[index]]
-  blue = levels.blue.bits[before.planes.blue[index]]
-  uncrushed_if_clipped(joined(red, green, blue, is_banded(before, after, index)))
-}
-
-// A pixel that's clipped in any channel isn't also counted as crushed.
-inline fn uncrushed_if_clipped(bits: u8) -> u8 {
-  claim every kind: Damage {
-    was_clipped = (bits & Damage.shadows.bit) != 0 or (bits & Damage.highlights.bit) != 0
-    ((result & kind.bit) != 0)
-      == ((bits & kind.bit) != 0 and not (kind == :crushed_detail and was_clipped))
-  }
-
-  is_clipped = (bits & (Damage.shadows.bit | Damage.highlights.bit)) != 0
-  bits & ~bit_if(is_clipped, :crushed_detail)
-}
-
-inline fn joined(red: u8, green: u8, blue: u8, has_banding: Bool) -> u8 {
-  claim every kind: Damage {
-    ((result & kind.bit) != 0)
-      == ((red & kind.bit) != 0
-        or (green & kind.bit) != 0
-        or (blue & kind.bit) != 0
-        or (kind == :banding and has_banding))
-  }
-
-  red | green | blue | bit_if(has_banding, :banding)
-}
-
-fn bit_if(is_damaged: Bool, kind: Damage) -> u8 {
-  if is_damaged { kind.bit } else { 0 }
 }
 
 // A pixel is banded if a band ends just to its right or just below it.
