@@ -1,58 +1,48 @@
-// Canvases that show pixels, and follow them as they change. The browser wipes a canvas when its
-// graphics restart, so each is drawn again whenever it has been restored.
+// The page's one kind of canvas, which shows pixels and follows them as they change.
 import browser
 import ../rules/damage { Damage }
 import ../rules/develop { Print }
 import ../rules/picture { Picture }
 import ./rgba
 
-pub view Bitmap(id: HtmlName, shown: Picture, ...canvas) {
+// The last two hold a whole Print, since that's quicker to tell from the next than its pixels are.
+pub type Pixels = plain(Picture) | adjusted(Print) | overlay(Print, List<Damage>)
+
+pub view Bitmap(id: HtmlName, shown: Pixels, ...canvas) {
+  live size = size_of(shown)
+
+  // The browser wipes a canvas when its graphics restart, and then says that it has restored it.
   var restorations = 0
 
   task draw {
     restart on shown, @restorations
 
     await next_draw()
-    put(id, rgba.of_picture(shown), shown.width)
+    put(id, bytes_of(shown), @size.0)
   }
 
   <canvas
     id={id}
-    width={shown.width}
-    height={shown.height}
+    width={@size.0}
+    height={@size.1}
     on.mount={element.on_contextrestored(_ => @restorations += 1)}
     ...
   ></canvas>
 }
 
-// The adjusted picture, and a second canvas to lay over it that marks those `kinds` of damage.
-pub view MarkedPrint(print: Print, kinds: List<Damage>, label: Str) {
-  live width = print.adjusted.width
-  live height = print.adjusted.height
-  var restorations = 0
-
-  task draw {
-    restart on print, kinds, @restorations
-
-    await next_draw()
-    put("adjusted", rgba.of_picture(print.adjusted), @width)
-    put("overlay", rgba.of_marks(print.marks, kinds), @width)
+fn size_of(shown: Pixels) -> (Size, Size) {
+  match shown {
+    :plain(original) => (original.width, original.height)
+    :adjusted(print) | :overlay(print, _) => (print.adjusted.width, print.adjusted.height)
   }
+}
 
-  <canvas
-    id="adjusted"
-    width={@width}
-    height={@height}
-    role="img"
-    aria-label={label}
-    on.mount={element.on_contextrestored(_ => @restorations += 1)}
-  ></canvas>
-  <canvas
-    id="overlay"
-    width={@width}
-    height={@height}
-    on.mount={element.on_contextrestored(_ => @restorations += 1)}
-  ></canvas>
+fn bytes_of(shown: Pixels) -> List<u8> {
+  match shown {
+    :plain(original) => rgba.of_picture(original)
+    :adjusted(print) => rgba.of_picture(print.adjusted)
+    :overlay(print, kinds) => rgba.of_marks(print.marks, kinds)
+  }
 }
 
 fn put(id: Str, bytes: [u8], width: Size) {

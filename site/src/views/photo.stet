@@ -8,7 +8,7 @@ import ../state/darkroom
 import ../state/picking
 import ../state/viewer
 import ../state/work
-import ./bitmap { Bitmap, MarkedPrint }
+import ./bitmap { Bitmap }
 
 pub view Photo() {
   var split = 50
@@ -59,14 +59,21 @@ view Layers(uncovered: Int, scale: F64, on.aim: Place) {
     on.pointerleave={if not event.touch { viewer.point_at(none) }}
     on.click={pick(event)}
   >
-    <MarkedPrint
-      print={darkroom.print}
-      kinds={viewer.overlays}
-      label="{work.chosen_scene.title}, with your curves"
+    <Bitmap
+      id="adjusted"
+      shown={:adjusted(darkroom.print)}
+      role="img"
+      aria-label="{work.chosen_scene.title}, with your curves"
     />
+    <Bitmap id="overlay" shown={:overlay(darkroom.print, viewer.overlays)}/>
     if uncovered > 0 {
       <div class="before" style.width="{uncovered}%">
-        <Bitmap id="original" shown={darkroom.original} role="img" aria-label="The original"/>
+        <Bitmap
+          id="original"
+          shown={:plain(darkroom.original)}
+          role="img"
+          aria-label="The original"
+        />
       </div>
     }
     if viewer.comparison == :split and scale == 1.0 {

@@ -14,7 +14,11 @@ pub view SceneStrip() {
         aria-pressed={choice == work.chosen_scene}
         on.click={editing.choose_scene(choice)}
       >
-        <Bitmap id="preview-{choice.name}" class="preview" shown={darkroom.previews[Int(choice)]}/>
+        <Bitmap
+          id="preview-{choice.name}"
+          class="preview"
+          shown={:plain(darkroom.previews[Int(choice)])}
+        />
         <strong>{choice.title}</strong>
         <small>{choice.problem}</small>
       </button>
