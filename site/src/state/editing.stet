@@ -50,8 +50,8 @@ pub fn replace_curve(next: Curve) { settle_curve(next, 0) }
 pub fn set_input(input: Level) { move_selected(Point(input, @selected_point.output)) }
 pub fn set_output(output: Level) { move_selected(Point(@selected_point.input, output)) }
 
-pub fn nudge(across: Int, up: Int) {
-  input = nearest_level(F64(@selected_point.input + across))
+pub fn nudge(right: Int, up: Int) {
+  input = nearest_level(F64(@selected_point.input + right))
   output = nearest_level(F64(@selected_point.output + up))
   move_selected(Point(input, output), cause: :key)
 }

@@ -10,6 +10,7 @@ import ../state/darkroom
 import ../state/drags
 import ../state/editing
 import ../state/history
+import ../state/keys
 import ../state/viewer
 import ../state/work
 import ./skyline { skyline }
@@ -142,17 +143,15 @@ fn release(event: PointerEvent) {
 pub fn focus_selected() { Window.focus("point-{editing.selected}") }
 
 fn steer(event: KeyEvent, index: Size) {
-  if event.ctrl or event.meta or event.alt { return }
+  if keys.is_reserved(event) { return }
   editing.select(index)
-  if event.key.starts_with("Arrow") { history.key_down(event) }
-  step = if event.shift { 10 } else { 1 }
-  match event.key {
-    "ArrowLeft" => editing.nudge(-step, 0)
-    "ArrowRight" => editing.nudge(step, 0)
-    "ArrowDown" => editing.nudge(0, -step)
-    "ArrowUp" => editing.nudge(0, step)
-    "Delete" | "Backspace" => if not event.repeat { editing.remove_selected() }
-    else => return
+  if keys.move_of(event) is some(move) {
+    history.key_down(event)
+    editing.nudge(move.right, move.up)
+  } else if event.key is "Delete" | "Backspace" {
+    if not event.repeat { editing.remove_selected() }
+  } else {
+    return
   }
 
   event.prevent_default()

@@ -5,6 +5,7 @@ import ../rules/samples { Kind, Sample }
 import ../scenes/lesson
 import ../scenes/scene { full_height, full_width }
 import ../state/darkroom
+import ../state/keys
 import ../state/picking
 import ../state/viewer
 import ../state/work
@@ -117,19 +118,10 @@ view Suggestion(kind: Kind, on.aim: Place) {
   live place: Place = @moved_to else @suggested.place
 
   fn steer(event: KeyEvent) {
-    if event.ctrl or event.meta or event.alt { return }
-    pixels = if event.shift { 10 } else { 1 }
-    step = match event.key {
-      "ArrowLeft" => (-pixels, 0)
-      "ArrowRight" => (pixels, 0)
-      "ArrowUp" => (0, -pixels)
-      "ArrowDown" => (0, pixels)
-      else => return
-    }
-
+    move = keys.move_of(event) else return
     event.prevent_default()
     event.stop_propagation()
-    @moved_to = @place.moved(step, full_width, full_height)
+    @moved_to = @place.moved((move.right, -move.up), full_width, full_height)
     viewer.point_at(@place)
     on.aim(@place)
   }
