@@ -65,13 +65,15 @@ pub fn Place.pixel_in(self, width: Size, height: Size) -> (Int, Int) {
   (x, (@down * F64(height)).floor().to_int_clamped(0, height - 1))
 }
 
+pub fn Place.middle_of(x: Int, y: Int, width: Size, height: Size) -> Place {
+  Place { across: (F64(x) + 0.5) / F64(width), down: (F64(y) + 0.5) / F64(height) }
+}
+
 // The middle of the pixel that's so many across and down from this one, stopping at the edges.
 pub fn Place.moved(self, step: (Int, Int), width: Size, height: Size) -> Place {
   (x, y) = @pixel_in(width, height)
-  Place {
-    across: (F64((x + step.0).clamp(0, width - 1)) + 0.5) / F64(width),
-    down: (F64((y + step.1).clamp(0, height - 1)) + 0.5) / F64(height),
-  }
+  (moved_x, moved_y) = ((x + step.0).clamp(0, width - 1), (y + step.1).clamp(0, height - 1))
+  Place.middle_of(moved_x, moved_y, width, height)
 }
 
 pub fn Picture.color_at(self, place: Place) -> Color {

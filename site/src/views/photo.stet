@@ -95,16 +95,15 @@ view Layers(uncovered: Int, scale: F64, on.aim: Place) {
 // It shrinks by as much as the photo is zoomed, so it stays the same size on the screen. Near an
 // edge, its label goes on the other side.
 view Marker(sample: Sample, name: Str, scale: F64) {
-  live across = (F64(sample.x) + 0.5) / F64(full_width)
-  live down = (F64(sample.y) + 0.5) / F64(full_height)
+  live place = Place.middle_of(sample.x, sample.y, full_width, full_height)
 
   <div
     class="marker"
-    class.at-right={@across > 0.8}
-    class.at-bottom={@down > 0.8}
+    class.at-right={@place.across > 0.8}
+    class.at-bottom={@place.down > 0.8}
     aria-hidden="true"
-    style.left="{@across * 100.0}%"
-    style.top="{@down * 100.0}%"
+    style.left="{@place.across * 100.0}%"
+    style.top="{@place.down * 100.0}%"
     style.scale="{1.0 / scale}"
   >
     <span>{name}</span>

@@ -7,7 +7,7 @@
 p { flex: 1 1 13rem; align-content: center; min-height: 3rem; margin: 0; color: var(--muted-foreground); font-size: .8rem; line-height: 1rem; font-variant-numeric: tabular-nums }
 p span { white-space: nowrap }
 p svg { display: inline-block; width: 1rem; border-radius: 3px; outline: 1px solid #fff3; vertical-align: -.2rem }
-b { color: var(--ink); font-weight: 500; word-spacing: .2rem }
+p :global(b) { word-spacing: .2rem }
 
 @container (30.5rem <= width < 45rem) {
   p { order: 1; flex-basis: 100%; min-height: 2rem }

@@ -1,13 +1,14 @@
 // The tools under the photo.
 import icons { Icon }
 import ../rules/adjustment { look_up }
-import ../rules/color { Channel, Color }
+import ../rules/color { Color }
 import ../rules/samples { Kind }
 import ../scenes/lesson
 import ../state/darkroom
 import ../state/picking
 import ../state/viewer { Comparison }
 import ../state/work
+import ./levels { Levels }
 
 table effect_of(kind: Kind) -> Str {
   :black => "Sets where the red, green and blue curves start, and rebuilds them"
@@ -62,6 +63,6 @@ view Swatch(shown: Color) {
     <svg viewBox="0 0 1 1" aria-hidden="true">
       <rect width="1" height="1" fill="rgb({shown.red} {shown.green} {shown.blue})"/>
     </svg>
-    for channel in Channel.all { <b class="ink-{channel.name}">" {shown.get(channel)}"</b> }
+    <Levels shown={shown}/>
   </span>
 }

@@ -10,7 +10,7 @@ li { position: relative; display: grid; height: 4.15rem; margin: 0; padding: .25
 strong { font-size: .78rem; line-height: 1.1rem }
 button { position: absolute; top: 0; right: 0; width: 1.5rem; height: 1.5rem; min-width: 0; min-height: 0; padding: 0; color: var(--muted-foreground) }
 .levels { display: grid; grid-template-columns: .8em repeat(3, minmax(0, 2.4em)); color: var(--muted-foreground); font-variant-numeric: tabular-nums }
-b { color: var(--ink); font-weight: 500; text-align: right }
-.ink-red { grid-column: 2 }
+.levels :global(b) { text-align: right }
+.levels :global(.ink-red) { grid-column: 2 }
 small { color: var(--muted-foreground); font-size: inherit }
 .is-tinted small { color: var(--primary-text) }

@@ -1,10 +1,11 @@
 // Each sample's levels, before and after the curves.
 import icons { Icon }
 import ../rules/adjustment { look_up }
-import ../rules/color { Channel, Color, is_neutral }
+import ../rules/color { Color, is_neutral }
 import ../state/darkroom
 import ../state/picking
 import ../state/work
+import ./levels { Levels }
 
 pub view Readings() {
   live held = work.shown.samples
@@ -55,8 +56,4 @@ view Reading(index: Size, name: Str, original: Color, on.remove) {
       <Icon name={icons.x}/>
     </button>
   </li>
-}
-
-view Levels(shown: Color) {
-  for channel in Channel.all { <b class="ink-{channel.name}">" {shown.get(channel)}"</b> }
 }

@@ -1,0 +1,1 @@
+b { color: var(--ink); font-weight: 500 }
