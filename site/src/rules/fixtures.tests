@@ -1,7 +1,7 @@
 // Small curves and pictures whose answers can be worked out by hand.
 import ./color { ByChannel, Color, Level }
 import ./curve { Curve, Point }
-import ./picture { Picture }
+import ./picture { Picture, Place }
 import ./samples { Kind, Sample }
 
 pub fn line(from: Point, to: Point) -> Curve { Curve.through([from, to]) }
@@ -18,6 +18,11 @@ pub fn rgb(red: Level, green: Level, blue: Level) -> Color { ByChannel { red, gr
 pub fn row_of(colors: [Color]) -> Picture { Picture.painted(colors.size, 1, (x, _) => colors[x]) }
 
 pub fn grays(levels: [Level]) -> Picture { row_of(levels.map(level => rgb(level, level, level))) }
+
+pub fn color_in(painted: Picture, place: Place) -> Color {
+  (x, y) = place.pixel_in(painted.width, painted.height)
+  painted.pixel(y * painted.width + x)
+}
 
 // Any curve that could be drawn, from any points at all.
 pub fn curve_from(points: [Point]) -> Curve {

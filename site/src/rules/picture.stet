@@ -75,11 +75,3 @@ pub fn Place.moved(self, step: (Int, Int), width: Size, height: Size) -> Place {
   (moved_x, moved_y) = ((x + step.0).clamp(0, width - 1), (y + step.1).clamp(0, height - 1))
   Place.middle_of(moved_x, moved_y, width, height)
 }
-
-pub fn Picture.color_at(self, place: Place) -> Color {
-  require @width > 0 and @height > 0
-  claim never panics
-
-  (x, y) = place.pixel_in(@width, @height)
-  @pixel(y * @width + x)
-}

@@ -14,7 +14,6 @@ test "each plane goes through its own table" {
 }
 
 test "a place on or past the edge gets the edge's pixel" {
-  picture = Picture.painted(3, 2, (x, y) => rgb(u8(x), u8(y), 9))
-  expect picture.color_at(Place { across: 0.5, down: 0.49 }) == rgb(1, 0, 9)
-  expect picture.color_at(Place { across: 1.0, down: -3.0 }) == rgb(2, 0, 9)
+  expect Place { across: 0.5, down: 0.49 }.pixel_in(3, 2) == (1, 0)
+  expect Place { across: 1.0, down: -3.0 }.pixel_in(3, 2) == (2, 0)
 }

@@ -1,13 +1,14 @@
 import ../rules/adjustment { Adjustment, look_up }
 import ../rules/color { Channel }
 import ../rules/correction
+import ../rules/fixtures { color_in }
 import ../rules/histogram
 import ./repair
 import ./scene { photograph }
 
 test "each suggested spot is gray once its scene is mended" {
   subject = each(Scene.all)
-  sample = photograph(subject, 120).color_at(suggestion(subject, :gray).place)
+  sample = color_in(photograph(subject, 120), suggestion(subject, :gray).place)
   mended = look_up(repair.fix_for(subject.flaw()).tables(), sample)
   levels = [mended.red, mended.green, mended.blue].sorted()
   expect levels[2] - levels[0] <= 4

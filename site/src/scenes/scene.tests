@@ -1,4 +1,5 @@
 import ../rules/color { Channel }
+import ../rules/fixtures { color_in }
 
 fn mean(scene: Scene, channel: Channel) -> Int {
   painted = photograph(scene, 60)
@@ -18,7 +19,7 @@ test "a pixel that's painted alone is the full picture's" {
   painted = photograph(:chart, full_height)
   for across in [-1.0, 0.0, 0.3, 0.777, 1.0] {
     for down in [0.0, 0.45, 0.7, 1.0, 2.0] {
-      expect color_at(:chart, Place { across, down }) == painted.color_at(Place { across, down })
+      expect color_at(:chart, Place { across, down }) == color_in(painted, Place { across, down })
     }
   }
 }
