@@ -153,7 +153,7 @@ fn any_curve(edit dice: random.Rng) -> Curve {
   }
 
   if dice.below(2) == 0 {
-    _ = drawn.add(Point(u8(dice.below(256)), u8(dice.below(256))))
+    _ = drawn.add(Point(u8(dice.below(256)), u8(dice.below(256)))) catch _ {}
   }
 
   drawn

@@ -167,25 +167,29 @@ pub proof fn two_points_make_a_line(curve: Curve, input: Level) {
   ease.stays_straight(curve.ease(0), (Int(input) - curve.points[0].input).clamp(0, curve.width(0)))
 }
 
-// Returns the new point's index, or none if the curve is full or has a point at that input.
-pub fn Curve.add(edit self, point: Point) -> Size? {
-  claim (result is none)
+// A curve is crowded if every input that a new point could take has one already.
+pub type NoRoom = full | crowded
+
+// Returns the new point's index.
+pub fn Curve.add(edit self, point: Point) -> Size {
+  claim fails
     == old (@points.size == max_points or @points.any(other => other.input == point.input))
-  claim match result {
-    some(at) => @points == old @points[..at] + [point] + old @points[at..]
-    none => identical(self, old self)
+  claim if fails reason {
+    identical(self, old self) and (reason == :full) == (@points.size == max_points)
+  }
+
+  claim if succeeds {
+    @points == old @points[..result] + [point] + old @points[result..]
   }
 
   claim never panics
 
-  if @points.size == max_points or @points.any(other => other.input == point.input) { return none }
+  if @points.size == max_points { fail NoRoom.full }
+  if @points.any(other => other.input == point.input) { fail NoRoom.crowded }
   at = @points.find_where(other => other.input > point.input) else @points.size
   @points.insert(at, point)
   at
 }
-
-// A crowded curve has a point at every input between its ends.
-pub type NoRoom = full | crowded
 
 // Adds a point on the curve, between its ends, and returns its index.
 pub fn Curve.subdivide(edit self) -> Size {
@@ -212,7 +216,7 @@ pub fn Curve.subdivide(edit self) -> Size {
 
   if @points.size == max_points { fail NoRoom.full }
   input = @roomiest_input() else fail NoRoom.crowded
-  index = @add(Point(input, @output(input))) else panic("that input is free")
+  index = @add(Point(input, @output(input)))
   proof subdividing_keeps_a_line(before, self, input)
   index
 }

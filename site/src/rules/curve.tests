@@ -48,9 +48,9 @@ test "an end can go back to its corner, and a point that's hemmed in only goes u
 test "a full curve takes no more points" {
   var curve = Curve()
   for input in 1..=14 { expect curve.add(Point(u8(input), 0)) == input }
-  expect curve.add(Point(99, 0)) is none
+  expect curve.add(Point(99, 0)) fails NoRoom.full
   curve.remove(3)
-  expect curve.add(Point(2, 0)) is none
+  expect curve.add(Point(2, 0)) fails NoRoom.crowded
   expect curve.add(Point(99, 0)) == 14
 }
 

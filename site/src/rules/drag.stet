@@ -1,27 +1,28 @@
 // Taking hold of a curve and pulling it.
 import ./color { nearest_level }
-import ./curve { Curve, Point }
+import ./curve { Curve, NoRoom, Point, max_points }
 
 // Where a pointer is, in levels. It may be between two of them, or off the graph.
 pub data Spot { input: F64, output: F64 }
 
-pub fn Spot.is_on_graph(self) -> Bool { -1.0 < @input < 256.0 and -1.0 < @output < 256.0 }
+fn Spot.is_on_graph(self) -> Bool { -1.0 < @input < 256.0 and -1.0 < @output < 256.0 }
 
 // `offset` goes from the pointer to the point, so that a point doesn't jump when it's taken.
 pub type Drag { pub readonly curve: Curve, pub readonly index: Size, offset: Spot }
   claim @index < @curve.points.size
 
 // Takes the nearest point if it's within reach, and otherwise puts one under the pointer. Returns
-// none if that would be off the graph, or the curve is full.
-pub fn begin(take held: Curve, spot: Spot, reach: F64) -> Drag? {
+// none if that would be off the graph.
+pub fn begin(take held: Curve, spot: Spot, reach: F64) -> Drag? fails NoRoom {
   // Apart from the point that it takes, a press never adds, moves or loses one.
-  claim if result is some(begun) {
+  claim if succeeds and result is some(begun) {
     taken = begun.curve.points[begun.index]
     every point: Point {
       point.input == taken.input or begun.curve.points.has(point) == old held.points.has(point)
     }
   }
 
+  claim if fails reason { reason == :full and old held.points.size == max_points }
   claim never panics
 
   nearest = nearest_point(held, spot)
@@ -32,7 +33,7 @@ pub fn begin(take held: Curve, spot: Spot, reach: F64) -> Drag? {
 
   if not spot.is_on_graph() { return none }
   point = Point(nearest_level(spot.input), nearest_level(spot.output))
-  index = held.points.find_where(other => other.input == point.input) else try held.add(point)
+  index = held.points.find_where(other => other.input == point.input) else held.add(point)
   held.move(index, point)
   Drag { curve: held, index, offset: Spot { input: 0.0, output: 0.0 } }
 }

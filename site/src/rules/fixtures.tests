@@ -28,7 +28,7 @@ pub fn color_in(painted: Picture, place: Place) -> Color {
 pub fn curve_from(points: [Point]) -> Curve {
   var drawn = Curve()
   for point in points {
-    if drawn.add(point) is none {
+    _ = drawn.add(point) catch _ {
       drawn.move(if point.input < 128 { 0 } else { drawn.points.size - 1 }, point)
     }
   }

@@ -44,9 +44,10 @@ fn undoing(response: Response) -> Curve {
   var mending = Curve.through([start, end])
   if response.gamma == 1.0 { return mending }
 
+  // An input that has a point already needs no other.
   for light in [F32(0.2), 0.55] {
     recorded = response.record(light)
-    _ = mending.add(Point(recorded, real_level(response, recorded)))
+    _ = mending.add(Point(recorded, real_level(response, recorded))) catch _ {}
   }
 
   // A curve that arrives gently would round the level before its end up to white, so it stops

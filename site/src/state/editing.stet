@@ -32,11 +32,9 @@ pub fn select(index: Size) { @selection = index }
 
 pub fn grab(pointer: Int, spot: Spot, reach: F64) {
   if drags.point is some(held) and held.pointer != pointer { return }
-  begun = drag.begin(work.settled.curve(@curve_name), spot, reach) else {
-    if spot.is_on_graph() { say_no_room(:full) }
-    return
-  }
-
+  pressed = work.settled.curve(@curve_name)
+  found = drag.begin(pressed, spot, reach) catch reason { return say_no_room(reason) }
+  begun = found else return
   drags.hold_point(PointDrag { pointer, curve_name: @curve_name, drag: begun })
 }
 
