@@ -1,26 +1,36 @@
 # Photo Tone Curves
 
-A page for learning what a curves adjustment costs. It paints five practice scenes, each spoiled in its own way, and a test chart. You bend a master curve and red, green and blue ones, and it counts what you lose. It has no server. It's written in Stet, whose pages are experimental, and has only been tried in Chromium.
+This page is for someone who is learning to edit photos, and wants to see what a curves adjustment costs. It paints five practice scenes, each spoiled in its own way, and a test chart. You bend a master curve and red, green and blue ones, it counts what you lose, and you take away a lookup table for each channel.
 
-    stet run --watch    # serves it at http://127.0.0.1:8080
-    stet test --scripts # needs Node 22.15 or later, and Chromium
-    stet prove
-    stet release        # writes the site to site/dist
+It runs in the browser, with no server. It's written in Stet, whose pages are experimental, and has only been tried in Chromium. Running it takes Node 22.15 or later, and the tests need Chromium too.
+
+    stet run --watch    # Serves the page at http://127.0.0.1:8080.
+    stet test --scripts # Runs the tests.
+    stet prove          # Proves the claims.
+    stet release        # Writes the site to site/dist.
+
+## An example
+
+1. Choose **Misty lake**, which has no black or white in it. If you've edited it before, press **Start over**.
+2. The master curve's first point is selected. Type 95 in **Input**, and press Enter.
+3. Click the curve's last point, at the top right. Type 190 in **Input**, and press Enter. The meter says that the scene is 65% restored, but you've gone too far: 69,586 pixels have lost shadows, 7,492 have blown highlights, and 64,775 are banded. Red has 96 of its 115 tones left, with 19 crushed and 160 skipped.
+4. Drag **Strength** to 80. The scene is now 87% restored, nothing is clipped, and banding is down to 38,182 pixels. In return, 66,323 pixels have crushed detail.
+5. Press **Lookup tables**, and then **Save CSV**. The file lake-curves.csv has a line for each input level. The line `100,30,30,30` says that level 100 comes out as 30 in red, green and blue.
 
 ## Using it
 
-- **Choose a scene.** The line above it says what to try, and a meter says how much closer you are to the scene as it really looked. *Show me a fix* puts in a worked answer. A scene takes a moment to paint. Until then a small preview stands in for the photo, its overlays and the histograms' shapes, and the costs, the tone counts and the meter show a dash. You can edit meanwhile.
-- **Bend a curve.** Press on the graph to add a point, and drag it, type its numbers or use the arrow keys (Shift for tens). Delete removes it, and so does each click on *Remove the point*. Escape calls off a drag. A curve has 2 to 16 points. *Add a point* puts one on the curve, between its ends, at the input that's farthest from any point, or the lowest of several. If the curve is full, or no input there is free, it changes nothing and says why.
-- **Ease it off** with the Strength slider, from 100% down to 0. All that comes from the lookup tables follows it as it moves. The graph, and the histogram behind it, stay at full strength. Editing a point or pressing a preset leaves Strength alone, and *Start over* and *Show me a fix* put it back to 100. Escape calls off a drag here too.
-- **Pick a black, a gray or a white,** and click something that should be one, or move the ring with the arrow keys (Shift for tens) and press Enter. Each pick leaves a sample, with a marker on the photo. A scene keeps one black, one white and up to four grays, which are numbered darkest first. A new black or white replaces the old one.
-- **Watch the readings.** Each gives a sample's original levels, its levels through the lookup tables, and whether those are neutral, and has a button to remove it. A double click or tap on that removes just the one. Hand edits and presets leave the samples in place, and rebuild nothing. *Start over* and *Show me a fix* clear them.
-- **See the cost,** in the histograms and on the photo. Zoom in, compare with the original, or follow a pixel through the curve, by pointing at it, tapping it or moving the picker's ring to it.
-- **Split** shows the original to the left of a line, and the adjusted photo to its right, with "Before" and "After" written on them. A word is left out if its part is too narrow, and both are while the photo is zoomed.
-- **Take the lookup tables,** as CSV or as a one-dimensional `.cube` file. That format writes each level as a fraction of 255.
+- **Choose a scene.** The line above it says what to try, and a meter says how much closer you are to how it really looked. *Show me a fix* puts in a worked answer. While a scene is being painted you can edit it, but a small preview stands in for the photo, its overlays and the histograms' shapes, and the costs, the tone counts and the meter show a dash.
+- **Bend a curve.** Choose a preset, press on the graph or use *Add a point*. If a point has no room, the page says why. Drag a point, type its numbers or use the arrow keys. Delete removes it, and so does each click on *Remove the point*.
+- **Ease it off** with the Strength slider, from 100% down to 0. All that comes from the lookup tables follows it as it moves, while the graph stays at full strength.
+- **Pick a black, a gray or a white,** and click something that should be one, or move the ring with the arrow keys and press Enter. That leaves a sample, with a marker on the photo. Grays are numbered darkest first, and a new black or white replaces the old one.
+- **Watch the readings.** Each gives a sample's original levels, its levels through the lookup tables, and whether those are neutral. Its button removes just that sample, even on a double click or tap.
+- **See the cost** in the histograms and on the photo, which you can zoom. To follow a pixel through the curve, point at it, tap it or move the ring to it.
+- **Compare with the original.** *Split* shows it to the left of a line, and the adjusted photo to the right, with "Before" and "After" written on them. A word is left out if its part is too narrow, and both are while the photo is zoomed.
+- **Take the lookup tables** as CSV, or as a one-dimensional `.cube` file, which writes each level as a fraction of 255.
 
-Ctrl+Z undoes a step, and Ctrl+Shift+Z redoes it. A whole drag, a held arrow key, an entered number, a pick or a removal is one. The keys work in Input and Output too, unless the field has typing that hasn't been entered, or was turned down. Then Ctrl+Z only puts the point's number back, and Ctrl+Shift+Z does nothing. Retyping the point's own number counts as typing.
+With Shift, an arrow key moves a point or the ring by ten. Escape calls off a drag of a point or of Strength. Ctrl+Z undoes a step, and Ctrl+Shift+Z redoes it. A whole drag, a held arrow key, an entered number, a pick or a removal is one step. These keys work in Input and Output too, unless the field has typing that hasn't been entered or was turned down, even if that's the point's own number. Then Ctrl+Z only puts the point's number back, and Ctrl+Shift+Z does nothing.
 
-Each scene's curves, samples and Strength are saved in the browser, and undone, together. Curves that were saved before there were samples open with none, and those from before there was a Strength open at 100. If another tab changes a scene, this one follows it, and forgets its own steps for that scene alone.
+Each scene's curves, samples and Strength are saved in the browser, and undone, together. Older work opens with no samples if it had none, and at 100 if it had no Strength. If another tab changes a scene, this one follows it, and forgets its own steps for that scene alone.
 
 ## How samples set the curves
 
@@ -30,13 +40,15 @@ Each pick or removal leaves the master alone, and rebuilds the three color curve
 2. Each gray gets one point, at its matching gray, worked out afresh from those ends. An end without a sample that's in a gray's way then goes to its corner, and other inner points go.
 3. If any color curve's points still don't strictly rise, all three curves' ends without a sample go to their corners, and the matching grays are worked out again.
 
-A pick or removal always leaves every sample neutral, and a lower Strength lets some of a cast back in. So if any sample wouldn't be neutral at the scene's Strength, that goes back to 100 in the same step, and the page says so. Otherwise it stays. Lowering it afterward is like a hand edit: the samples stay, and their readings show the tint.
+Hand edits, presets and the slider rebuild nothing, so they leave the samples in place, and the readings show any tint. *Start over* and *Show me a fix* clear the samples.
 
-A pick is refused, with a sentence that says why, and the picker stays on, if it's one of these. The first that fits is the reason that's given.
+**Strength goes back to 100** with those two buttons, and when a pick or removal would leave any sample not neutral at the scene's Strength. That's part of the same step, and after a pick or removal the page says so. Hand edits and presets leave it alone.
 
-- A fifth gray.
-- A gray with a channel at 0 or 255, a black with one at 255, or a white with one at 0.
-- Out of order. In the original, the samples must be in the same strict order in all three channels: black, grays, white. The sentence names the darkest sample that it clashes with, and the one being replaced doesn't count. So a gray can't be picked twice.
+**A pick is refused** for the first of these reasons that fits. The page says why and changes nothing, and the picker stays on.
+
+- It's a fifth gray.
+- It's a gray with a channel at 0 or 255, a black with one at 255, or a white with one at 0.
+- It's out of order. In the original, the samples must be in the same strict order in all three channels: black, grays, white. So a gray can't be picked twice. The page names the darkest sample that it clashes with, and one that's being replaced doesn't count.
 
 ## What the words mean
 
@@ -53,10 +65,11 @@ A pick is refused, with a sentence that says why, and the picker stays on, if it
 | Crushed detail | One of a pixel's channels began from 1 to 254, and five or more of the levels that the scene uses in that channel, its own included, now share its output. Levels 0 and 255 can be among them, they needn't be adjacent, and its own needn't have changed. A pixel with lost shadows or blown highlights doesn't count, whether or not their overlays are on. One that's also banded counts as both, and crushed detail shows on top. |
 | Sample | One pixel of the full-size original, which was picked as a black, a gray or a white. |
 | Neutral | All three levels are equal. |
-| Matching gray | The level from 1 to 254 that's nearest to a picked color's brightness (0.299 red, 0.587 green and 0.114 blue), after a straight line between each color curve's ends. An end is in the way if the curve couldn't rise through both it and the new point, and then goes back to its corner. |
+| Matching gray | The level from 1 to 254 that's nearest to a picked color's brightness (0.299 red, 0.587 green and 0.114 blue), after a straight line between each color curve's ends. |
+| In the way | An end is in a new point's way if the curve couldn't rise through both. |
 | Restored | The share of the original's total error, in levels, that has gone. |
 
-A histogram's bars go by the square root of their counts, and are cut off a little above the original's tallest. The one behind the graph shows what goes into that curve, and is scaled to its own tallest. The master takes in all three channels, so its histogram counts each pixel three times.
+A histogram's bars go by the square root of their counts, and are cut off a little above the original's tallest. The one behind the graph is scaled to its own tallest.
 
 ## Limits
 
@@ -72,69 +85,71 @@ A histogram's bars go by the square root of their counts, and are cut off a litt
 - A black sample can lower the restored meter, as on Snowy cabin.
 - One unreadable saved curve, sample or Strength sets all the scenes' saved work aside, with no notice. The next edit copies the old text to `curves.unread` in the browser's storage.
 
-## The rules
+## What's proved
 
-These are **proved**, for every curve and picture, with each word as it's defined under "What the words mean". The code is in site/src/rules, and site/src/views/rgba.stet.
+These rules are proved for every curve and picture, with each word as it's defined above. The proofs assume that memory and time don't run out.
 
-Curves and tables:
+**Curves and tables**
 
 - **Each table has exactly one whole-number output for every input level,** and it's the one that its color's curve, the master and Strength give. The adjusted photo's pixels and the rows to export have exactly those outputs. Untouched curves change nothing, at any Strength.
 - **At Strength 100 a table is just what its curves give, and at 0 no level changes.** Every output lies between its input and its output at 100, either included. Lowering Strength never moves an output farther from its input.
 - **Between rising points the curve never dips,** and between falling ones it never climbs. It passes through every point, and is level beyond its ends. With just two points it's a straight line, to the nearest level. If all the points of a color's curve and of the master rise, that color's table never dips, at any Strength.
-- **A moved point gets the output that was asked for, and the nearest input that's between its neighbors.** Adding, moving, dragging or removing a point disturbs no other. A curve always has 2 to 16 points, in order of input. Replacing a curve leaves Strength and the samples as they were.
-- **Add a point never moves or replaces a curve's ends. On a curve of two points, it changes none of that curve's outputs by more than one level.** Its point is on the curve, at the input between the ends that's farthest from any point, and a tie goes to the lower. It's refused exactly when the curve is full or no input there is free.
+- **A curve always has 2 to 16 points, in order of input.** A moved point gets the output that was asked for, and the nearest input that's between its neighbors. Adding, moving, dragging or removing a point disturbs no other, and replacing a curve changes nothing else.
+- **Add a point puts one on the curve, and never moves or replaces its ends.** It takes the input between them that's farthest from any point, and a tie goes to the lower. On a curve of two points, it changes none of that curve's own outputs by more than one level. It's refused exactly when the curve is full or no input there is free.
 
-Histograms:
+**Histograms**
 
 - **Histogram counts always add up to the number of pixels,** in each channel, before and after an adjustment. Each count is the number of pixels at that level.
 - **The histogram behind the graph counts what goes into that curve,** whatever the Strength. For a color, that's the original's channel. For the master, it's all three channels after their own curves, so it adds up to three times the number of pixels.
 - **The crushed and skipped levels are exactly those that fit the definitions,** each counted once. The crushed tones and the tones left add up to those that the scene had. No adjusted pixel has a level that's skipped in that channel. A table that changes nothing crushes and skips nothing.
 
-Costs, where "newly clipped" means lost shadows or blown highlights:
+**Costs,** where "newly clipped" means lost shadows or blown highlights
 
 - **A pixel is marked newly clipped only if the adjustment clipped it,** and every pixel that it clipped is marked. A pixel that didn't change never is. One with a channel that began from 1 to 254, and is now 0 or 255, always is. If two pixels had different levels from 1 to 254 in a channel, and both now have that table's lowest output, or both its highest, at least one is marked.
 - **A pixel is marked as banded exactly when it fits the definition.** Tables that never step by more than two levels cause no banding.
 - **A pixel is marked as crushed detail exactly when it fits the definition,** and never when it's newly clipped. If five pixels had different levels in a channel and now have the same one, each that began from 1 to 254 is marked as one or the other. Tables that keep all of a scene's levels apart crush no detail.
 - **Each of the four costs is the number of pixels with that mark.** All are 0 if the picture didn't change. The overlay covers exactly the pixels that have a mark whose switch is on.
 
-Samples:
+**Samples**
 
-- **Right after any pick or removal, every sample comes out exactly neutral, and no color curve dips.** The master is left alone, and the color curves have exactly the points that "How samples set the curves" gives. Strength stays as it was if every sample is neutral at that Strength, and otherwise goes to 100.
+- **Right after any pick or removal, every sample comes out exactly neutral, and no color curve dips.** The curves and Strength are exactly those that "How samples set the curves" gives.
 - **A gray pick keeps each gray about as bright as it was,** if there's no black or white and the color curves' ends were in their corners before the pick. The color curves then take each gray to a level between its darkest and brightest channels. An end that was moved can shift it much further, even if the pick sends that end back to its corner.
 - **From straight curves at Strength 100, by picks and removals alone, the same samples give the same curves,** whatever came and went on the way.
-- **A pick is refused exactly when it's a fifth gray, has a channel at a 0 or 255 that isn't allowed, or is out of order.** The reason that's given is true of it. Any other pick adds its sample, and loses only the black or white that it replaces. A removal takes out just that sample. The samples are always in strict order, with at most one black, one white and four grays.
+- **A pick is refused exactly when one of the three reasons fits,** and the reason that's given is true of it. Any other pick adds its sample, and loses only one that it replaces. A removal takes out just that sample. The samples are always in strict order, with at most one black, one white and four grays.
 
 It's also proved that none of these can panic: working out the tables, histograms, marks, costs and crushed and skipped levels, adding or removing a sample, and adding or moving a point.
 
-The proofs assume that memory and time don't run out. They stop at those functions' answers, so these are **only tested**, against answers worked by hand or plain models:
+## What's only tested
 
-- That the page gives each function the right scene, curves and channel, and shows its answer. That it shows no number from a preview.
-- That the page changes nothing when a pick is refused, which reason it gives if several fit, and its words. The samples' names, readings and markers.
-- The slider: that the page follows it as it moves, that it moves no point, and that the page says when a pick or removal has put it back to 100.
-- The percentages beside the costs, and the restored meter.
-- That a curve of three or more points is smooth between them.
-- The text of the two files, which is read back. No photo editor has been given the `.cube` file.
-- All that's drawn, including the overlay's colors, which of them is on top, and that the photo, six readings, the costs, the graph, the slider and the histograms fit a window of 1280 by 720.
-- That every picture is drawn again after the browser's graphics restart. test/graphics_restart.mjs forces that in Chromium.
-- Finding the pixel under a click or the ring, and so which color is picked. Finding the level under the pointer, and the point that a press takes or a number is typed for.
-- That Ctrl+Z leaves Input and Output showing the selected point's numbers, that Split's words stay over their own parts, and that a double click removes one sample.
-- Touch, the keys, undo and saving, and that *Start over* and *Show me a fix* clear the samples and put Strength back to 100.
-- That the scenes have their flaws, and that their worked fixes give no lost shadows, blown highlights or crushed detail. That each scene's three rings can be picked together. How the scenes look was judged by eye.
+The proofs stop at the answers of the functions in site/src/rules and site/src/views/rgba.stet. The rest is tested against answers that were worked by hand, or against plain models.
 
-These are **checked as the page runs**:
+- The page gives each function the right scene, curves and channel, shows its answer, and shows no number from a preview.
+- The controls do what "Using it" says, by mouse, touch and keys, and so do undo, saving and other tabs. That includes finding the pixel, color, level or point that a press, the ring or a typed number is meant for.
+- *Start over* and *Show me a fix* clear the samples and reset Strength, and the slider moves no point.
+- A refused pick changes nothing on the page, and gets the first reason that fits. The page's sentences, and the samples' names, readings and markers, are right.
+- The percentages beside the costs and the restored meter are right, and a curve of three or more points is smooth between them.
+- The two files have the right text, though no photo editor has been given the `.cube` file.
+- Everything is drawn as it should be, including the overlay's colors and their order. The photo, six readings, the costs, the graph, the slider and the histograms fit a window of 1280 by 720.
+- Every picture is drawn again after the browser's graphics restart, which test/graphics_restart.mjs forces in Chromium.
+- The scenes have their flaws, and each one's three rings can be picked together. Their worked fixes give no lost shadows, blown highlights or crushed detail. How they look was judged by eye.
 
-- A picture has width times height levels in each channel. Code that tries to make any other panics there.
-- A saved curve has 2 to 16 points, in order, a saved Strength is from 0 to 100, and a scene's saved samples could all have been picked together. If not, nothing that was saved is used. A saved sample's levels aren't compared with its pixel's.
+Two more rules are checked as the page runs.
+
+- A picture has width times height levels in each channel, and code that tries to make any other panics.
+- A saved curve has 2 to 16 points in order, a saved Strength is from 0 to 100, and a scene's saved samples could all have been picked together. Anything else is unreadable. A saved sample's levels aren't compared with its pixel's.
 
 ## The code
 
 | In site/src | |
 |-|-|
 | rules/ | Curves, Strength, tables, histograms, damage, samples and the curves that they give, with no vars or views. The curve is a monotone cubic in whole numbers, so rounding can't put a dip in it. |
+| rules/definitions/ | What correction.stet and damage.stet are checked against. |
+| rules/guarantees/ | What else is proved about those two. |
+| rules/proofs/ | Lemmas. |
 | scenes/ | A painter for each scene, how it's spoiled, and how to mend it. |
-| state/ | The curves, samples and Strength being edited, the pictures that follow from them, how they're being viewed, and the keys for Undo and Redo. |
-| views/ | The parts of the page, with their styles and page tests. |
+| state/ | Each scene's saved `work`, its `history` of steps, unfinished `drags`, `editing` a curve, `picking` samples, the `darkroom`'s pictures, the `viewer`'s choices, and the `keys`. |
+| views/ | The parts of the page, with their styles. |
 
-The loops over pixels run as Wasm, and a scene is painted in a worker.
+Tests are beside what they test, and the page tests share the helpers in steps.tests. The loops over pixels run as Wasm, and a scene is painted in a worker.
 
-It uses Stet's look, icons, tabs, dialog, toasts, tooltips, shortcuts, zoomable, data_table and undo. It leaves out extra/panes, since the photo and the graph have fixed shapes and are sized from the window. The before-and-after split is a plain slider and not that package's divider, which would be panned out of sight with a zoomed photo. The readings are a list of small cards and not a data_table, since at 1280 by 720 all six have to fit a strip about 100 pixels wide beside the photo. Strength is the browser's own slider, since range_slider has two thumbs. It leaves out uploads, since the scenes are all generated.
+The page uses Stet's look, icons, tabs, dialog, toasts, tooltips, shortcuts, zoomable, data_table and undo. It leaves out extra/panes, since the photo and the graph have fixed shapes and are sized from the window. The before-and-after split is a plain slider and not that package's divider, which would be panned out of sight with a zoomed photo. The readings are a list of small cards and not a data_table, since at 1280 by 720 all six have to fit a strip about 100 pixels wide beside the photo. Strength is the browser's own slider, since range_slider has two thumbs. It leaves out uploads, since the scenes are all generated.
