@@ -40,7 +40,7 @@ Each pick or removal leaves the master alone, and rebuilds the three color curve
 2. Each gray gets one point, at its matching gray, worked out afresh from those ends. An end without a sample that's in a gray's way then goes to its corner, and other inner points go.
 3. If any color curve's points still don't strictly rise, all three curves' ends without a sample go to their corners, and the matching grays are worked out again.
 
-Hand edits, presets and the slider rebuild nothing, so they leave the samples in place, and the readings show any tint. *Start over* and *Show me a fix* clear the samples.
+Hand edits, presets and the slider leave the samples in place and rebuild nothing, so the readings show any tint. *Start over* and *Show me a fix* clear the samples.
 
 **Strength goes back to 100** with those two buttons, and when a pick or removal would leave any sample not neutral at the scene's Strength. That's part of the same step, and after a pick or removal the page says so. Hand edits and presets leave it alone.
 
@@ -103,12 +103,12 @@ These rules are proved for every curve and picture, with each word as it's defin
 - **The histogram behind the graph counts what goes into that curve,** whatever the Strength. For a color, that's the original's channel. For the master, it's all three channels after their own curves, so it adds up to three times the number of pixels.
 - **The crushed and skipped levels are exactly those that fit the definitions,** each counted once. The crushed tones and the tones left add up to those that the scene had. No adjusted pixel has a level that's skipped in that channel. A table that changes nothing crushes and skips nothing.
 
-**Costs,** where "newly clipped" means lost shadows or blown highlights
+**Costs**
 
-- **A pixel is marked newly clipped only if the adjustment clipped it,** and every pixel that it clipped is marked. A pixel that didn't change never is. One with a channel that began from 1 to 254, and is now 0 or 255, always is. If two pixels had different levels from 1 to 254 in a channel, and both now have that table's lowest output, or both its highest, at least one is marked.
-- **A pixel is marked as banded exactly when it fits the definition.** Tables that never step by more than two levels cause no banding.
-- **A pixel is marked as crushed detail exactly when it fits the definition,** and never when it's newly clipped. If five pixels had different levels in a channel and now have the same one, each that began from 1 to 254 is marked as one or the other. Tables that keep all of a scene's levels apart crush no detail.
-- **Each of the four costs is the number of pixels with that mark.** All are 0 if the picture didn't change. The overlay covers exactly the pixels that have a mark whose switch is on.
+- **A pixel has each of the four marks exactly when it fits the definition,** and each cost is the number of pixels with that mark. All are 0 if the picture didn't change. The overlay covers exactly the pixels that have a mark whose switch is on.
+- **A pixel is marked newly clipped, as lost shadows or blown highlights, only if the adjustment clipped it.** One that didn't change never is. One with a channel that began from 1 to 254, and is now 0 or 255, always is. If two pixels had different levels from 1 to 254 in a channel, and both now have that table's lowest output, or both its highest, at least one is marked.
+- **If five pixels had different levels in a channel and now have the same one,** each that began from 1 to 254 is marked as newly clipped or as crushed detail. No pixel is marked as both.
+- **Tables that keep all of a scene's levels apart crush no detail,** and those that never step by more than two levels cause no banding.
 
 **Samples**
 
@@ -124,14 +124,12 @@ It's also proved that none of these can panic: working out the tables, histogram
 The proofs stop at the answers of the functions in site/src/rules and site/src/views/rgba.stet. The rest is tested against answers that were worked by hand, or against plain models.
 
 - The page gives each function the right scene, curves and channel, shows its answer, and shows no number from a preview.
-- The controls do what "Using it" says, by mouse, touch and keys, and so do undo, saving and other tabs. That includes finding the pixel, color, level or point that a press, the ring or a typed number is meant for.
-- *Start over* and *Show me a fix* clear the samples and reset Strength, and the slider moves no point.
-- A refused pick changes nothing on the page, and gets the first reason that fits. The page's sentences, and the samples' names, readings and markers, are right.
-- The percentages beside the costs and the restored meter are right, and a curve of three or more points is smooth between them.
-- The two files have the right text, though no photo editor has been given the `.cube` file.
-- Everything is drawn as it should be, including the overlay's colors and their order. The photo, six readings, the costs, the graph, the slider and the histograms fit a window of 1280 by 720.
-- Every picture is drawn again after the browser's graphics restart, which test/graphics_restart.mjs forces in Chromium.
-- The scenes have their flaws, and each one's three rings can be picked together. Their worked fixes give no lost shadows, blown highlights or crushed detail. How they look was judged by eye.
+- The mouse, touch, the keys, undo and saving work as "Using it" says, and each press, ring or typed number finds the pixel, level or point that it's meant for.
+- *Start over* and *Show me a fix* clear the samples and reset Strength, the slider moves no point, and a refused pick changes nothing and gets the first reason that fits.
+- The page's sentences, readings, markers, percentages and meter are right. So are the two files, though no photo editor has been given the `.cube` file.
+- A curve of three or more points is smooth.
+- Everything is drawn as it should be, and again after the browser's graphics restart, which test/graphics_restart.mjs forces. The photo, six readings, the costs, the graph, the slider and the histograms fit a window of 1280 by 720.
+- The scenes have their flaws, each one's three rings can be picked together, and their worked fixes give no lost shadows, blown highlights or crushed detail. How they look was judged by eye.
 
 Two more rules are checked as the page runs.
 
@@ -152,4 +150,11 @@ Two more rules are checked as the page runs.
 
 Tests are beside what they test, and the page tests share the helpers in steps.tests. The loops over pixels run as Wasm, and a scene is painted in a worker.
 
-The page uses Stet's look, icons, tabs, dialog, toasts, tooltips, shortcuts, zoomable, data_table and undo. It leaves out extra/panes, since the photo and the graph have fixed shapes and are sized from the window. The before-and-after split is a plain slider and not that package's divider, which would be panned out of sight with a zoomed photo. The readings are a list of small cards and not a data_table, since at 1280 by 720 all six have to fit a strip about 100 pixels wide beside the photo. Strength is the browser's own slider, since range_slider has two thumbs. It leaves out uploads, since the scenes are all generated.
+The page uses Stet's look, icons, tabs, dialog, toasts, tooltips, shortcuts, zoomable, data_table and undo. It leaves out these parts.
+
+| Part | Why |
+|-|-|
+| extra/panes | The photo and the graph have fixed shapes, and as Split's line its divider would be panned out of sight. |
+| data_table, for the readings | All six have to fit a strip about 100 pixels wide. |
+| range_slider | It has two thumbs, and Strength needs one. |
+| uploads | The scenes are all generated. |
